@@ -1,0 +1,28 @@
+# Notes
+
+## Open questions about the spec
+- **Is a recipe private from the senior too?** Taken as yes. Until a round closes, the senior sees who has handed in, and not what.
+- **What does a trainee pay for a round in which they have no recipe yet,** because they joined late or missed round 1? They're charged as much as the class's costliest batch of that round, so sitting out never pays. Their first recipe has no swap limit, whichever round it comes in.
+- **What is a swapped kilogram?** One taken out and one put in. Replacing 5 kg of corn with 5 kg of barley swaps 5 kg, and not 10.
+- **May ingredients or limits change between rounds?** Taken as no, since a kept recipe could then break a limit.
+
+## Rules that must always hold
+Who may see and do what:
+- A visitor sees only the sign-in form. Anyone may create an account, and starts as a trainee.
+- A trainee sees only the classes that they've joined, and joining takes the class's code.
+- Only a senior starts a class. Only that senior, or an admin, sets its feed, opens and closes its rounds, and removes its trainees.
+- Nobody hands in a recipe for someone else, or for a class that they aren't a trainee in.
+- Nobody but its author can see a recipe, or learn anything of what's in it, until its round closes.
+
+Recipes:
+- An accepted recipe totals exactly 100 kg, in whole kilograms.
+- An accepted recipe meets every limit: protein, fiber, and the most of each ingredient.
+- An accepted recipe swaps no more than the round's allowance. That's counted from the recipe that the trainee began the round with, so handing in twice gains nothing.
+- A trainee who hands in nothing keeps their last recipe, at the new prices.
+- No recipe is added or changed once its round has closed or its deadline has passed.
+- A trainee with no recipe is never charged less for a round than a classmate who has one.
+
+Rounds:
+- Rounds come one at a time, and a closed round never changes or reopens.
+- Ingredients and limits don't change once round 1 has opened.
+- A round's prices and allowance don't change once a recipe has been handed in for it.
