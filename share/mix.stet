@@ -1,5 +1,6 @@
 // The sums on a batch, and the check that decides whether it's accepted. The page runs the same
-// check as the trainee types.
+// check as the trainee types. acceptable.stet has the rules that it's proved to follow.
+import ./acceptable
 import ./feed { batch_kg, grams_per_kg, Feed, Kilograms, Money, Nutrient, Price }
 
 // How much of each ingredient goes into a batch, in the order of the feed's ingredients.
@@ -17,6 +18,7 @@ pub fn total_kg(mix: [Kilograms]) -> Int { mix.sum(kg => Int(kg)) }
 
 pub fn grams_of(nutrient: Nutrient, feed: Feed, mix: [Kilograms]) -> Int {
   require mix.size == feed.ingredients.size
+  claim result == acceptable.grams_in(nutrient, feed, mix)
 
   var grams = 0
   for i, kg in mix {
@@ -28,6 +30,7 @@ pub fn grams_of(nutrient: Nutrient, feed: Feed, mix: [Kilograms]) -> Int {
 
 pub fn cost_of(mix: [Kilograms], prices: [Price]) -> Money {
   require mix.size == prices.size
+  claim result.units == range_list(0, mix.size).sum(i => mix[i] * prices[i].units)
 
   var cents = 0
   for i, kg in mix { cents += kg * prices[i].units }
@@ -37,6 +40,7 @@ pub fn cost_of(mix: [Kilograms], prices: [Price]) -> Money {
 // Counts the kilograms that were put in. Between two full batches, as many were taken out.
 pub fn swapped_kg(from: [Kilograms], to: [Kilograms]) -> Int {
   require from.size == to.size
+  claim result == acceptable.kg_added(from, to)
 
   var added = 0
   for i, kg in to { added += max(0, kg - from[i]) }
@@ -45,6 +49,8 @@ pub fn swapped_kg(from: [Kilograms], to: [Kilograms]) -> Int {
 
 // Returns the first thing that keeps a mix from being a batch of this feed.
 pub fn feed_fault(feed: Feed, mix: [Kilograms]) -> Fault? {
+  claim (result is none) == acceptable.is_batch_of(feed, mix)
+
   if mix.size != feed.ingredients.size { return :wrong_ingredients }
   if total_kg(mix) != batch_kg { return :wrong_total(total_kg(mix)) }
   for i, kg in mix {
@@ -59,6 +65,8 @@ pub fn feed_fault(feed: Feed, mix: [Kilograms]) -> Fault? {
 // Returns why a trainee can't hand in this mix, or none if they can. `last` is the mix that they
 // began the round with, and is none for their first.
 pub fn fault_in(feed: Feed, mix: [Kilograms], last: Mix?, allowance: Kilograms) -> Fault? {
+  claim (result is none) == acceptable.is_acceptable(feed, mix, last, allowance)
+
   if feed_fault(feed, mix) is some(fault) { return fault }
   from = last else return none
   if from.size != mix.size { return :wrong_ingredients }
