@@ -1,24 +1,60 @@
-// Starting classes, and listing them.
+// Starting classes, listing them, and setting their feed.
+import calls { Edit }
 import server/backend { Staff, Tx, User }
-import ./access
+import ../share/feed { Feed }
+import ./access { Viewer }
 import ./account
+import ./examples { Example }
 import ./state { Class, State }
 
 pub type Title = state.Title
 
-pub data ListedClass { key id: Text, title: Text, senior: Text }
+// What a class's card shows, and the top of each of its screens.
+pub data Overview { key id: Text, title: Text, senior: Text, feed: Feed }
 
-export query mine(user: User, db: State) -> List<ListedClass> {
-  access.classes_of(db, user).map(((id, class)) => ListedClass {
-    id,
-    title: class.title,
-    senior: account.name_of(db, class.senior_id),
-  })
+fn overview_for(db: State, viewer: Viewer) -> Overview {
+  Overview {
+    id: viewer.class_id,
+    title: viewer.class.title,
+    senior: account.name_of(db, viewer.class.senior_id),
+    feed: viewer.class.feed,
+  }
+}
+
+export query mine(user: User, db: State) -> List<Overview> {
+  access.classes_of(db, user).map(viewer => overview_for(db, viewer))
+}
+
+export query overview(user: User, db: State, id: Text) -> Overview {
+  overview_for(db, access.viewer(db, user, id))
 }
 
 // Returns the new class's id.
-export mutation start(_: Staff, edit db: State, edit tx: Tx, title: Title) -> Text {
+export mutation start(
+  _: Staff,
+  edit db: State,
+  edit tx: Tx,
+  title: Title,
+  example: Example,
+) -> Text {
   id = tx.new_id()
-  db.classes.insert(id, Class { title, senior_id: tx.user_id })
+  db.classes.insert(id, Class { title, senior_id: tx.user_id, feed: example.feed() })
   id
+}
+
+export mutation set_feed(
+  _: Staff,
+  edit db: State,
+  edit tx: Tx,
+  id: Text,
+  change: Edit<Feed>,
+) -> Feed {
+  var class = access.class_to_run(db, tx, id)
+  class.feed = change.over(class.feed)
+  if class.feed.repeated_ingredient() is some(position) {
+    fail calls.invalid("That ingredient is already listed.", field: "ingredients[{position}].name")
+  }
+
+  db.classes.put(id, class)
+  class.feed
 }

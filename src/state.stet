@@ -3,6 +3,7 @@
 import server/members
 import server/saved_state
 import server/store
+import ../share/feed { Feed }
 import ./roles { Role }
 
 // A form shows the message that follows each `where`.
@@ -13,7 +14,7 @@ pub type Title = Text
   where not it.is_blank() and it.char_count() <= 80, "Enter a name of up to 80 characters."
 
 // One group of trainees, who all work on the same feed.
-pub data Class { title: Title, senior_id: Text }
+pub data Class { title: Title, senior_id: Text, feed: Feed }
 
 pub type State {
   // By user id. Show these to others, and not email addresses.

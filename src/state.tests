@@ -1,5 +1,6 @@
 // These tests break each rule on purpose. The mutations never do, so nothing else would notice if a
 // rule were weakened or removed.
+import ../share/feed { small_feed }
 
 // Sam is a senior, and runs the class "pigs".
 fn sample_state() -> State {
@@ -8,7 +9,7 @@ fn sample_state() -> State {
   sample
 }
 
-fn class_of(senior_id: Str) -> Class { Class { title: "Pigs", senior_id } }
+fn class_of(senior_id: Str) -> Class { Class { title: "Pigs", senior_id, feed: small_feed() } }
 
 table role_of(user_id: Str) -> Role {
   "admin"         => :admin

@@ -1,8 +1,9 @@
 // The first screen, which lists someone's classes.
 import icons { Icon }
+import router
 import widgets/dialog
 import ../../src/account
-import ../../src/classes { ListedClass }
+import ../../src/classes { Overview }
 import ./layout { Field, Shell }
 
 view HomeScreen() at "/" in Shell {
@@ -24,15 +25,17 @@ view HomeScreen() at "/" in Shell {
     <p class="empty">"You have no classes yet."</p>
   }
   <div class="class-cards">
-    for listed in @my_classes { <ClassCard listed={listed}/> }
+    for overview in @my_classes { <ClassCard overview={overview}/> }
   </div>
   if @is_starting { <NewClassDialog on.close={@is_starting = false}/> }
 }
 
-view ClassCard(listed: ListedClass) {
+view ClassCard(overview: Overview) {
   <article class="card stack class-card">
-    <h2>{listed.title}</h2>
-    <p class="muted">"Led by {listed.senior}"</p>
+    <hgroup>
+      <h2><a href="/classes/{overview.id}/feed">{overview.title}</a></h2>
+      <p>"{overview.feed.name} · led by {overview.senior}"</p>
+    </hgroup>
   </article>
 }
 
@@ -40,12 +43,21 @@ view NewClassDialog(on.close) {
   <dialog.Dialog aria-label="Start a class" on.close={on.close()}>
     <form
       on.submit={
-        _ = await Server.classes.start(form)
-        on.close()
+        id = await Server.classes.start(form)
+        router.push("/classes/{id}/feed")
       }
     >
       <h2>"Start a class"</h2>
       <Field label="Name of the class" name="title" placeholder="Spring intake" required autofocus/>
+      <label>
+        "Feed to start from"
+        <select name="example">
+          <option value="pig_grower">"Pig grower"</option>
+          <option value="laying_hen">"Laying hen mash"</option>
+          <option value="dairy_concentrate">"Dairy concentrate"</option>
+        </select>
+      </label>
+      <p class="muted">"You can change every ingredient and limit next."</p>
       <footer>
         <button type="button" on.click={on.close()}>"Cancel"</button>
         <button class="primary">"Create class"</button>
