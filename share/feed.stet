@@ -1,5 +1,6 @@
 // A practice feed: what may go into it, and the limits that a batch of it has to meet. A form shows
 // the message that follows each `where`.
+import fields
 import unicode
 
 pub const batch_kg = 100
@@ -26,6 +27,8 @@ pub data Ingredient {
   price: Price,
   max_kg: Kilograms = batch_kg,
 }
+
+pub Ingredient is fields.Fields
 
 pub type Ingredients = List<Ingredient>
   where 2 <= it.size <= max_ingredients, "List from 2 to 20 ingredients."

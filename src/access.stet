@@ -2,31 +2,69 @@
 // test the user themselves.
 import calls
 import server/backend { Tx, User }
+import ./class_code
 import ./state { Class, State }
 
+// A stranger gets the same answer whether or not the class exists.
 const no_such_class = "There's no such class, or you aren't in it."
 
-// Someone who may see a class. Only this module can make one, so a query can't skip the check.
+// Someone who runs a class or is a trainee in it. Only this module can make one, so a query can't
+// skip the check.
 pub check Viewer {
   pub readonly user_id: Text,
   pub readonly class_id: Text,
   pub readonly class: Class,
+  pub readonly runs_class: Bool,
 }
 
 pub fn viewer(db: State, user: User, class_id: Str) -> Viewer {
-  class = db.classes.get(class_id) else fail calls.not_found(no_such_class)
-  if not class.is_run_by(user.id, user.role) { fail calls.not_found(no_such_class) }
-  Viewer { user_id: user.id, class_id, class }
+  find_viewer(db, user, class_id) else fail calls.not_found(no_such_class)
 }
 
 // The classes that the user may open, with the newest first.
 pub fn classes_of(db: State, user: User) -> List<Viewer> {
-  db.classes.all().reversed().keys().filter_map(id => some(viewer(db, user, id)) catch _ { none })
+  db.classes.all().reversed().keys().filter_map(id => find_viewer(db, user, id))
+}
+
+fn find_viewer(db: State, user: User, class_id: Str) -> Viewer? {
+  class = try db.classes.get(class_id)
+  runs_class = class.is_run_by(user.id, user.role)
+  if not runs_class and not db.is_trainee(class_id, user.id) { return none }
+  Viewer { user_id: user.id, class_id, class, runs_class }
+}
+
+pub fn Viewer.check_runs_class(self) {
+  if not @runs_class {
+    fail calls.forbidden("Only the senior who runs this class can see that.")
+  }
 }
 
 // Returns a class that's about to be changed, if the caller runs it.
 pub fn class_to_run(db: State, tx: Tx, class_id: Str) -> Class {
   class = db.classes.get(class_id) else fail calls.not_found(no_such_class)
-  if not class.is_run_by(tx.user_id, tx.role) { fail calls.not_found(no_such_class) }
+  if not class.is_run_by(tx.user_id, tx.role) {
+    if db.is_trainee(class_id, tx.user_id) {
+      fail calls.forbidden("Only the senior who runs this class can do that.")
+    }
+
+    fail calls.not_found(no_such_class)
+  }
+
   class
+}
+
+// Returns the id of the class that has this code, if the caller may join it.
+pub fn class_to_join(db: State, tx: Tx, code: Str) -> Text {
+  (id, class) = db.classes.find(it => it.code, class_code.plain(code))
+    else fail calls.invalid("No class has that code. Check it with your senior.", field: "code")
+
+  if class.is_run_by(tx.user_id, tx.role) {
+    fail calls.invalid("You run this class, so you can't be a trainee in it.", field: "code")
+  }
+
+  if db.enrollments.get((id, tx.user_id))?.is_removed == true {
+    fail calls.forbidden("You were removed from this class. Ask its senior to let you back in.")
+  }
+
+  id
 }

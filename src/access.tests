@@ -2,8 +2,11 @@ import server/access_test { Customer }
 import server/scenarios { anonymous }
 import server/two_worlds
 import ./account { joined, signed_in }
+import ./classes { started_class }
 import ./main { play }
 import ./people { invited }
+import ./roster { enrolled, trainee_id }
+import ./state { Title }
 
 // This fails if a user can see or change what's another's, or use what's only for staff. It finds
 // each export by itself. What the app is meant to share is listed here.
@@ -12,6 +15,8 @@ test "each route keeps users apart" with scenarios {
   access_test.run(play, set_up_users, [
     :shared("/_calls/account/join"),
     :shared("/_calls/reset/*"),
+    :shared("/_calls/people/*"),  // Seniors look after all of the mill's accounts.
+    :shared_input("/_calls/roster/join", "code"),
   ])
 }
 
@@ -28,6 +33,8 @@ test "only staff can tell what a member's email address is" with scenarios {
       () => admin.post_call(Server.people.invite("Ann", "ann@example.com", :trainee)),
       () => admin.post_call(Server.people.invite("Ann", "amy@example.com", :trainee)),
     )
+
+    _ = bo.send(Server.roster.join(admin.send(Server.roster.get(started_class(admin))).code))
   })
 }
 
@@ -37,18 +44,29 @@ const only_for_admins = """
   /_calls/people/set_disabled
   """
 
-// This is called for each of two users, on one server. If the test can't make an export work, it
-// prints a line to add here, and a release waits for that.
+const not_for_trainees = """
+  /_calls/people/* /_calls/classes/* /_calls/roster/*
+  except /_calls/classes/mine /_calls/classes/overview /_calls/roster/join
+  """
+
+// This is called for each of two classes, on one server. Each has a senior and a trainee.
 fn set_up_users(name: Str) -> Customer {
-  (user, signed_out, admin) = (joined(name), joined("old-{name}"), signed_in("admin"))
+  (signed_out, admin) = (joined("old-{name}"), signed_in("admin"))
   expect signed_out.post("/_calls/sign_out", "").status() == 204
-  ((clerk, _), (leaver, leaver_id)) =
-    (invited("clerk-{name}", :senior), invited("left-{name}", :senior))
+  (senior, _) = invited("senior-{name}", :senior)
+  id = started_class(senior, Title.of("Class of {name}") else panic("that's short enough"))
+  (trainee, leaver) = (enrolled(senior, id, name), enrolled(senior, id, "left-{name}"))
+
+  // Removal from one class leaves a trainee's others, so roster.tests covers that.
+  disabling = Server.people.set_disabled(trainee_id(senior, id, "left-{name}"), true)
   Customer {
-    people: [user],
-    staff: [copy admin, copy clerk],  // They may see every user's data.
-    staff_only: ["/_calls/people/*", "/_calls/classes/start", "/_calls/classes/set_feed"],
-    refused: [(signed_out, "/_calls/account/my_name"), (clerk, only_for_admins)],
-    leavers: [(leaver, admin.new_call(Server.people.set_disabled(leaver_id, true)))],
+    people: [copy senior, copy trainee],
+    staff: [copy admin],  // They run every class.
+    refused: [
+      (signed_out, "/_calls/account/my_name"),
+      (copy senior, only_for_admins),
+      (trainee, not_for_trainees),
+    ],
+    leavers: [(leaver, admin.new_call(disabling))],
   }
 }

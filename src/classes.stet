@@ -4,13 +4,14 @@ import server/backend { Staff, Tx, User }
 import ../share/feed { Feed }
 import ./access { Viewer }
 import ./account
+import ./class_code
 import ./examples { Example }
 import ./state { Class, State }
 
 pub type Title = state.Title
 
 // What a class's card shows, and the top of each of its screens.
-pub data Overview { key id: Text, title: Text, senior: Text, feed: Feed }
+pub data Overview { key id: Text, title: Text, senior: Text, feed: Feed, runs_class: Bool }
 
 fn overview_for(db: State, viewer: Viewer) -> Overview {
   Overview {
@@ -18,6 +19,7 @@ fn overview_for(db: State, viewer: Viewer) -> Overview {
     title: viewer.class.title,
     senior: account.name_of(db, viewer.class.senior_id),
     feed: viewer.class.feed,
+    runs_class: viewer.runs_class,
   }
 }
 
@@ -38,7 +40,8 @@ export mutation start(
   example: Example,
 ) -> Text {
   id = tx.new_id()
-  db.classes.insert(id, Class { title, senior_id: tx.user_id, feed: example.feed() })
+  code = class_code.from_seed(tx.new_id())
+  db.classes.insert(id, Class { title, senior_id: tx.user_id, code, feed: example.feed() })
   id
 }
 

@@ -2,14 +2,20 @@
 // rule were weakened or removed.
 import ../share/feed { small_feed }
 
-// Sam is a senior, and runs the class "pigs".
+// Sam is a senior, and runs the class "pigs". Ann and Bo are in it, and Cy was removed.
 fn sample_state() -> State {
   var sample = State {}
-  sample.classes.insert("pigs", class_of("sam"))
+  sample.classes.insert("pigs", class_of("sam", code: "PIGS"))
+  for id in ["ann", "bo", "cy"] {
+    sample.enrollments.insert(("pigs", id), Enrollment { is_removed: id == "cy" })
+  }
+
   sample
 }
 
-fn class_of(senior_id: Str) -> Class { Class { title: "Pigs", senior_id, feed: small_feed() } }
+fn class_of(senior_id: Str, code: Str = "HENS") -> Class {
+  Class { title: "Pigs", senior_id, code, feed: small_feed() }
+}
 
 table role_of(user_id: Str) -> Role {
   "admin"         => :admin
@@ -38,4 +44,12 @@ test "only whoever runs a class can start or change it" {
   expect not is_allowed("tess", db => db.classes.put("pigs", class_of("tess")))
   expect not is_allowed("tess", db => db.classes.remove("pigs"))
   expect is_allowed(each("sam", "admin"), db => db.classes.remove("pigs"))
+}
+
+test "trainees only join, and whoever runs the class does the rest" {
+  expect is_allowed("di", db => db.enrollments.put(("pigs", "di"), Enrollment {}))
+  expect not is_allowed("ann", db => db.enrollments.put(("pigs", "di"), Enrollment {}))
+  expect not is_allowed(each("cy", "tess"), db => db.enrollments.put(("pigs", "cy"), Enrollment {}))
+  expect not is_allowed("cy", db => db.enrollments.remove(("pigs", "cy")))
+  expect is_allowed("sam", db => db.enrollments.put(("pigs", "cy"), Enrollment {}))
 }

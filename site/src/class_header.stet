@@ -1,7 +1,9 @@
-// The top of each of a class's screens.
+// The top of each of a class's screens, with the links between them.
 import ../../src/classes { Overview }
 
-pub view ClassHeader(overview: Overview) {
+pub type Section = round | feed
+
+pub view ClassHeader(overview: Overview, section: Section) {
   <title>{overview.title}</title>
   <header>
     <hgroup>
@@ -9,4 +11,12 @@ pub view ClassHeader(overview: Overview) {
       <p>"{overview.feed.name} · led by {overview.senior}"</p>
     </hgroup>
   </header>
+  <nav class="sections" aria-label="This class">
+    <a href="/classes/{overview.id}" aria-current={if section is :round { "page" }}>
+      "This round"
+    </a>
+    <a href="/classes/{overview.id}/feed" aria-current={if section is :feed { "page" }}>
+      "Feed"
+    </a>
+  </nav>
 }

@@ -9,3 +9,5 @@
 .class-card:hover { border-color: var(--ring) }
 .class-card h2 a { color: inherit; text-decoration: none }
 .class-card h2 a::after { content: ""; position: absolute; inset: 0 }
+
+.code-field { flex: 0 1 14rem }

@@ -4,6 +4,7 @@ import router
 import widgets/dialog
 import ../../src/account
 import ../../src/classes { Overview }
+import ../../src/roster
 import ./layout { Field, Shell }
 
 view HomeScreen() at "/" in Shell {
@@ -22,21 +23,52 @@ view HomeScreen() at "/" in Shell {
     }
   </header>
   if @my_classes.is_empty() {
-    <p class="empty">"You have no classes yet."</p>
+    <p class="empty">
+      if @is_senior {
+        "Start a class, and then give its code to your trainees."
+      } else {
+        "You aren't in a class yet. Ask your senior for its code."
+      }
+    </p>
   }
   <div class="class-cards">
     for overview in @my_classes { <ClassCard overview={overview}/> }
   </div>
+  <JoinForm/>
   if @is_starting { <NewClassDialog on.close={@is_starting = false}/> }
 }
 
 view ClassCard(overview: Overview) {
   <article class="card stack class-card">
     <hgroup>
-      <h2><a href="/classes/{overview.id}/feed">{overview.title}</a></h2>
+      <h2><a href="/classes/{overview.id}">{overview.title}</a></h2>
       <p>"{overview.feed.name} · led by {overview.senior}"</p>
     </hgroup>
   </article>
+}
+
+view JoinForm() {
+  <section>
+    <h2>"Join a class"</h2>
+    <form
+      class="row"
+      on.submit={
+        id = await Server.roster.join(form)
+        router.push("/classes/{id}")
+      }
+    >
+      <div class="code-field">
+        <input
+          name="code"
+          aria-label="Class code"
+          placeholder="Class code"
+          required
+          autocomplete="off"
+        />
+      </div>
+      <button>"Join class"</button>
+    </form>
+  </section>
 }
 
 view NewClassDialog(on.close) {

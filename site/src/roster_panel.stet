@@ -1,0 +1,56 @@
+// The senior's list of a class's trainees, with the code that more can join by.
+import avatar { Avatar }
+import icons { Icon }
+import locale
+import widgets/toasts
+import ../../src/roster { Roster, Trainee }
+
+pub view RosterPanel(class_id: Text, roster: Roster) {
+  live trainees = by_name(roster.trainees)
+
+  <aside class="card stack">
+    <h2>"Trainees"</h2>
+    <div class="invitation">
+      <div>
+        <small class="muted">"They join with this code"</small>
+        <strong class="code">{roster.code}</strong>
+      </div>
+      <button
+        class="ghost icon"
+        aria-label="Copy the code"
+        on.click={if await Clipboard.write(roster.code) { toasts.show("The code is copied.") }}
+      >
+        <Icon name={icons.clipboard_copy}/>
+      </button>
+    </div>
+    if @trainees.is_empty() { <p class="muted">"Nobody has joined yet."</p> }
+    <ul class="list">
+      for trainee in @trainees { <TraineeRow class_id={class_id} trainee={trainee}/> }
+    </ul>
+  </aside>
+}
+
+fn by_name(trainees: List<Trainee>) -> List<Trainee> {
+  var sorted = trainees
+  locale.sort_by(edit sorted, trainee => trainee.name)
+  sorted.sorted_by(trainee => trainee.is_removed)
+}
+
+view TraineeRow(class_id: Text, trainee: Trainee) {
+  live verb = if trainee.is_removed { "Restore" } else { "Remove" }
+
+  <li>
+    <Avatar name={trainee.name}/>
+    <div class="trainee">
+      {trainee.name}
+      if trainee.is_removed { <small>"Removed"</small> }
+    </div>
+    <button
+      class="ghost small"
+      aria-label="{@verb} {trainee.name}"
+      on.click={await Server.roster.set_removed(class_id, trainee.id, not trainee.is_removed)}
+    >
+      {@verb}
+    </button>
+  </li>
+}

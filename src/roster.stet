@@ -1,0 +1,45 @@
+// Who is in a class.
+import calls
+import server/backend { Staff, Tx, User }
+import ./access
+import ./account
+import ./state { Enrollment, State }
+
+pub data Trainee { key id: Text, name: Text, is_removed: Bool }
+pub data Roster { code: Text, trainees: List<Trainee> }
+
+export query get(user: User, db: State, id: Text) -> Roster {
+  viewer = access.viewer(db, user, id)
+  viewer.check_runs_class()
+  trainees = db.enrollments.all().under(id).map(row => {
+    (_, trainee_id) = row.key()
+    Trainee {
+      id: trainee_id,
+      name: account.name_of(db, trainee_id),
+      is_removed: row.value().is_removed,
+    }
+  })
+
+  Roster { code: viewer.class.code, trainees }
+}
+
+// Returns the class's id. Joining twice does no harm.
+export mutation join(edit db: State, edit tx: Tx, code: Text) -> Text {
+  id = access.class_to_join(db, tx, code)
+  db.enrollments.put((id, tx.user_id), Enrollment {})
+  id
+}
+
+// A removed trainee's recipes stay, so coming back gives them no fresh start.
+export mutation set_removed(
+  _: Staff,
+  edit db: State,
+  edit tx: Tx,
+  id: Text,
+  trainee_id: Text,
+  is_removed: Bool,
+) {
+  _ = access.class_to_run(db, tx, id)
+  if not db.enrollments.has((id, trainee_id)) { fail calls.not_found("They aren't in this class.") }
+  db.enrollments.put((id, trainee_id), Enrollment { is_removed })
+}
