@@ -1,0 +1,85 @@
+import random
+import ../share/feed { small_feed, Ingredient, Limit, Money, Percent, Tenths }
+import ./examples { Example }
+
+fn list_prices(feed: Feed) -> List<Price> { feed.ingredients.map(it => it.price) }
+
+fn least_cost(feed: Feed) -> Money? {
+  cheapest_batch(feed, list_prices(feed)).map(batch => cost_of(batch, list_prices(feed)))
+}
+
+// Tries every way of finishing a mix.
+fn least_cost_by_trying_all(feed: Feed, begun: Mix, kg_left: Kilograms) -> Money? {
+  if begun.size == feed.ingredients.size - 1 {
+    batch = begun + [kg_left]
+    return if feed_fault(feed, batch) is none { cost_of(batch, list_prices(feed)) } else { none }
+  }
+
+  var costs = List<Money>()
+  for kg in 0..=min(kg_left, feed.ingredients[begun.size].max_kg) {
+    if least_cost_by_trying_all(feed, begun + [kg], kg_left - kg) is some(cost) { costs.push(cost) }
+  }
+
+  costs.min()
+}
+
+fn percent(tenths: Int) -> Percent { Percent(Tenths.units(tenths)) }
+
+// All but the last two ingredients are limited to under `cap` kilograms, which keeps the slow
+// search short. The limits are up to `slack` tenths of a percent wide.
+fn drawn_feed(seed: Int, size: Int, cap: Int, slack: Int) -> Feed {
+  var rng = random.new(seed)
+  ingredients = List.filled_by(size, id => Ingredient {
+    id,
+    name: "Meal",
+    protein: percent(rng.below(400)),
+    fiber: percent(rng.below(120)),
+    price: Price(Money.units(rng.below(60))),
+    max_kg: if id < size - 2 { Kilograms(rng.below(cap)) } else { 100 },
+  })
+
+  (protein, fiber) = (150 + rng.below(80), 30 + rng.below(40))
+  Feed {
+    name: "Drawn",
+    protein: Limit { min: percent(protein), max: percent(protein + rng.below(slack)) },
+    fiber: Limit { min: percent(fiber), max: percent(fiber + rng.below(slack)) },
+    ingredients,
+  }
+}
+
+// Bran is cheap and fills its 25 kg. 18 kg of soy leave the protein at 16.33%, and 17 at 15.97%.
+expect cheapest_batch(small_feed(), list_prices(small_feed())) == some([57, 18, 25])
+
+test "the search finds what trying every batch does" {
+  set_time_limit(120s)
+  (size, cap) = each((2, 1), (3, 100), (4, 25), (6, 5))
+  var possible = 0
+  for seed in 0..60 {
+    feed = drawn_feed(seed, size, cap, 40)
+    expect least_cost(feed) == least_cost_by_trying_all(feed, [], 100)
+    if least_cost(feed) is not none { possible += 1 }
+  }
+
+  expect 0 < possible < 60
+}
+
+test "every example has a batch that meets its limits" {
+  expect least_cost(each(Example.all).feed()) is not none
+}
+
+test "limits that only fractions of a kilogram could meet have no batch" {
+  var feed = small_feed()
+  feed.ingredients[2].max_kg = 0
+  feed.protein = Limit { min: 20.0, max: 20.0 }
+  expect least_cost(feed) is none
+}
+
+test "the search ends on the largest feed with no slack, and keeps a batch that it was given" {
+  set_time_limit(120s)
+  feed = drawn_feed(each(0..3), 20, 100, 1)
+  free = List.filled(20, Price(0))
+  if cheapest_batch(feed, free) is some(known) {
+    found = cheapest_batch(feed, list_prices(feed), known) else panic("it was given one")
+    expect cost_of(found, list_prices(feed)) <= cost_of(known, list_prices(feed))
+  }
+}
