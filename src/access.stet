@@ -2,8 +2,9 @@
 // test the user themselves.
 import calls
 import server/backend { Tx, User }
+import ../share/mix { Mix }
 import ./class_code
-import ./state { Class, State }
+import ./state { Class, Round, State }
 
 // A stranger gets the same answer whether or not the class exists.
 const no_such_class = "There's no such class, or you aren't in it."
@@ -37,6 +38,11 @@ pub fn Viewer.check_runs_class(self) {
   if not @runs_class {
     fail calls.forbidden("Only the senior who runs this class can see that.")
   }
+}
+
+// An open round's benchmark would give the trainees the answer.
+pub fn Viewer.benchmark_of(self, round: Round) -> Mix? {
+  if @runs_class or round.is_closed { round.benchmark } else { none }
 }
 
 // Returns a class that's about to be changed, if the caller runs it.

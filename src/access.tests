@@ -1,12 +1,14 @@
+import calls { Edit }
 import server/access_test { Customer }
-import server/scenarios { anonymous }
+import server/scenarios { TestClient, anonymous }
 import server/two_worlds
 import ./account { joined, signed_in }
 import ./classes { started_class }
 import ./main { play }
 import ./people { invited }
 import ./roster { enrolled, trainee_id }
-import ./state { Title }
+import ./rounds { open_next, plan_for, prices_in }
+import ./state { Remark, Title }
 
 // This fails if a user can see or change what's another's, or use what's only for staff. It finds
 // each export by itself. What the app is meant to share is listed here.
@@ -34,7 +36,9 @@ test "only staff can tell what a member's email address is" with scenarios {
       () => admin.post_call(Server.people.invite("Ann", "amy@example.com", :trainee)),
     )
 
-    _ = bo.send(Server.roster.join(admin.send(Server.roster.get(started_class(admin))).code))
+    id = started_class(admin)
+    _ = bo.send(Server.roster.join(admin.send(Server.roster.get(id)).code))
+    open_next(admin, id)
   })
 }
 
@@ -45,8 +49,8 @@ const only_for_admins = """
   """
 
 const not_for_trainees = """
-  /_calls/people/* /_calls/classes/* /_calls/roster/*
-  except /_calls/classes/mine /_calls/classes/overview /_calls/roster/join
+  /_calls/people/* /_calls/classes/* /_calls/roster/* /_calls/rounds/*
+  except /_calls/classes/mine /_calls/classes/overview /_calls/roster/join /_calls/rounds/list
   """
 
 // This is called for each of two classes, on one server. Each has a senior and a trainee.
@@ -56,6 +60,8 @@ fn set_up_users(name: Str) -> Customer {
   (senior, _) = invited("senior-{name}", :senior)
   id = started_class(senior, Title.of("Class of {name}") else panic("that's short enough"))
   (trainee, leaver) = (enrolled(senior, id, name), enrolled(senior, id, "left-{name}"))
+
+  run_rounds(senior, id, name)
 
   // Removal from one class leaves a trainee's others, so roster.tests covers that.
   disabling = Server.people.set_disabled(trainee_id(senior, id, "left-{name}"), true)
@@ -69,4 +75,13 @@ fn set_up_users(name: Str) -> Customer {
     ],
     leavers: [(leaver, admin.new_call(disabling))],
   }
+}
+
+// The test can't make up these calls, so it copies them.
+fn run_rounds(senior: TestClient, id: Str, name: Str) {
+  var plan = plan_for(1)
+  plan.terms.news = Remark.of("News for {name}") else panic("that's short enough")
+  _ = senior.send(Server.rounds.preview(id, prices_in(1)))
+  open_next(senior, id)
+  _ = senior.send(Server.rounds.correct(id, 1, Edit.of(plan_for(1), plan)))
 }

@@ -53,6 +53,10 @@ export mutation set_feed(
   change: Edit<Feed>,
 ) -> Feed {
   var class = access.class_to_run(db, tx, id)
+  if db.has_begun(id) {
+    fail calls.invalid("The feed can't change now that round 1 has opened.")
+  }
+
   class.feed = change.over(class.feed)
   if class.feed.repeated_ingredient() is some(position) {
     fail calls.invalid("That ingredient is already listed.", field: "ingredients[{position}].name")

@@ -1,11 +1,13 @@
-// What the server saves, and the rules that it follows. Rows are held in memory, and each change is
-// synced to a log on disk before the reply is sent.
+// What the server saves. rules.stet has the rules that every change follows. Rows are held in
+// memory, and each change is synced to a log on disk before the reply is sent.
 import server/members
 import server/saved_state
 import server/store
-import ../share/feed { Feed }
+import ../share/feed { Feed, Kilograms, Price }
+import ../share/mix { Mix }
 import ./class_code
 import ./roles { Role }
+import ./rules
 
 // A form shows the message that follows each `where`.
 pub type UserName = Text
@@ -25,11 +27,31 @@ pub ClassIndexes is store.Indexes<Text, Class> {
 
 pub data Enrollment { is_removed: Bool = false }
 
+pub type Remark = Text where it.char_count() <= 500, "Keep this to 500 characters."
+
+// What trainees work from in a round. The prices are in the order of the feed's ingredients, and
+// `allowance` is how much may be swapped.
+pub data Terms { prices: List<Price>, allowance: Kilograms, news: Remark }
+
+// `benchmark` is the cheapest batch that was found at the round's prices, with no limit on swaps.
+pub data Round { terms: Terms, deadline: Moment?, benchmark: Mix, is_closed: Bool = false }
+
+pub data RoundIndexes { deadline: store.Due }
+
+pub RoundIndexes is store.Indexes<(Text, Int), Round> {
+  fn add_keys(edit self, _key: (Text, Int), round: Round) {
+    if not round.is_closed { @deadline.add(round.deadline) }
+  }
+}
+
 pub type State {
   // By user id. Show these to others, and not email addresses.
   pub names: store.Table<Text, UserName> = store.Table(),
   pub classes: store.Table<Text, Class, store.InMemory, ClassIndexes> = store.Table(),  // by id
   pub enrollments: store.Table<(Text, Text), Enrollment> = store.Table(),  // by class and trainee
+
+  // By class and number. A class's rounds are numbered from 1, with no gaps.
+  pub rounds: store.Table<(Text, Int), Round, store.InMemory, RoundIndexes> = store.Table(),
 }
 
 pub State is store.Tables
@@ -55,25 +77,11 @@ pub State is saved_state.Stored {
   // This runs after every change, whichever mutation, job or sign-up made it. If a rule is broken,
   // nothing is saved.
   fn rules(before: State, after: State, edit tx: saved_state.Tx) {
-    State { names, classes, enrollments } = after
+    // A new table won't compile until it's listed here, so that it isn't left with no rules.
+    State { names: _, classes: _, enrollments: _, rounds: _ } = after
 
-    only_own_name = names.all_changes(before.names, (member_id, _, _) => member_id == tx.user_id)
-    tx.guard_rule(
-      "only a senior can set someone else's name",
-      only_own_name or tx.role >= Role.senior.rank(),
-    )
-
-    by_its_senior = classes.all_changes(before.classes, (_, old_class, new_class) => {
-      (old_class else new_class else return true).is_run_by(tx.user_id, tx.role)
-    })
-
-    tx.guard_rule("only whoever runs a class can start or change it", by_its_senior)
-
-    only_joining = enrollments.all_changes(before.enrollments, ((class_id, trainee_id), was, _) => {
-      (was is none and trainee_id == tx.user_id) or before.lets_run(class_id, tx)
-    })
-
-    tx.guard_rule("trainees only join, and whoever runs the class does the rest", only_joining)
+    rules.about_people(before, after, edit tx)
+    rules.about_rounds(before, after, edit tx)
   }
 }
 
@@ -85,10 +93,21 @@ pub fn Class.is_run_by(self, user_id: Str, rank: Int) -> Bool {
   rank >= Role.admin.rank() or (rank >= Role.senior.rank() and user_id == @senior_id)
 }
 
-fn State.lets_run(self, class_id: Str, tx: saved_state.Tx) -> Bool {
+pub fn State.lets_run(self, class_id: Str, tx: saved_state.Tx) -> Bool {
   @classes.get(class_id) is some(class) and class.is_run_by(tx.user_id, tx.role)
 }
 
 pub fn State.is_trainee(self, class_id: Str, user_id: Str) -> Bool {
   @enrollments.get((class_id, user_id)) is some(enrollment) and not enrollment.is_removed
+}
+
+pub fn Round.is_overdue(self, now: Moment) -> Bool { @deadline is some(time) and time <= now }
+
+pub fn State.round_count(self, class_id: Str) -> Int { @rounds.count_under(class_id) }
+
+pub fn State.has_begun(self, class_id: Str) -> Bool { @rounds.has((class_id, 1)) }
+
+// Whether the round before this one is out of the way.
+pub fn State.is_ready_for(self, class_id: Str, number: Int) -> Bool {
+  number == 1 or (number > 1 and @rounds.get((class_id, number - 1))?.is_closed == true)
 }

@@ -2,15 +2,24 @@
 // rule were weakened or removed.
 import ../share/feed { small_feed }
 
-// Sam is a senior, and runs the class "pigs". Ann and Bo are in it, and Cy was removed.
+// Sam is a senior, and runs the class "pigs". Ann and Bo are in it, and Cy was removed. Round 1 has
+// closed, and round 2 is open for an hour. Sam's class "cows" hasn't begun.
 fn sample_state() -> State {
   var sample = State {}
   sample.classes.insert("pigs", class_of("sam", code: "PIGS"))
+  sample.classes.insert("cows", class_of("sam", code: "COWS"))
   for id in ["ann", "bo", "cy"] {
     sample.enrollments.insert(("pigs", id), Enrollment { is_removed: id == "cy" })
   }
 
+  sample.rounds.insert(("pigs", 1), Round { ..new_round(), is_closed: true })
+  sample.rounds.insert(("pigs", 2), new_round())
   sample
+}
+
+fn new_round() -> Round {
+  terms = Terms { prices: [0.20, 0.50, 0.10], allowance: 5, news: "" }
+  Round { terms, deadline: Moment.epoch() + 1h, benchmark: [57, 18, 25] }
 }
 
 fn class_of(senior_id: Str, code: Str = "HENS") -> Class {
@@ -23,10 +32,10 @@ table role_of(user_id: Str) -> Role {
   else            => :trainee
 }
 
-fn is_allowed(user_id: Str, make_edit: fn(edit State)) -> Bool {
+fn is_allowed(user_id: Str, after_wait: Duration = 0s, make_edit: fn(edit State)) -> Bool {
   before = sample_state()
   var after = copy before
-  var tx = saved_state.fake_tx(user_id, Moment.epoch(), role_of(user_id).rank())
+  var tx = saved_state.fake_tx(user_id, Moment.epoch() + after_wait, role_of(user_id).rank())
   make_edit(edit after)
   saved_state.run_rules(before, after, edit tx)
   tx.broken_rule is none
@@ -42,8 +51,8 @@ test "only whoever runs a class can start or change it" {
   expect not is_allowed("ann", db => db.classes.put("hens", class_of("ann")))
   expect not is_allowed("tess", db => db.classes.put("hens", class_of("sam")))
   expect not is_allowed("tess", db => db.classes.put("pigs", class_of("tess")))
-  expect not is_allowed("tess", db => db.classes.remove("pigs"))
-  expect is_allowed(each("sam", "admin"), db => db.classes.remove("pigs"))
+  expect not is_allowed("tess", db => db.classes.remove("cows"))
+  expect is_allowed(each("sam", "admin"), db => db.classes.remove("cows"))
 }
 
 test "trainees only join, and whoever runs the class does the rest" {
@@ -52,4 +61,37 @@ test "trainees only join, and whoever runs the class does the rest" {
   expect not is_allowed(each("cy", "tess"), db => db.enrollments.put(("pigs", "cy"), Enrollment {}))
   expect not is_allowed("cy", db => db.enrollments.remove(("pigs", "cy")))
   expect is_allowed("sam", db => db.enrollments.put(("pigs", "cy"), Enrollment {}))
+}
+
+fn edit_round(edit db: State, number: Int, change: fn(edit Round)) {
+  expect db.rounds.update(("pigs", number), round => change(edit round))
+}
+
+test "only whoever runs a class changes a round, unless it's closing on time" {
+  closed = Round { ..new_round(), is_closed: true }
+  expect is_allowed("sam", db => db.rounds.put(("pigs", 2), closed))
+  expect not is_allowed(each("ann", "tess", ""), db => db.rounds.put(("pigs", 2), closed))
+  expect is_allowed("", after_wait: 1h, db => db.rounds.put(("pigs", 2), closed))
+  expect not is_allowed("", after_wait: 1h, db => edit_round(edit db, 2, it => it.deadline = none))
+  expect not is_allowed("ann", db => db.rounds.put(("cows", 1), new_round()))
+}
+
+test "a round opens after the one before has closed, and is never removed" {
+  expect is_allowed("sam", db => db.rounds.put(("cows", 1), new_round()))
+  expect not is_allowed("sam", db => db.rounds.put(("cows", each(0, 2)), new_round()))
+  expect not is_allowed("sam", db => db.rounds.put(("pigs", 3), new_round()))
+  expect not is_allowed("sam", db => db.rounds.remove(("pigs", 2)))
+}
+
+test "a closed round never changes" {
+  expect not is_allowed("sam", db => edit_round(edit db, 1, it => it.is_closed = false))
+  expect not is_allowed("sam", db => edit_round(edit db, 1, it => it.terms.prices[0] = 0.99))
+}
+
+test "a feed doesn't change once round 1 has opened" {
+  var stricter = class_of("sam")
+  stricter.feed.protein.min = 17.0
+  expect is_allowed("sam", db => db.classes.put("cows", stricter))
+  expect not is_allowed("sam", db => db.classes.put("pigs", stricter))
+  expect not is_allowed("sam", db => db.classes.remove("pigs"))
 }
