@@ -14,3 +14,10 @@ fieldset[name=code] { display: contents }
 :root { --font-heading: "Iowan Old Style", "Palatino Linotype", Charter, Georgia, serif }
 
 .short-form { max-width: 28rem }
+
+.with-aside { display: grid; grid-template-columns: minmax(0, 1fr) 20rem; gap: 1.25rem; align-items: start }
+input.amount { width: 4.75rem; text-align: end; font-variant-numeric: tabular-nums }
+
+@media (width <= 60rem) {
+  .with-aside { grid-template-columns: minmax(0, 1fr) }
+}

@@ -11,7 +11,14 @@ import ./state { Class, State }
 pub type Title = state.Title
 
 // What a class's card shows, and the top of each of its screens.
-pub data Overview { key id: Text, title: Text, senior: Text, feed: Feed, runs_class: Bool }
+pub data Overview {
+  key id: Text,
+  title: Text,
+  senior: Text,
+  feed: Feed,
+  runs_class: Bool,
+  has_begun: Bool,
+}
 
 fn overview_for(db: State, viewer: Viewer) -> Overview {
   Overview {
@@ -20,6 +27,7 @@ fn overview_for(db: State, viewer: Viewer) -> Overview {
     senior: account.name_of(db, viewer.class.senior_id),
     feed: viewer.class.feed,
     runs_class: viewer.runs_class,
+    has_begun: db.has_begun(viewer.class_id),
   }
 }
 

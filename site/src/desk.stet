@@ -1,0 +1,132 @@
+// Where a senior runs a class: the open round or the form for the next, beside the trainees.
+import calls
+import editing { Draft }
+import widgets/dialog
+import ../../share/feed { Feed, Price }
+import ../../src/classes { Overview }
+import ../../src/roster
+import ../../src/rounds { Plan, ShownRound, Terms }
+import ./market { prices_before, MarketTable }
+import ./plan_fields { PlanFields }
+import ./roster_panel { RosterPanel }
+import ./round_banner { RoundBanner }
+
+const usual_allowance = 10
+
+pub view Desk(overview: Overview, rounds: List<ShownRound>) {
+  live loaded_roster = Server.roster.get(overview.id)
+
+  <div class="with-aside">
+    <div class="stack">
+      if rounds.last() is some(round) and not round.is_closed {
+        <OpenRound
+          key={round.number}
+          overview={overview}
+          round={round}
+          before={prices_before(round.number, overview.feed, rounds)}
+        />
+      } else {
+        <NextRoundForm key={rounds.size} overview={overview} rounds={rounds}/>
+      }
+    </div>
+    if @loaded_roster is some(roster) { <RosterPanel class_id={overview.id} roster={roster}/> }
+  </div>
+}
+
+view NextRoundForm(overview: Overview, rounds: List<ShownRound>) {
+  live number = rounds.size + 1
+  live before = prices_before(@number, overview.feed, rounds)
+  live allowance = rounds.last()?.plan.terms.allowance else usual_allowance
+  live suggested = Plan {
+    terms: Terms { prices: @before, allowance: @allowance, news: "" },
+    deadline: none,
+  }
+
+  live decision = calls.deciding_on(overview.feed)
+
+  // allow(unchecked-edit): Opening a round adds one, and the server refuses a number that's taken.
+  var draft = Draft.of(@suggested)
+
+  <form
+    class="card"
+    edits={edit @draft}
+    key={@number}
+    on.submit={await Server.rounds.open(overview.id, @number, @decision.seen, form)}
+  >
+    <hgroup>
+      <h2>"Set up round {@number}"</h2>
+      <p>
+        if @number == 1 {
+          "Trainees compose their first batch freely. Opening this round fixes the feed."
+        } else {
+          "Trainees see nothing of this until you open the round."
+        }
+      </p>
+    </hgroup>
+    <PlanFields
+      class_id={overview.id}
+      feed={overview.feed}
+      number={@number}
+      before={@before}
+      plan={edit @draft}
+    />
+    <footer><button class="primary">"Open round {@number}"</button></footer>
+  </form>
+}
+
+view OpenRound(overview: Overview, round: ShownRound, before: List<Price>) {
+  var is_correcting = false
+
+  <RoundBanner round={round}>
+    if not @is_correcting {
+      <button on.click={@is_correcting = true}>"Edit round"</button>
+      <button class="primary" on.click={await close_after_asking(overview.id, round.number)}>
+        "Close round {round.number}"
+      </button>
+    }
+  </RoundBanner>
+  if @is_correcting {
+    <CorrectionForm
+      overview={overview}
+      round={round}
+      before={before}
+      on.close={@is_correcting = false}
+    />
+  } else {
+    <MarketTable feed={overview.feed} round={round} before={before}/>
+  }
+}
+
+fn close_after_asking(class_id: Text, number: Int) {
+  detail =
+    "Every recipe is then shown to the class. Anyone who hasn't handed in keeps their last one."
+  if await dialog.confirm("Close round {number}?", detail: detail, accept: "Close and reveal") {
+    await Server.rounds.close(class_id, number)
+  }
+}
+
+view CorrectionForm(overview: Overview, round: ShownRound, before: List<Price>, on.close) {
+  var draft = Draft.of(round.plan)
+
+  <form
+    class="card"
+    edits={edit @draft}
+    key={round.number}
+    on.submit={
+      await Server.rounds.correct(overview.id, round.number, form)
+      on.close()
+    }
+  >
+    <PlanFields
+      class_id={overview.id}
+      feed={overview.feed}
+      number={round.number}
+      before={before}
+      plan={edit @draft}
+    />
+    <footer>
+      <button type="button" on.click={on.close()}>"Cancel"</button>
+      <button class="primary">"Save round"</button>
+    </footer>
+  </form>
+}

@@ -1,0 +1,32 @@
+// What an open round asks of the class.
+import icons { Icon }
+import locale
+import widgets/relative_time { RelativeTime }
+import ../../src/rounds { ShownRound }
+
+// `children` are the buttons.
+pub view RoundBanner(round: ShownRound, children: view()) {
+  live terms = round.plan.terms
+
+  <div class="round-banner">
+    <div class="stack">
+      <h2>"Round {round.number} is open"</h2>
+      if not @terms.news.is_blank() { <p class="news">{@terms.news}</p> }
+      <p class="facts">
+        <span>
+          <Icon name={icons.arrow_left_right}/>
+          if round.number == 1 { "Compose freely" } else { "Swap up to {@terms.allowance} kg" }
+        </span>
+        <span>
+          <Icon name={icons.clock}/>
+          if round.plan.deadline is some(deadline) {
+            <span>"Closes "<RelativeTime at={deadline}/>", on {locale.date_time(deadline)}"</span>
+          } else {
+            "Open until the senior closes it"
+          }
+        </span>
+      </p>
+    </div>
+    <div class="row">children()</div>
+  </div>
+}

@@ -1,0 +1,64 @@
+// A senior runs rounds through the page.
+import test_tabs { css }
+import server/scenarios { becomes_true, wait }
+import ./main { play }
+import ./rounds { open_next, sams_class }
+
+with scenarios, test_tabs
+
+test "a senior opens round 1, closes it, and opens round 2 at new prices" {
+  play(() => {
+    (sam, id) = sams_class()
+    tab = sam.open_tab("/classes/{id}")
+    expect tab.value("Price of Soy") == "0.50"
+    expect tab.has_text(css(".preview"), "costs $22.90")
+    tab.click("Open round 1")
+    tab.click("Close round 1")
+    tab.click("Close and reveal")
+
+    tab.type("Price of Soy", "0.60")
+    tab.type("Price of Bran", "0.40")
+    tab.type("Swap allowance, kg", "7")
+    tab.type("Market news, if any", "Bran is scarce.")
+    expect tab.has_text(css(".preview"), "costs $29.20")
+    tab.click("Open round 2")
+    expect tab.is_visible("Swap up to 7 kg") and tab.is_visible("Bran is scarce.")
+    expect tab.texts(css(".market td"))
+      == ["Corn", "$0.20", "–", "76", "Soy", "$0.60", "▲ 20%", "22", "Bran", "$0.40", "▲ 300%", "2"]
+    expect tab.attribute(css(".mix-bar"), "aria-label") == "Corn 76 kg, Soy 22 kg, Bran 2 kg"
+  })
+}
+
+test "a senior corrects a price and sets a deadline, at which the round closes" {
+  play(() => {
+    (sam, id) = sams_class()
+    open_next(sam, id)
+    tab = sam.open_tab("/classes/{id}")
+    tab.click("Edit round")
+    tab.type("Price of Corn", "0.15")
+    tab.type("Deadline, if any", "2027-02-27T12:00")
+    tab.click("Save round")
+    expect tab.is_visible("That time has already passed.")
+
+    tab.type("Deadline, if any", "2027-03-01T10:00")
+    tab.click("Save round")
+    expect tab.texts(css(".market td"))[1] == "$0.15"
+    wait(1h)
+    expect becomes_true(15s, () => tab.is_visible("Set up round 2"))
+  })
+}
+
+test "moving the market at random keeps each price within a fifth of the last" {
+  play(() => {
+    (sam, id) = sams_class()
+    tab = sam.open_tab("/classes/{id}")
+    var seen = Set<Text>()
+    for _ in 0..10 {
+      tab.click("Move the market at random")
+      seen.add(tab.value("Price of Soy"))
+    }
+
+    expect seen.size > 1
+    for price in seen { expect "0.40" <= price <= "0.60" }
+  })
+}
