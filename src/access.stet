@@ -2,9 +2,10 @@
 // test the user themselves.
 import calls
 import server/backend { Tx, User }
+import server/private_rows
 import ../share/mix { Mix }
 import ./class_code
-import ./state { Class, Round, State }
+import ./state { Class, Recipe, Round, State }
 
 // A stranger gets the same answer whether or not the class exists.
 const no_such_class = "There's no such class, or you aren't in it."
@@ -19,24 +20,24 @@ pub check Viewer {
 }
 
 pub fn viewer(db: State, user: User, class_id: Str) -> Viewer {
-  find_viewer(db, user, class_id) else fail calls.not_found(no_such_class)
+  find_viewer(db, user.id, user.role, class_id) else fail calls.not_found(no_such_class)
 }
 
 // The classes that the user may open, with the newest first.
 pub fn classes_of(db: State, user: User) -> List<Viewer> {
-  db.classes.all().reversed().keys().filter_map(id => find_viewer(db, user, id))
+  db.classes.all().reversed().keys().filter_map(id => find_viewer(db, user.id, user.role, id))
 }
 
-fn find_viewer(db: State, user: User, class_id: Str) -> Viewer? {
+fn find_viewer(db: State, user_id: Str, rank: Int, class_id: Str) -> Viewer? {
   class = try db.classes.get(class_id)
-  runs_class = class.is_run_by(user.id, user.role)
-  if not runs_class and not db.is_trainee(class_id, user.id) { return none }
-  Viewer { user_id: user.id, class_id, class, runs_class }
+  runs_class = class.is_run_by(user_id, rank)
+  if not runs_class and not db.is_trainee(class_id, user_id) { return none }
+  Viewer { user_id, class_id, class, runs_class }
 }
 
 pub fn Viewer.check_runs_class(self) {
   if not @runs_class {
-    fail calls.forbidden("Only the senior who runs this class can see that.")
+    fail calls.forbidden("Only the senior who runs this class can do that.")
   }
 }
 
@@ -47,16 +48,19 @@ pub fn Viewer.benchmark_of(self, round: Round) -> Mix? {
 
 // Returns a class that's about to be changed, if the caller runs it.
 pub fn class_to_run(db: State, tx: Tx, class_id: Str) -> Class {
-  class = db.classes.get(class_id) else fail calls.not_found(no_such_class)
-  if not class.is_run_by(tx.user_id, tx.role) {
-    if db.is_trainee(class_id, tx.user_id) {
-      fail calls.forbidden("Only the senior who runs this class can do that.")
-    }
+  caller = find_viewer(db, tx.user_id, tx.role, class_id) else fail calls.not_found(no_such_class)
+  caller.check_runs_class()
+  caller.class
+}
 
-    fail calls.not_found(no_such_class)
+// Returns the caller, if they may hand in recipes in this class.
+pub fn trainee(db: State, tx: Tx, class_id: Str) -> Viewer {
+  caller = find_viewer(db, tx.user_id, tx.role, class_id) else fail calls.not_found(no_such_class)
+  if caller.runs_class {
+    fail calls.forbidden("Only this class's trainees hand in recipes.")
   }
 
-  class
+  caller
 }
 
 // Returns the id of the class that has this code, if the caller may join it.
@@ -73,4 +77,23 @@ pub fn class_to_join(db: State, tx: Tx, code: Str) -> Text {
   }
 
   id
+}
+
+// Returns what a trainee handed in for a round, if the viewer may see it. Every recipe that leaves
+// the server is read here.
+pub fn recipe(db: State, viewer: Viewer, number: Int, trainee_id: Str) -> Recipe? {
+  claim if result is not none {
+    db.recipes.row((viewer.class_id, number, trainee_id))?.owner == viewer.user_id
+      or db.rounds.row((viewer.class_id, number))?.is_closed == true
+  }
+
+  stored = try db.recipes.get((viewer.class_id, number, trainee_id))
+  is_revealed = db.rounds.get((viewer.class_id, number))?.is_closed == true
+  stored.read(private_rows.read_as(if is_revealed { stored.owner } else { viewer.user_id }))
+}
+
+// The mix that the viewer began a round with, if they had one.
+pub fn last_mix(db: State, viewer: Viewer, number: Int) -> Mix? {
+  earlier = try db.last_handed_in(viewer.class_id, number, viewer.user_id)
+  recipe(db, viewer, earlier, viewer.user_id)?.mix
 }

@@ -6,8 +6,9 @@ import ./account { joined, signed_in }
 import ./classes { started_class }
 import ./main { play }
 import ./people { invited }
+import ./recipes { handing_in, next_round, submit }
 import ./roster { enrolled, trainee_id }
-import ./rounds { open_next, plan_for, prices_in }
+import ./rounds { open_next, plan_for, prices_in, sams_class }
 import ./state { Remark, Title }
 
 // This fails if a user can see or change what's another's, or use what's only for staff. It finds
@@ -38,8 +39,31 @@ test "only staff can tell what a member's email address is" with scenarios {
 
     id = started_class(admin)
     _ = bo.send(Server.roster.join(admin.send(Server.roster.get(id)).code))
-    open_next(admin, id)
+    run_rounds(admin, bo, id, "bo")
   })
+}
+
+test "nobody else can tell what's in a recipe while its round is open" with scenarios {
+  set_time_limit(5m)
+  two_worlds.run(
+    play,
+    worlds => {
+      (sam, id) = sams_class()
+      (ann, bo) = (enrolled(sam, id, "ann"), enrolled(sam, id, "bo"))
+      run_rounds(sam, ann, id, "ann")
+      (one, other) =
+        (handing_in(ann, id, [65, 25, 10], note: "Less bran"), handing_in(ann, id, [60, 23, 17]))
+      _ = worlds.secretly_either(
+        owner: ann,
+        outsiders: [bo, sam, signed_in("admin")],
+        () => ann.post_call(one),
+        () => ann.post_call(other),
+      )
+
+      submit(bo, id, [65, 25, 10])
+    },
+    except: ["POST /_calls/rounds/close"],
+  )
 }
 
 // List what a lower role may use after `except`, so that a route that's added later is refused too.
@@ -61,7 +85,7 @@ fn set_up_users(name: Str) -> Customer {
   id = started_class(senior, Title.of("Class of {name}") else panic("that's short enough"))
   (trainee, leaver) = (enrolled(senior, id, name), enrolled(senior, id, "left-{name}"))
 
-  run_rounds(senior, id, name)
+  run_rounds(senior, trainee, id, name)
 
   // Removal from one class leaves a trainee's others, so roster.tests covers that.
   disabling = Server.people.set_disabled(trainee_id(senior, id, "left-{name}"), true)
@@ -77,11 +101,14 @@ fn set_up_users(name: Str) -> Customer {
   }
 }
 
-// The test can't make up these calls, so it copies them.
-fn run_rounds(senior: TestClient, id: Str, name: Str) {
-  var plan = plan_for(1)
-  plan.terms.news = Remark.of("News for {name}") else panic("that's short enough")
+// The tests can't make up these calls, so they copy them. Round 2 is left open.
+fn run_rounds(senior: TestClient, trainee: TestClient, id: Str, name: Str) {
+  remark = Remark.of("Written for {name}") else panic("that's short enough")
+  var plan = plan_for(1, deadline: Clock.now() + 720h)
+  plan.terms.news = remark
   _ = senior.send(Server.rounds.preview(id, prices_in(1)))
   open_next(senior, id)
   _ = senior.send(Server.rounds.correct(id, 1, Edit.of(plan_for(1), plan)))
+  submit(trainee, id, [60, 25, 15], note: remark)
+  next_round(senior, id)
 }

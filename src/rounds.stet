@@ -73,6 +73,10 @@ export mutation correct(
   plan = change.over(plan_of(round))
   check_deadline(plan.deadline, tx.now)
   if plan.terms != round.terms {
+    if db.has_recipes_for(id, number) {
+      fail calls.invalid("A recipe has been handed in, so only the deadline can change now.")
+    }
+
     round.benchmark = benchmark_for(db, id, class.feed, plan.terms.prices)
     round.terms = plan.terms
   }

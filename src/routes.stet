@@ -5,6 +5,7 @@ import ./account
 import ./account_mail
 import ./classes
 import ./people
+import ./recipes
 import ./reset
 import ./roster
 import ./rounds
@@ -22,6 +23,7 @@ pub fn add(edit router: backend.Router) {
   account.add_routes(edit router)
   classes.add_routes(edit router)
   people.add_routes(edit router)
+  recipes.add_routes(edit router)
   reset.add_routes(edit router)
   roster.add_routes(edit router)
   rounds.add_routes(edit router)

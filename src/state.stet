@@ -1,6 +1,7 @@
 // What the server saves. rules.stet has the rules that every change follows. Rows are held in
 // memory, and each change is synced to a log on disk before the reply is sent.
 import server/members
+import server/private_rows { Private }
 import server/saved_state
 import server/store
 import ../share/feed { Feed, Kilograms, Price }
@@ -44,6 +45,9 @@ pub RoundIndexes is store.Indexes<(Text, Int), Round> {
   }
 }
 
+// `note` is the trainee's reasoning, which the class reads once the round has closed.
+pub data Recipe { mix: Mix, note: Remark }
+
 pub type State {
   // By user id. Show these to others, and not email addresses.
   pub names: store.Table<Text, UserName> = store.Table(),
@@ -52,6 +56,9 @@ pub type State {
 
   // By class and number. A class's rounds are numbered from 1, with no gaps.
   pub rounds: store.Table<(Text, Int), Round, store.InMemory, RoundIndexes> = store.Table(),
+
+  // By class, round and trainee. A trainee who keeps their last recipe has no row for that round.
+  pub recipes: store.Table<(Text, Int, Text), Private<Recipe>> = store.Table(),
 }
 
 pub State is store.Tables
@@ -78,10 +85,11 @@ pub State is saved_state.Stored {
   // nothing is saved.
   fn rules(before: State, after: State, edit tx: saved_state.Tx) {
     // A new table won't compile until it's listed here, so that it isn't left with no rules.
-    State { names: _, classes: _, enrollments: _, rounds: _ } = after
+    State { names: _, classes: _, enrollments: _, rounds: _, recipes: _ } = after
 
     rules.about_people(before, after, edit tx)
     rules.about_rounds(before, after, edit tx)
+    rules.about_recipes(before, after, edit tx)
   }
 }
 
@@ -110,4 +118,25 @@ pub fn State.has_begun(self, class_id: Str) -> Bool { @rounds.has((class_id, 1))
 // Whether the round before this one is out of the way.
 pub fn State.is_ready_for(self, class_id: Str, number: Int) -> Bool {
   number == 1 or (number > 1 and @rounds.get((class_id, number - 1))?.is_closed == true)
+}
+
+pub fn State.has_recipes_for(self, class_id: Str, number: Int) -> Bool {
+  @recipes.count_under((class_id, number)) > 0
+}
+
+// Returns the latest round before `number` that the trainee handed in a recipe for.
+pub fn State.last_handed_in(self, class_id: Str, number: Int, trainee_id: Str) -> Int? {
+  claim if result is some(found) {
+    1 <= found < number and @recipes.has((class_id, found, trainee_id))
+  }
+
+  claim every later in 1..number {
+    later <= (result else 0) or not @recipes.has((class_id, later, trainee_id))
+  }
+
+  for earlier in reverse 1..number {
+    if @recipes.has((class_id, earlier, trainee_id)) { return earlier }
+  }
+
+  none
 }

@@ -14,7 +14,12 @@ fn sample_state() -> State {
 
   sample.rounds.insert(("pigs", 1), Round { ..new_round(), is_closed: true })
   sample.rounds.insert(("pigs", 2), new_round())
+  put_recipe(edit sample, 1, "ann", [60, 25, 15])
   sample
+}
+
+fn put_recipe(edit db: State, number: Int, trainee_id: Str, mix: Mix) {
+  db.recipes.put(("pigs", number, trainee_id), Private(trainee_id, Recipe { mix, note: "" }))
 }
 
 fn new_round() -> Round {
@@ -33,7 +38,15 @@ table role_of(user_id: Str) -> Role {
 }
 
 fn is_allowed(user_id: Str, after_wait: Duration = 0s, make_edit: fn(edit State)) -> Bool {
-  before = sample_state()
+  is_allowed_from(sample_state(), user_id, after_wait, db => make_edit(edit db))
+}
+
+fn is_allowed_from(
+  before: State,
+  user_id: Str,
+  after_wait: Duration,
+  make_edit: fn(edit State),
+) -> Bool {
   var after = copy before
   var tx = saved_state.fake_tx(user_id, Moment.epoch() + after_wait, role_of(user_id).rank())
   make_edit(edit after)
@@ -94,4 +107,38 @@ test "a feed doesn't change once round 1 has opened" {
   expect is_allowed("sam", db => db.classes.put("cows", stricter))
   expect not is_allowed("sam", db => db.classes.put("pigs", stricter))
   expect not is_allowed("sam", db => db.classes.remove("pigs"))
+}
+
+test "a round's terms don't change once a recipe is in" {
+  expect is_allowed("sam", db => edit_round(edit db, 2, it => it.terms.allowance = 1))
+  var begun = sample_state()
+  put_recipe(edit begun, 2, "ann", [55, 25, 20])
+  expect not is_allowed_from(
+    begun,
+    "sam",
+    0s,
+    db => edit_round(edit db, 2, it => it.terms.allowance = 1),
+  )
+  expect is_allowed_from(begun, "sam", 0s, db => edit_round(edit db, 2, it => it.deadline = none))
+}
+
+test "a trainee of the class hands in their own recipe, and none is removed" {
+  expect is_allowed("bo", db => put_recipe(edit db, 2, "bo", [60, 25, 15]))
+  expect not is_allowed(each("ann", "sam"), db => put_recipe(edit db, 2, "bo", [60, 25, 15]))
+  outsider = each("cy", "di", "sam")
+  expect not is_allowed(outsider, db => put_recipe(edit db, 2, outsider, [60, 25, 15]))
+  expect not is_allowed("ann", db => db.recipes.remove(("pigs", 1, "ann")))
+}
+
+test "a recipe only changes while its round is open" {
+  expect not is_allowed("ann", db => put_recipe(edit db, each(1, 3), "ann", [59, 25, 16]))
+  expect is_allowed("ann", after_wait: 1h - 1ms, db => put_recipe(edit db, 2, "ann", [59, 25, 16]))
+  expect not is_allowed("ann", after_wait: 1h, db => put_recipe(edit db, 2, "ann", [59, 25, 16]))
+}
+
+test "a recipe weighs 100 kg, meets every limit and is within the allowance" {
+  expect is_allowed("ann", db => put_recipe(edit db, 2, "ann", [55, 25, 20]))
+  expect not is_allowed("ann", db => put_recipe(edit db, 2, "ann", [54, 25, 21]))
+  expect not is_allowed("bo", db => put_recipe(edit db, 2, "bo", [60, 25, 14]))
+  expect not is_allowed("bo", db => put_recipe(edit db, 2, "bo", [66, 19, 15]))
 }
