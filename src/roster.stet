@@ -5,18 +5,21 @@ import ./access
 import ./account
 import ./state { Enrollment, State }
 
-pub data Trainee { key id: Text, name: Text, is_removed: Bool }
+// `has_handed_in` is about the latest round.
+pub data Trainee { key id: Text, name: Text, is_removed: Bool, has_handed_in: Bool }
 pub data Roster { code: Text, trainees: List<Trainee> }
 
 export query get(user: User, db: State, id: Text) -> Roster {
   viewer = access.viewer(db, user, id)
   viewer.check_runs_class()
+  latest = db.round_count(id)
   trainees = db.enrollments.all().under(id).map(row => {
     (_, trainee_id) = row.key()
     Trainee {
       id: trainee_id,
       name: account.name_of(db, trainee_id),
       is_removed: row.value().is_removed,
+      has_handed_in: db.recipes.has((id, latest, trainee_id)),
     }
   })
 

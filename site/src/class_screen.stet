@@ -1,14 +1,35 @@
 // A class's first screen, which has whatever there is to do now.
 import ../../src/classes
+import ../../src/recipes
 import ../../src/rounds
 import ./class_header { ClassHeader }
 import ./desk { Desk }
 import ./layout { Shell }
+import ./market { prices_before }
+import ./round_banner { RoundBanner }
+import ./workbench { Workbench }
 
 view ClassScreen(id: Text) at "/classes/{id}" in Shell {
   live overview = await Server.classes.overview(id)
   live all_rounds = await Server.rounds.list(id)
+  live open_bench = await Server.recipes.bench(id)
 
   <ClassHeader overview={@overview} section={:round}/>
-  if @overview.runs_class { <Desk overview={@overview} rounds={@all_rounds}/> }
+  if @overview.runs_class {
+    <Desk overview={@overview} rounds={@all_rounds}/>
+  } else if @open_bench is some(bench) and @all_rounds.get(bench.number - 1) is some(round) {
+    <RoundBanner round={round} is_free={bench.last is none}/>
+    <Workbench
+      key={bench.number}
+      class_id={id}
+      feed={@overview.feed}
+      terms={round.plan.terms}
+      before={prices_before(bench.number, @overview.feed, @all_rounds)}
+      bench={bench}
+    />
+  } else {
+    <p class="empty">
+      "{@overview.senior} hasn't opened round {@all_rounds.size + 1} yet. It will appear here."
+    </p>
+  }
 }

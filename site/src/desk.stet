@@ -29,7 +29,13 @@ pub view Desk(overview: Overview, rounds: List<ShownRound>) {
         <NextRoundForm key={rounds.size} overview={overview} rounds={rounds}/>
       }
     </div>
-    if @loaded_roster is some(roster) { <RosterPanel class_id={overview.id} roster={roster}/> }
+    if @loaded_roster is some(roster) {
+      <RosterPanel
+        class_id={overview.id}
+        roster={roster}
+        is_round_open={rounds.last()?.is_closed == false}
+      />
+    }
   </div>
 }
 
@@ -77,7 +83,7 @@ view NextRoundForm(overview: Overview, rounds: List<ShownRound>) {
 view OpenRound(overview: Overview, round: ShownRound, before: List<Price>) {
   var is_correcting = false
 
-  <RoundBanner round={round}>
+  <RoundBanner round={round} is_free={round.number == 1}>
     if not @is_correcting {
       <button on.click={@is_correcting = true}>"Edit round"</button>
       <button class="primary" on.click={await close_after_asking(overview.id, round.number)}>

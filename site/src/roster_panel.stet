@@ -5,11 +5,19 @@ import locale
 import widgets/toasts
 import ../../src/roster { Roster, Trainee }
 
-pub view RosterPanel(class_id: Text, roster: Roster) {
+pub view RosterPanel(class_id: Text, roster: Roster, is_round_open: Bool) {
   live trainees = by_name(roster.trainees)
+  live active = roster.trainees.filter(trainee => not trainee.is_removed)
 
   <aside class="card stack">
-    <h2>"Trainees"</h2>
+    <div class="row">
+      <h2>"Trainees"</h2>
+      if is_round_open and not @active.is_empty() {
+        <span class="badge end">
+          "{@active.count(it => it.has_handed_in)} of {@active.size} handed in"
+        </span>
+      }
+    </div>
     <div class="invitation">
       <div>
         <small class="muted">"They join with this code"</small>
@@ -25,7 +33,9 @@ pub view RosterPanel(class_id: Text, roster: Roster) {
     </div>
     if @trainees.is_empty() { <p class="muted">"Nobody has joined yet."</p> }
     <ul class="list">
-      for trainee in @trainees { <TraineeRow class_id={class_id} trainee={trainee}/> }
+      for trainee in @trainees {
+        <TraineeRow class_id={class_id} trainee={trainee} is_round_open={is_round_open}/>
+      }
     </ul>
   </aside>
 }
@@ -36,14 +46,22 @@ fn by_name(trainees: List<Trainee>) -> List<Trainee> {
   sorted.sorted_by(trainee => trainee.is_removed)
 }
 
-view TraineeRow(class_id: Text, trainee: Trainee) {
+view TraineeRow(class_id: Text, trainee: Trainee, is_round_open: Bool) {
   live verb = if trainee.is_removed { "Restore" } else { "Remove" }
 
   <li>
     <Avatar name={trainee.name}/>
     <div class="trainee">
       {trainee.name}
-      if trainee.is_removed { <small>"Removed"</small> }
+      if trainee.is_removed {
+        <small>"Removed"</small>
+      } else if is_round_open {
+        <small>
+          <span class="status" class.success={trainee.has_handed_in}>
+            if trainee.has_handed_in { "Handed in" } else { "Not handed in" }
+          </span>
+        </small>
+      }
     </div>
     <button
       class="ghost small"

@@ -4,8 +4,8 @@ import locale
 import widgets/relative_time { RelativeTime }
 import ../../src/rounds { ShownRound }
 
-// `children` are the buttons.
-pub view RoundBanner(round: ShownRound, children: view()) {
+// `is_free` is for a first recipe, which has no allowance. `children` are the buttons.
+pub view RoundBanner(round: ShownRound, is_free: Bool, children: view()) {
   live terms = round.plan.terms
 
   <div class="round-banner">
@@ -15,7 +15,11 @@ pub view RoundBanner(round: ShownRound, children: view()) {
       <p class="facts">
         <span>
           <Icon name={icons.arrow_left_right}/>
-          if round.number == 1 { "Compose freely" } else { "Swap up to {@terms.allowance} kg" }
+          if is_free {
+            "A first recipe has no swap limit"
+          } else {
+            "Swap up to {@terms.allowance} kg"
+          }
         </span>
         <span>
           <Icon name={icons.clock}/>

@@ -1,0 +1,3 @@
+@media (width > 60rem) {
+  aside { position: sticky; top: 4.5rem }
+}

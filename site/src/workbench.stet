@@ -1,0 +1,69 @@
+// Where a trainee composes or reworks a batch while a round is open.
+import calls
+import editing { Draft }
+import icons { Icon }
+import ../../share/feed { Feed, Price }
+import ../../share/mix { fault_in, Mix }
+import ../../share/wording { explain }
+import ../../src/recipes { Bench, Recipe }
+import ../../src/rounds { Terms }
+import ./gauges { Gauges }
+import ./mix_table { MixTable }
+
+// `before` has the last round's prices.
+pub view Workbench(class_id: Text, feed: Feed, terms: Terms, before: List<Price>, bench: Bench) {
+  var draft = Draft.of(bench.recipe)
+  live decision = calls.deciding_on(terms)
+
+  // The gauges count a field that's blank or half typed as nothing.
+  live mix: Mix = @draft.mix.map(amount => amount.value() else 0)
+  live is_changed = @draft.value() != bench.recipe
+
+  <form
+    class="with-aside workbench"
+    edits={edit @draft}
+    key={bench.number}
+    on.submit={await Server.recipes.hand_in(class_id, bench.number, @decision.seen, form)}
+  >
+    <div class="stack">
+      <MixTable
+        feed={feed}
+        prices={terms.prices}
+        before={if bench.number > 1 { before } else { terms.prices }}
+        last={bench.last}
+        recipe={edit @draft}
+      />
+      <label>
+        "Your reasoning, which the class reads once the round closes"
+        <textarea placeholder="Optional" value={edit @draft.note}></textarea>
+      </label>
+    </div>
+    <aside class="card stack">
+      <Gauges feed={feed} terms={terms} mix={@mix} last={bench.last}/>
+      if fault_in(feed, @mix, bench.last, terms.allowance) is some(fault) {
+        <p class="verdict alert warning" role="status">
+          {explain(fault, feed, @mix, terms.allowance)}
+        </p>
+      } else if @is_changed {
+        <p class="verdict alert" role="status">
+          "This meets every limit, but isn't handed in yet."
+        </p>
+      } else if bench.is_handed_in {
+        <p class="verdict alert success" role="status">
+          "Handed in. Only you can see it, and you can change it until the round closes."
+        </p>
+      } else {
+        <p class="verdict alert" role="status">
+          "If you hand in nothing, you keep this recipe at the new prices."
+        </p>
+      }
+      <button class="primary">"Hand in recipe"</button>
+      if bench.last is some(last) and last != @mix {
+        <button type="button" class="ghost" on.click={@draft.mix.set(last)}>
+          <Icon name={icons.undo_2}/>
+          "Back to last round's recipe"
+        </button>
+      }
+    </aside>
+  </form>
+}
