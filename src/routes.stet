@@ -7,6 +7,7 @@ import ./classes
 import ./people
 import ./recipes
 import ./reset
+import ./results
 import ./roster
 import ./rounds
 import ./state { database }
@@ -25,6 +26,7 @@ pub fn add(edit router: backend.Router) {
   people.add_routes(edit router)
   recipes.add_routes(edit router)
   reset.add_routes(edit router)
+  results.add_routes(edit router)
   roster.add_routes(edit router)
   rounds.add_routes(edit router)
   backend.add_sign_out(edit router, database)

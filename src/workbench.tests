@@ -54,6 +54,10 @@ test "a new round starts from the last recipe at the new prices, and counts the 
     expect tab.texts(css(".moved")) == ["+6", "−2", "−4"]
     expect tab.is_visible("$1.60 less than keeping your last recipe")
     expect verdict(tab) == "That swaps 6 kg, and this round allows 5 kg."
+
+    tab.resize(390, 800)
+    expect tab.texts(css(".summary dd")) == ["100 kg", "17.094%", "3.8%", "6 kg", "$31.40"]
+    expect tab.texts(css(".summary .danger")) == ["6 kg"]
     tab.click("Back to last round's recipe")
     expect tab.value("Kilograms of Corn") == "60"
   })
@@ -63,7 +67,7 @@ test "sorting the ingredients keeps each amount with its own" {
   play(() => {
     (_, ann, id) = class_in_round_1()
     tab = ann.open_tab("/classes/{id}")
-    tab.click("$/kg")
+    tab.click("Price, $/kg")
     expect tab.texts(css(".ingredient-name")) == ["Bran", "Corn", "Soy"]
     compose(tab, 60, 25, 15)
     tab.click("Hand in recipe")

@@ -13,3 +13,24 @@
 .track > .needle { inset-block: -0.25rem; width: 0.25rem; margin-left: -0.125rem; background: var(--foreground) }
 .used { background: var(--success-mark) }
 .used.over { background: var(--destructive) }
+.reading small { line-height: inherit }
+
+.summary {
+  position: sticky;
+  z-index: 3;
+  top: 0;
+  display: flex;
+  justify-content: space-between;
+  margin: 0;
+  padding: 0.5rem 0.75rem;
+  border: 1px solid var(--border);
+  border-radius: var(--radius);
+  background: var(--card);
+}
+
+.summary dt { color: var(--muted-foreground); font-size: 0.75rem }
+.summary dd { margin: 0; font-weight: 600; font-variant-numeric: tabular-nums }
+
+@media (width > 60rem) {
+  .summary { display: none }
+}

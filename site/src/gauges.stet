@@ -38,6 +38,27 @@ pub view Gauges(feed: Feed, terms: Terms, mix: Mix, last: Mix?) {
   }
 }
 
+// The same readings in one line, which stays in sight where the gauges don't fit beside the table.
+pub view GaugeSummary(feed: Feed, terms: Terms, mix: Mix, last: Mix?) {
+  <dl class="summary" aria-hidden="true">
+    <div>
+      <dt>"Weight"</dt><dd class.danger={total_kg(mix) != batch_kg}>"{total_kg(mix)} kg"</dd>
+    </div>
+    for nutrient in Nutrient.all {
+      grams = grams_of(nutrient, feed, mix)
+      <div>
+        <dt>{nutrient.label}</dt>
+        <dd class.danger={not feed.limit_on(nutrient).allows(grams)}>{percent_of_batch(grams)}</dd>
+      </div>
+    }
+    if last is some(kept) {
+      swapped = swapped_kg(kept, mix)
+      <div><dt>"Swapped"</dt><dd class.danger={swapped > terms.allowance}>"{swapped} kg"</dd></div>
+    }
+    <div><dt>"Cost"</dt><dd>{dollars(cost_of(mix, terms.prices))}</dd></div>
+  </dl>
+}
+
 view NutrientGauge(nutrient: Nutrient, feed: Feed, mix: Mix) {
   live limit = feed.limit_on(nutrient)
   live grams = grams_of(nutrient, feed, mix)

@@ -16,12 +16,15 @@ data MarketRow { position: Int, name: Text, price: Price, benchmark_kg: Int? }
 MarketRow is fields.Fields
 
 pub view MarketTable(feed: Feed, round: ShownRound, before: List<Price>) {
+  // A senior's screen is often on the classroom's wall, so the answer starts out hidden.
+  var is_peeking = false
+  live benchmark = if round.is_closed or @is_peeking { round.benchmark } else { none }
   live prices = round.plan.terms.prices
   live rows = List.filled_by(@prices.size, i => MarketRow {
     position: i,
     name: feed.ingredients[i].name,
     price: @prices[i],
-    benchmark_kg: round.benchmark.map(batch => Int(batch[i])),
+    benchmark_kg: @benchmark.map(batch => Int(batch[i])),
   })
 
   live columns = [
@@ -34,23 +37,28 @@ pub view MarketTable(feed: Feed, round: ShownRound, before: List<Price>) {
       numeric: true,
       has_data: false,
     ),
-    data_table.column("benchmark_kg", "Benchmark kg"),
+    data_table.column("benchmark_kg", "Benchmark kg", hidden: @benchmark is none),
   ]
   live table = data_table.table(@rows, row => "{row.position}", @columns)
 
   <div class="card stack market">
-    <hgroup>
-      <h2>"Prices and benchmark"</h2>
-      if round.benchmark is some(batch) {
-        <p>
-          "The cheapest batch that the app found, with no limit on swaps, costs "
-          <strong>{dollars(cost_of(batch, @prices))}</strong>
-          if round.is_closed { "." } else { ". Trainees see it when the round closes." }
-        </p>
+    <div class="row">
+      <h2>"Prices"</h2>
+      if not round.is_closed {
+        <label class="end">
+          <input type="checkbox" role="switch" checked={edit @is_peeking}/>"Show the benchmark"
+        </label>
       }
-    </hgroup>
-    if round.benchmark is some(batch) { <MixBar feed={feed} mix={batch}/> }
-    <data_table.Table table={@table} label="Prices" cards={false} class="compact">
+    </div>
+    if @benchmark is some(batch) {
+      <p class="muted">
+        "The benchmark is the cheapest batch that the app found, with no limit on swaps. It costs "
+        <strong>{dollars(cost_of(batch, @prices))}</strong>
+        "."
+      </p>
+      <MixBar feed={feed} mix={batch}/>
+    }
+    <data_table.Table table={@table} label="Prices" cards={false}>
       view cell(row, field) {
         match field {
           "name" => <IngredientName name={row.name} position={row.position}/>

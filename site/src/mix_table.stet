@@ -27,21 +27,22 @@ pub view MixTable(
 
   live columns = [
     data_table.column("ingredient.name", "Ingredient"),
-    data_table.column("ingredient.protein", "Protein %", cell_class: "wide-only"),
-    data_table.column("ingredient.fiber", "Fiber %", cell_class: "wide-only"),
-    data_table.column("price", "$/kg"),
+    data_table.column("ingredient.protein", "Protein %"),
+    data_table.column("ingredient.fiber", "Fiber %"),
+    data_table.column("ingredient.max_kg", "Most kg"),
+    data_table.column("price", "Price, $/kg"),
     data_table.column("amount", "Kilograms", numeric: true, has_data: false),
   ]
   live table = data_table.table(@rows, row => "{row.position}", @columns)
 
-  <data_table.Table table={@table} label="Your batch" cards={false} class="compact mix-table">
+  <data_table.Table table={@table} label="Your batch" cards={false} class="mix-table">
     view cell(row, field) {
       match field {
         "ingredient.name" => <IngredientCell row={row}/>
         "price" => {
           <span class="price">{dollars(row.price)}</span>
-          if before[row.position] != row.price {
-            <small class="under"><PriceChange from={before[row.position]} to={row.price}/></small>
+          if before != prices {
+            <span class="movement"><PriceChange from={before[row.position]} to={row.price}/></span>
           }
         }
         // allow(old-index): The ingredients never move once a round has opened.
@@ -60,12 +61,10 @@ view IngredientCell(row: MixRow) {
   live ingredient = row.ingredient
 
   <IngredientName name={@ingredient.name} position={row.position}/>
-  <small class="under indented muted narrow-only">
-    "P {@ingredient.protein}% · F {@ingredient.fiber}%"
+  <small class="under muted particulars">
+    "Protein {@ingredient.protein}%, fiber {@ingredient.fiber}%"
+    if @ingredient.max_kg < batch_kg { ", up to {@ingredient.max_kg} kg" }
   </small>
-  if @ingredient.max_kg < batch_kg {
-    <small class="under indented muted">"Up to {@ingredient.max_kg} kg"</small>
-  }
 }
 
 view Stepper(ingredient: Ingredient, last_kg: Kilograms?, edit amount: Draft<Kilograms>) {

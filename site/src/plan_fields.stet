@@ -40,7 +40,7 @@ pub view PlanFields(
   ]
   live table = data_table.table(@rows, row => "{row.position}", @columns)
 
-  <data_table.Table table={@table} label="Prices" cards={false} class="compact">
+  <data_table.Table table={@table} label="Prices" cards={false}>
     view cell(row, field) {
       // The draft follows a change to the feed a moment after the rows do.
       if row.position >= @plan.terms.prices.size { return }

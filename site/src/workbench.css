@@ -1,3 +1,6 @@
+.workbench { max-width: none }
+aside > button { width: 100% }
+
 @media (width > 60rem) {
   aside { position: sticky; top: 4.5rem }
 }

@@ -7,7 +7,7 @@ import ../../share/mix { fault_in, Mix }
 import ../../share/wording { explain }
 import ../../src/recipes { Bench, Recipe }
 import ../../src/rounds { Terms }
-import ./gauges { Gauges }
+import ./gauges { Gauges, GaugeSummary }
 import ./mix_table { MixTable }
 
 // `before` has the last round's prices.
@@ -26,6 +26,7 @@ pub view Workbench(class_id: Text, feed: Feed, terms: Terms, before: List<Price>
     on.submit={await Server.recipes.hand_in(class_id, bench.number, @decision.seen, form)}
   >
     <div class="stack">
+      <GaugeSummary feed={feed} terms={terms} mix={@mix} last={bench.last}/>
       <MixTable
         feed={feed}
         prices={terms.prices}

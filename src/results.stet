@@ -1,0 +1,76 @@
+// What the class sees of the rounds that have closed. It's worked out afresh from the recipes and
+// the prices, so there are no saved totals to go wrong.
+import server/backend { User }
+import ../share/feed { Money }
+import ../share/mix { cost_of }
+import ./access { Viewer }
+import ./account
+import ./ledger { rank_among, settle, Account }
+import ./state { State }
+
+// How a trainee did in one round, and where that left them.
+pub data Score { cost: Money, running_cost: Money, rank: Int }
+
+// `scores` has one for each closed round.
+pub data Standing { key id: Text, name: Text, is_me: Bool, scores: List<Score> }
+
+// `benchmark` has the running cost of making each closed round's benchmark batch.
+pub data Standings { trainees: List<Standing>, benchmark: List<Money> }
+
+// The best trainee is first.
+export query standings(user: User, db: State, id: Text) -> Standings {
+  books = Books(db, access.viewer(db, user, id))
+  trainees = books.current.map(position => {
+    trainee_id = books.trainee_ids[position]
+    Standing {
+      id: trainee_id,
+      name: account.name_of(db, trainee_id),
+      is_me: trainee_id == user.id,
+      scores: books.rounds.map(accounts => books.score_in(accounts, position)),
+    }
+  })
+
+  Standings {
+    trainees: trainees.sorted_by(it => (it.scores.last()?.rank else 0, it.name[..])),
+    benchmark: books.benchmark,
+  }
+}
+
+// Every closed round of a class, settled. Trainees who have been removed are settled with the rest,
+// so that removing one changes nobody's costs, and `current` has the positions of the others.
+data Books {
+  trainee_ids: List<Text>,
+  current: List<Int>,
+  rounds: List<List<Account>> = [],
+  benchmark: List<Money> = [],
+}
+
+fn Books.new(db: State, viewer: Viewer) -> Books {
+  class_id = viewer.class_id
+  trainee_ids = db.enrollments.all().under(class_id).keys().map(key => key.1)
+  positions = List.filled_by(trainee_ids.size, i => i)
+  var books = Books {
+    trainee_ids,
+    current: positions.filter(i => db.is_trainee(class_id, trainee_ids[i])),
+  }
+
+  var accounts = List.filled(trainee_ids.size, Account {})
+  for row in db.rounds.all().under(class_id) {
+    ((_, number), round) = (row.key(), row.value())
+    if not round.is_closed { break }
+
+    handed_in = trainee_ids.map(trainee_id => access.recipe(db, viewer, number, trainee_id)?.mix)
+    benchmark_cost = cost_of(round.benchmark, round.terms.prices)
+    accounts = settle(accounts, handed_in, round.terms.prices, benchmark_cost)
+    books.rounds.push(accounts)
+    books.benchmark.push((books.benchmark.last() else 0) + benchmark_cost)
+  }
+
+  books
+}
+
+fn Books.score_in(self, accounts: [Account], position: Int) -> Score {
+  Account { cost, running_cost, .. } = accounts[position]
+  rank = rank_among(@current.map(other => accounts[other].running_cost), running_cost)
+  Score { cost, running_cost, rank }
+}
