@@ -21,3 +21,6 @@ input.amount { width: 4.75rem; text-align: end; font-variant-numeric: tabular-nu
 @media (width <= 60rem) {
   .with-aside { grid-template-columns: minmax(0, 1fr) }
 }
+
+tr:has(.is-me) { --row-background: var(--selected) }
+.is-me { font-weight: 600 }

@@ -1,7 +1,7 @@
 // The top of each of a class's screens, with the links between them.
 import ../../src/classes { Overview }
 
-pub type Section = round | feed
+pub type Section = round | standings | feed
 
 pub view ClassHeader(overview: Overview, section: Section) {
   <title>{overview.title}</title>
@@ -14,6 +14,9 @@ pub view ClassHeader(overview: Overview, section: Section) {
   <nav class="sections" aria-label="This class">
     <a href="/classes/{overview.id}" aria-current={if section is :round { "page" }}>
       "This round"
+    </a>
+    <a href="/classes/{overview.id}/standings" aria-current={if section is :standings { "page" }}>
+      "Standings"
     </a>
     <a href="/classes/{overview.id}/feed" aria-current={if section is :feed { "page" }}>
       "Feed"
