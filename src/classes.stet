@@ -18,6 +18,7 @@ pub data Overview {
   feed: Feed,
   runs_class: Bool,
   has_begun: Bool,
+  closed_rounds: Int,
 }
 
 fn overview_for(db: State, viewer: Viewer) -> Overview {
@@ -28,6 +29,8 @@ fn overview_for(db: State, viewer: Viewer) -> Overview {
     feed: viewer.class.feed,
     runs_class: viewer.runs_class,
     has_begun: db.has_begun(viewer.class_id),
+    closed_rounds: db.round_count(viewer.class_id)
+      - (if db.has_open_round(viewer.class_id) { 1 } else { 0 }),
   }
 }
 

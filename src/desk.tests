@@ -25,8 +25,10 @@ test "a senior opens round 1, closes it, and opens round 2 at new prices" {
     expect tab.is_visible("Swap up to 7 kg") and tab.is_visible("Bran is scarce.")
     expect tab.count(css(".mix-bar")) == 0
     tab.click("Show the benchmark")
-    expect tab.texts(css(".market td"))
-      == ["Corn", "$0.20", "–", "76", "Soy", "$0.60", "▲ 20%", "22", "Bran", "$0.40", "▲ 300%", "2"]
+    expect tab.texts(css(".market td")) == [
+      "Corn", "$0.20", "–", "76 kg", "Soy", "$0.60", "▲ 20%", "22 kg", "Bran", "$0.40", "▲ 300%",
+      "2 kg",
+    ]
     expect tab.attribute(css(".mix-bar"), "aria-label") == "Corn 76 kg, Soy 22 kg, Bran 2 kg"
   })
 }

@@ -1,8 +1,9 @@
 // What the class sees of the rounds that have closed. It's worked out afresh from the recipes and
 // the prices, so there are no saved totals to go wrong.
+import calls
 import server/backend { User }
 import ../share/feed { Money }
-import ../share/mix { cost_of }
+import ../share/mix { cost_of, swapped_kg, Mix }
 import ./access { Viewer }
 import ./account
 import ./ledger { rank_among, settle, Account }
@@ -33,6 +34,46 @@ export query standings(user: User, db: State, id: Text) -> Standings {
   Standings {
     trainees: trainees.sorted_by(it => (it.scores.last()?.rank else 0, it.name[..])),
     benchmark: books.benchmark,
+  }
+}
+
+// What a trainee did in a round.
+pub type Move = no_recipe | first_recipe | kept | swapped(kg: Int)
+
+pub data Batch { name: Text, is_me: Bool, move: Move, mix: Mix?, note: Text, cost: Money }
+
+// Everyone's batch in a closed round, with the cheapest first.
+export query debrief(user: User, db: State, id: Text, number: Int) -> List<Batch> {
+  viewer = access.viewer(db, user, id)
+  round = db.rounds.get((id, number)) else fail calls.not_found("There's no such round.")
+  if not round.is_closed {
+    fail calls.forbidden("Round {number}'s recipes are private until it closes.")
+  }
+
+  books = Books(db, viewer)
+  batches = books.current.map(position => {
+    (trainee_id, settled) = (books.trainee_ids[position], books.rounds[number - 1][position])
+    handed_in = access.recipe(db, viewer, number, trainee_id)
+    last = if number > 1 { books.rounds[number - 2][position].mix } else { none }
+    Batch {
+      name: account.name_of(db, trainee_id),
+      is_me: trainee_id == user.id,
+      move: move_between(last, handed_in?.mix),
+      mix: settled.mix,
+      note: handed_in?.note else "",
+      cost: settled.cost,
+    }
+  })
+
+  batches.sorted_by(batch => (batch.cost, batch.mix is none, batch.name[..]))
+}
+
+fn move_between(last: Mix?, handed_in: Mix?) -> Move {
+  match (last, handed_in) {
+    (none, none) => :no_recipe
+    (none, some(_)) => :first_recipe
+    (some(_), none) => :kept
+    (some(from), some(to)) => :swapped(swapped_kg(from, to))
   }
 }
 

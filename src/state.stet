@@ -115,6 +115,10 @@ pub fn State.round_count(self, class_id: Str) -> Int { @rounds.count_under(class
 
 pub fn State.has_begun(self, class_id: Str) -> Bool { @rounds.has((class_id, 1)) }
 
+pub fn State.has_open_round(self, class_id: Str) -> Bool {
+  @rounds.get((class_id, @round_count(class_id)))?.is_closed == false
+}
+
 // Whether the round before this one is out of the way.
 pub fn State.is_ready_for(self, class_id: Str, number: Int) -> Bool {
   number == 1 or (number > 1 and @rounds.get((class_id, number - 1))?.is_closed == true)

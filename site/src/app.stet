@@ -5,6 +5,7 @@ import site
 import ./layout { Layout }
 import ./account_screen
 import ./class_screen
+import ./debrief_screen
 import ./feed_screen
 import ./home_screen
 import ./people_screen

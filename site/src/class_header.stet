@@ -1,9 +1,11 @@
 // The top of each of a class's screens, with the links between them.
 import ../../src/classes { Overview }
 
-pub type Section = round | standings | feed
+pub type Section = round | standings | debriefs | feed
 
 pub view ClassHeader(overview: Overview, section: Section) {
+  live id = overview.id
+
   <title>{overview.title}</title>
   <header>
     <hgroup>
@@ -12,14 +14,25 @@ pub view ClassHeader(overview: Overview, section: Section) {
     </hgroup>
   </header>
   <nav class="sections" aria-label="This class">
-    <a href="/classes/{overview.id}" aria-current={if section is :round { "page" }}>
-      "This round"
-    </a>
-    <a href="/classes/{overview.id}/standings" aria-current={if section is :standings { "page" }}>
-      "Standings"
-    </a>
-    <a href="/classes/{overview.id}/feed" aria-current={if section is :feed { "page" }}>
-      "Feed"
-    </a>
+    <SectionLink label="This round" to="/classes/{@id}" is_current={section is :round}/>
+    <SectionLink
+      label="Standings"
+      to="/classes/{@id}/standings"
+      is_current={section is :standings}
+    />
+    if overview.closed_rounds > 0 {
+      <SectionLink
+        label="Past rounds"
+        to="/classes/{@id}/rounds/{overview.closed_rounds}"
+        is_current={section is :debriefs}
+      />
+    }
+    <SectionLink label="Feed" to="/classes/{@id}/feed" is_current={section is :feed}/>
   </nav>
+}
+
+view SectionLink(label: Str, to: Href, is_current: Bool) {
+  <a href={to} aria-current={if is_current { "page" }}>
+    {label}
+  </a>
 }

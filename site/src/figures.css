@@ -1,6 +1,6 @@
 .ingredient-name { display: inline-flex; align-items: center; gap: 0.5rem }
 .swatch { flex: none; width: 0.75rem; height: 0.75rem; border-radius: 0.2rem; background: var(--shade) }
-.legend { display: flex; flex-wrap: wrap; gap: 0.25rem 1rem; font-size: 0.8125rem }
+.legend { display: flex; flex-wrap: wrap; gap: 0.25rem 1rem; max-width: none; font-size: 0.8125rem }
 
 .mix-bar {
   display: flex;

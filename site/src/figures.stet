@@ -2,6 +2,10 @@
 import ../../share/feed { batch_kg, Feed, Kilograms, Price }
 import ../../share/mix { total_kg }
 
+pub fn name_for(name: Str, is_me: Bool) -> Text {
+  if is_me { "{name} (you)" } else { name }
+}
+
 // An ingredient has the same color wherever it's drawn. figures.css has ten.
 fn shade(position: Int) -> Int { position % 10 }
 
@@ -33,7 +37,7 @@ pub view MixBar(feed: Feed, mix: [Kilograms]) {
   </div>
 }
 
-fn describe(feed: Feed, mix: [Kilograms]) -> Text {
+pub fn describe(feed: Feed, mix: [Kilograms]) -> Text {
   var parts = List<Text>()
   for i, kg in mix {
     if kg > 0 { parts.push("{feed.ingredients[i].name} {kg} kg") }

@@ -29,7 +29,7 @@ pub view MarketTable(feed: Feed, round: ShownRound, before: List<Price>) {
 
   live columns = [
     data_table.column("name", "Ingredient"),
-    data_table.column("price", "Price, $/kg"),
+    data_table.column("price", "$/kg"),
     data_table.column(
       "change",
       "Change",
@@ -37,7 +37,7 @@ pub view MarketTable(feed: Feed, round: ShownRound, before: List<Price>) {
       numeric: true,
       has_data: false,
     ),
-    data_table.column("benchmark_kg", "Benchmark kg", hidden: @benchmark is none),
+    data_table.column("benchmark_kg", "Benchmark", hidden: @benchmark is none),
   ]
   live table = data_table.table(@rows, row => "{row.position}", @columns)
 
@@ -64,7 +64,7 @@ pub view MarketTable(feed: Feed, round: ShownRound, before: List<Price>) {
           "name" => <IngredientName name={row.name} position={row.position}/>
           "price" => "{dollars(row.price)}"
           "change" => <PriceChange from={before[row.position]} to={row.price}/>
-          else => "{@table.cell_text(row, field)}"
+          else => if row.benchmark_kg is some(kg) and kg > 0 { "{kg} kg" } else { "–" }
         }
       }
     </data_table.Table>

@@ -8,6 +8,7 @@ import ../../src/classes
 import ../../src/results { Standing, Standings }
 import ./class_header { ClassHeader }
 import ./cost_chart { CostChart, Series }
+import ./figures { name_for }
 import ./layout { Shell }
 
 // Running costs climb almost together, so it's the gap above the benchmark that tells them apart.
@@ -49,10 +50,6 @@ view StandingsScreen(id: Text, edit measure: Measure = :gap) at "/classes/{id}/s
     </div>
     <StandingsTable standings={@standings}/>
   }
-}
-
-pub fn name_for(name: Str, is_me: Bool) -> Text {
-  if is_me { "{name} (you)" } else { name }
 }
 
 fn series_for(standings: Standings, measure: Measure) -> List<Series> {

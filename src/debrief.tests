@@ -1,0 +1,51 @@
+// A closed round's recipes, read back from the page. results.tests has the sums.
+import test_tabs { BrowserTab, css }
+import server/scenarios
+import ./account { joined }
+import ./main { play }
+import ./results { class_after_three_rounds }
+
+with scenarios, test_tabs
+
+fn column(tab: BrowserTab, number: Int) -> List<Text> {
+  tab.texts(css(".batches td:nth-child({number})"))
+}
+
+test "a closed round shows each recipe, cheapest first, with what its trainee did" {
+  play(() => {
+    (_, ann, id) = class_after_three_rounds()
+    tab = ann.open_tab("/classes/{id}")
+    tab.click("Past rounds")
+    expect tab.texts(css(".rounds a")) == ["Round 1", "Round 2", "Round 3"]
+    expect column(tab, 5) == ["$26.35", "$27.60", "$28.70"]
+
+    tab.click("Round 2")
+    expect tab.texts(css(".batches td:first-child span")) == ["cy", "ann (you)", "bo"]
+    expect tab.texts(css(".move")) == ["First recipe", "Swapped 5 kg", "Handed in nothing"]
+    expect tab.texts(css(".amounts")) == [
+      "Corn 76 kg, Soy 22 kg, Bran 2 kg",
+      "Corn 65 kg, Soy 22 kg, Bran 13 kg",
+      "Corn 57 kg, Soy 18 kg, Bran 25 kg",
+    ]
+    expect column(tab, 3) == ["16.068%", "16.882%", "16.33%"]
+    expect column(tab, 4) == ["3.04%", "3.92%", "4.72%"]
+    expect column(tab, 5) == ["$29.20", "$31.40", "$32.20"]
+    expect tab.texts(css("q")) == ["Soy got dearer."]
+    expect tab.attribute(css(".batches tr:first-child .shade-1"), "style") == "width: 22%;"
+    expect tab.has_text(css(".market"), "It costs $29.20.")
+
+    tab.click("Round 1")
+    expect tab.texts(css(".move")) == ["First recipe", "First recipe", "No recipe yet"]
+    expect column(tab, 5) == ["$22.90", "$26.00", "$26.00"]
+  })
+}
+
+test "an open round's recipes are refused even to the senior, and a closed one's to a stranger" {
+  play(() => {
+    (sam, _, id) = class_after_three_rounds()
+    expect sam.open_tab("/classes/{id}/rounds/4")
+      .is_visible("Round 4's recipes are private until it closes.")
+    expect sam.send(Server.results.debrief(id, each(0, 5))) fails e and e.kind is :not_found
+    expect joined("mal").send(Server.results.debrief(id, 1)) fails e and e.kind is :not_found
+  })
+}
