@@ -18,18 +18,18 @@ test "the table ranks the class, and follows the next round's close" {
     (sam, ann, id) = class_after_three_rounds()
     tab = ann.open_tab("/classes/{id}/standings")
     expect tab.texts(css("tbody td")).chunks(5).map(row => row.join(" | ")) == [
-      "bo | 1 | $26.35 | $81.45 | $3.10",
-      "cy | 2 | $28.70 | $83.90 | $5.55",
-      "ann (you) | 3 | $27.60 | $85.00 | $6.65",
+      "1 | bo | $26.35 | $81.45 | $3.10",
+      "2 | cy | $28.70 | $83.90 | $5.55",
+      "3 | ann (you) | $27.60 | $85.00 | $6.65",
     ]
 
     // Round 4 has round 3's prices, and Ann's 60/27/13 costs $27.35.
     close_latest(sam, id)
     expect becomes_true(15s, () => tab.is_visible("Running cost after round 4"))
     expect tab.texts(css("tbody td")).chunks(5).map(row => row.join(" | ")) == [
-      "bo | 1 | $26.35 | $107.80 | $3.20",
-      "ann (you) | Up 1 2 | $27.35 | $112.35 | $7.75",
-      "cy | Down 1 3 | $28.70 | $112.60 | $8.00",
+      "1 | bo | $26.35 | $107.80 | $3.20",
+      "2 | ann (you) up 1 | $27.35 | $112.35 | $7.75",
+      "3 | cy down 1 | $28.70 | $112.60 | $8.00",
     ]
   })
 }

@@ -28,7 +28,7 @@ g.benchmark line { stroke-dasharray: 5 5 }
 .names li::before { content: "● "; color: var(--tone) }
 .names .mine { font-weight: 700 }
 
-.mine { --tone: var(--chart-1) }
+.mine { --tone: var(--foreground) }
 .benchmark { --tone: var(--muted-foreground) }
 .tone-0 { --tone: var(--chart-2) }
 .tone-1 { --tone: var(--chart-3) }
@@ -39,5 +39,5 @@ g.benchmark line { stroke-dasharray: 5 5 }
 .tone-6 { --tone: var(--chart-8) }
 
 @media (width <= 44rem) {
-  .chart { --names: 5.5rem; margin-inline-start: 3.25rem; font-size: 0.75rem }
+  .chart { --names: 6rem; margin-inline-start: 3.25rem; font-size: 0.75rem }
 }

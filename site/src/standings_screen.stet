@@ -12,9 +12,9 @@ import ./figures { name_for }
 import ./layout { Shell }
 
 // Running costs climb almost together, so it's the gap above the benchmark that tells them apart.
-table Measure | label: Str            | explanation: Str {
-  gap         | "Above the benchmark" | "Each running cost, less that of making the cheapest batch that the app found in every round. Lower is better."
-  total       | "Total"               | "What one batch in every round has cost so far. Lower is better."
+table Measure | label: Str           | explanation: Str {
+  gap         | "Over the benchmark" | "What each trainee has paid beyond the cheapest batches found. Lower is better."
+  total       | "Total"              | "What one batch in every round has cost so far. Lower is better."
 }
 
 view StandingsScreen(id: Text, edit measure: Measure = :gap) at "/classes/{id}/standings" in Shell {
@@ -106,19 +106,25 @@ fn row_for(trainee: Standing, benchmark: [Money]) -> StandingRow {
 view StandingsTable(standings: Standings) {
   live rows = standings.trainees.map(trainee => row_for(trainee, standings.benchmark))
   live columns = [
-    data_table.column("name", "Trainee"),
-    data_table.column("rank", "Rank"),
+    data_table.column("rank", "Rank", width: 64),
+    data_table.column("name", "Trainee", cell_class: "wrap"),
     data_table.column("cost", "Round {standings.benchmark.size}"),
     data_table.column("running_cost", "Running cost"),
-    data_table.column("gap", "Above benchmark"),
+    data_table.column("gap", "Over benchmark"),
   ]
   live table = data_table.table(@rows, row => row.id, @columns)
 
-  <data_table.Table table={@table} label="Standings" empty="Nobody is in this class.">
+  <data_table.Table
+    table={@table}
+    label="Standings"
+    empty="Nobody is in this class."
+    cards={false}
+    class="standings"
+  >
     view cell(row, field) {
       match field {
-        "name" => <span class.is-me={row.is_me}>{row.name}</span>
-        "rank" => <Rank rank={row.rank} places_gained={row.places_gained}/>
+        "rank" => "{row.rank}"
+        "name" => <TraineeCell row={row}/>
         "cost" => "{dollars(row.cost)}"
         "running_cost" => <strong>{dollars(row.running_cost)}</strong>
         else => "{dollars(row.gap)}"
@@ -128,8 +134,12 @@ view StandingsTable(standings: Standings) {
   if @table.page_count > 1 { <data_table.Footer table={@table}/> }
 }
 
-view Rank(rank: Int, places_gained: Int) {
-  if places_gained > 0 { <small class="badge success">"Up {places_gained}"</small> }
-  if places_gained < 0 { <small class="badge">"Down {-places_gained}"</small> }
-  " {rank}"
+view TraineeCell(row: StandingRow) {
+  <span class.is-me={row.is_me}>"{row.name} "</span>
+  if row.places_gained > 0 {
+    <small class="movement success">"up {row.places_gained}"</small>
+  }
+  if row.places_gained < 0 {
+    <small class="movement muted">"down {-row.places_gained}"</small>
+  }
 }
