@@ -72,6 +72,10 @@ pub fn class_to_join(db: State, tx: Tx, code: Str) -> Text {
     fail calls.invalid("You run this class, so you can't be a trainee in it.", field: "code")
   }
 
+  if class.is_finished {
+    fail calls.invalid("That class has finished.", field: "code")
+  }
+
   if db.enrollments.get((id, tx.user_id))?.is_removed == true {
     fail calls.forbidden("You were removed from this class. Ask its senior to let you back in.")
   }

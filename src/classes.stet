@@ -1,5 +1,5 @@
-// Starting classes, listing them, and setting their feed.
-import calls { Edit }
+// A class as a whole, from starting it and setting its feed to finishing it.
+import calls { Edit, Seen }
 import server/backend { Staff, Tx, User }
 import ../share/feed { Feed }
 import ./access { Viewer }
@@ -10,27 +10,44 @@ import ./state { Class, State }
 
 pub type Title = state.Title
 
-// What a class's card shows, and the top of each of its screens.
+pub type Stage = setting_up | round_open | between_rounds | finished
+
+// What a class's card shows, and the top of each of its screens. `has_handed_in` is about the user
+// and the latest round.
 pub data Overview {
   key id: Text,
-  title: Text,
+  title: Title,
   senior: Text,
   feed: Feed,
-  runs_class: Bool,
-  has_begun: Bool,
+  stage: Stage,
   closed_rounds: Int,
+  runs_class: Bool,
+  has_handed_in: Bool,
 }
 
 fn overview_for(db: State, viewer: Viewer) -> Overview {
+  (id, class) = (viewer.class_id, viewer.class)
+  (stage, latest) = (stage_of(db, id, class), db.round_count(id))
   Overview {
-    id: viewer.class_id,
-    title: viewer.class.title,
-    senior: account.name_of(db, viewer.class.senior_id),
-    feed: viewer.class.feed,
+    id,
+    title: class.title,
+    senior: account.name_of(db, class.senior_id),
+    feed: class.feed,
+    stage,
+    closed_rounds: if stage is :round_open { latest - 1 } else { latest },
     runs_class: viewer.runs_class,
-    has_begun: db.has_begun(viewer.class_id),
-    closed_rounds: db.round_count(viewer.class_id)
-      - (if db.has_open_round(viewer.class_id) { 1 } else { 0 }),
+    has_handed_in: db.recipes.has((id, latest, viewer.user_id)),
+  }
+}
+
+fn stage_of(db: State, id: Str, class: Class) -> Stage {
+  latest = db.rounds.get((id, db.round_count(id))) else return :setting_up
+  if not latest.is_closed {
+    :round_open
+  } else if class.is_finished {
+    :finished
+  } else {
+    :between_rounds
   }
 }
 
@@ -75,4 +92,37 @@ export mutation set_feed(
 
   db.classes.put(id, class)
   class.feed
+}
+
+export mutation rename(
+  _: Staff,
+  edit db: State,
+  edit tx: Tx,
+  id: Text,
+  change: Edit<Title>,
+) -> Title {
+  var class = access.class_to_run(db, tx, id)
+  class.title = change.over(class.title)
+  db.classes.put(id, class)
+  class.title
+}
+
+export mutation set_finished(_: Staff, edit db: State, edit tx: Tx, id: Text, is_finished: Bool) {
+  class = access.class_to_run(db, tx, id)
+  if is_finished and stage_of(db, id, class) is :setting_up | :round_open {
+    fail calls.invalid("A class can only finish between rounds.")
+  }
+
+  db.classes.put(id, Class { ..class, is_finished })
+}
+
+export mutation delete(_: Staff, edit db: State, edit tx: Tx, id: Text, title: Seen<Title>) {
+  class = access.class_to_run(db, tx, id)
+  if db.has_begun(id) {
+    fail calls.invalid("A class can't be deleted once round 1 has opened.")
+  }
+
+  title.check_unchanged(class.title)
+  for key in db.enrollments.all().under(id).keys() { db.enrollments.remove(key) }
+  db.classes.remove(id)
 }

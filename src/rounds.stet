@@ -46,6 +46,7 @@ export mutation open(
   plan: Plan,
 ) {
   class = access.class_to_run(db, tx, id)
+  if class.is_finished { fail calls.invalid("This class has finished.") }
   if db.rounds.has((id, number)) {
     fail calls.invalid("Round {number} has already been opened.")
   }

@@ -18,7 +18,7 @@ pub type Title = Text
   where not it.is_blank() and it.char_count() <= 80, "Enter a name of up to 80 characters."
 
 // One group of trainees, who all work on the same feed.
-pub data Class { title: Title, senior_id: Text, code: Text, feed: Feed }
+pub data Class { title: Title, senior_id: Text, code: Text, feed: Feed, is_finished: Bool = false }
 
 pub data ClassIndexes { code: store.Index<Text> }
 
@@ -114,10 +114,6 @@ pub fn Round.is_overdue(self, now: Moment) -> Bool { @deadline is some(time) and
 pub fn State.round_count(self, class_id: Str) -> Int { @rounds.count_under(class_id) }
 
 pub fn State.has_begun(self, class_id: Str) -> Bool { @rounds.has((class_id, 1)) }
-
-pub fn State.has_open_round(self, class_id: Str) -> Bool {
-  @rounds.get((class_id, @round_count(class_id)))?.is_closed == false
-}
 
 // Whether the round before this one is out of the way.
 pub fn State.is_ready_for(self, class_id: Str, number: Int) -> Bool {

@@ -1,5 +1,6 @@
 // The top of each of a class's screens, with the links between them.
 import ../../src/classes { Overview }
+import ./class_actions { ClassActions }
 
 pub type Section = round | standings | debriefs | feed
 
@@ -12,6 +13,7 @@ pub view ClassHeader(overview: Overview, section: Section) {
       <h1>{overview.title}</h1>
       <p>"{overview.feed.name} · led by {overview.senior}"</p>
     </hgroup>
+    if overview.runs_class { <ClassActions overview={overview}/> }
   </header>
   <nav class="sections" aria-label="This class">
     <SectionLink label="This round" to="/classes/{@id}" is_current={section is :round}/>

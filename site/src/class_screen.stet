@@ -6,6 +6,7 @@ import ./class_header { ClassHeader }
 import ./desk { Desk }
 import ./layout { Shell }
 import ./market { prices_before }
+import ./recap { Recap }
 import ./round_banner { RoundBanner }
 import ./workbench { Workbench }
 
@@ -15,8 +16,9 @@ view ClassScreen(id: Text) at "/classes/{id}" in Shell {
   live open_bench = await Server.recipes.bench(id)
 
   <ClassHeader overview={@overview} section={:round}/>
+  if @overview.stage is :between_rounds | :finished { <Recap overview={@overview}/> }
   if @overview.runs_class {
-    <Desk overview={@overview} rounds={@all_rounds}/>
+    if @overview.stage is not :finished { <Desk overview={@overview} rounds={@all_rounds}/> }
   } else if @open_bench is some(bench) and @all_rounds.get(bench.number - 1) is some(round) {
     <RoundBanner round={round} is_free={bench.last is none}/>
     <Workbench
@@ -27,9 +29,7 @@ view ClassScreen(id: Text) at "/classes/{id}" in Shell {
       before={prices_before(bench.number, @overview.feed, @all_rounds)}
       bench={bench}
     />
-  } else {
-    <p class="empty">
-      "{@overview.senior} hasn't opened round {@all_rounds.size + 1} yet. It will appear here."
-    </p>
+  } else if @overview.stage is :setting_up {
+    <p class="empty">"You're in. Round 1 will appear here when {@overview.senior} opens it."</p>
   }
 }

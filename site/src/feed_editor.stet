@@ -50,7 +50,10 @@ pub view FeedEditor(class_id: Text, saved: Feed) {
         </button>
       </div>
     </div>
-    <footer><button class="primary">"Save feed"</button></footer>
+    <footer>
+      <p class="muted">"When the feed is saved, open round 1 under This round."</p>
+      <button class="primary">"Save feed"</button>
+    </footer>
   </form>
 }
 

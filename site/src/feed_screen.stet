@@ -11,7 +11,7 @@ view FeedScreen(id: Text) at "/classes/{id}/feed" in Shell {
   live overview = await Server.classes.overview(id)
 
   <ClassHeader overview={@overview} section={:feed}/>
-  if @overview.runs_class and not @overview.has_begun {
+  if @overview.runs_class and @overview.stage is :setting_up {
     <FeedEditor class_id={id} saved={@overview.feed}/>
   } else {
     <FeedSheet feed={@overview.feed}/>

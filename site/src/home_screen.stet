@@ -44,7 +44,25 @@ view ClassCard(overview: Overview) {
       <h2><a href="/classes/{overview.id}">{overview.title}</a></h2>
       <p>"{overview.feed.name} · led by {overview.senior}"</p>
     </hgroup>
+    <div class="row"><StageBadges overview={overview}/></div>
   </article>
+}
+
+view StageBadges(overview: Overview) {
+  match overview.stage {
+    :setting_up => <span class="badge">"Not begun"</span>
+    :between_rounds => <span class="badge">"Round {overview.closed_rounds} has closed"</span>
+    :finished => <span class="badge">"Finished"</span>
+    :round_open => {
+      <span class="badge primary">"Round {overview.closed_rounds + 1} is open"</span>
+      if overview.runs_class { return }
+      if overview.has_handed_in {
+        <span class="badge success">"Handed in"</span>
+      } else {
+        <span class="badge warning">"Not handed in"</span>
+      }
+    }
+  }
 }
 
 view JoinForm() {
