@@ -5,6 +5,7 @@ import server/backend { Tx, User }
 import server/private_rows
 import ../share/mix { Mix }
 import ./class_code
+import ./roles { Role }
 import ./state { Class, Recipe, Round, State }
 
 // A stranger gets the same answer whether or not the class exists.
@@ -29,6 +30,14 @@ pub fn classes_of(db: State, user: User) -> List<Viewer> {
 }
 
 fn find_viewer(db: State, user_id: Str, rank: Int, class_id: Str) -> Viewer? {
+  claim if result is some(found) {
+    found.user_id == user_id
+      and found.class_id == class_id
+      and (db.enrollments.row((class_id, user_id))?.is_removed == false
+        or db.classes.row(class_id)?.senior_id == user_id
+        or rank >= Role.admin.rank())
+  }
+
   class = try db.classes.get(class_id)
   runs_class = class.is_run_by(user_id, rank)
   if not runs_class and not db.is_trainee(class_id, user_id) { return none }
@@ -99,5 +108,7 @@ pub fn recipe(db: State, viewer: Viewer, number: Int, trainee_id: Str) -> Recipe
 // The mix that the viewer began a round with, if they had one.
 pub fn last_mix(db: State, viewer: Viewer, number: Int) -> Mix? {
   earlier = try db.last_handed_in(viewer.class_id, number, viewer.user_id)
-  recipe(db, viewer, earlier, viewer.user_id)?.mix
+  own = recipe(db, viewer, earlier, viewer.user_id)
+    else panic("a trainee can read their own recipe")
+  own.mix
 }

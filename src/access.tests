@@ -85,10 +85,9 @@ fn set_up_users(name: Str) -> Customer {
   id = started_class(senior, Title.of("Class of {name}") else panic("that's short enough"))
   (trainee, leaver) = (enrolled(senior, id, name), enrolled(senior, id, "left-{name}"))
 
-  run_rounds(senior, trainee, id, name)
-
   // Removal from one class leaves a trainee's others, so roster.tests covers that.
   disabling = Server.people.set_disabled(trainee_id(senior, id, "left-{name}"), true)
+  run_rounds(senior, trainee, id, name)
   Customer {
     people: [copy senior, copy trainee],
     staff: [copy admin],  // They run every class.

@@ -123,6 +123,7 @@ export mutation delete(_: Staff, edit db: State, edit tx: Tx, id: Text, title: S
   }
 
   title.check_unchanged(class.title)
-  for key in db.enrollments.all().under(id).keys() { db.enrollments.remove(key) }
+  _ = db.enrollments.remove_range(:under(id))
+
   db.classes.remove(id)
 }

@@ -82,14 +82,75 @@ pub State is saved_state.Stored {
   staff_role = Role.senior.rank()  // The lowest rank for an export that takes `Staff`.
 
   // This runs after every change, whichever mutation, job or sign-up made it. If a rule is broken,
-  // nothing is saved.
+  // nothing is saved. Mutations check first and explain their refusals, and it's proved that none
+  // of them gets as far as breaking a rule.
   fn rules(before: State, after: State, edit tx: saved_state.Tx) {
     // A new table won't compile until it's listed here, so that it isn't left with no rules.
     State { names: _, classes: _, enrollments: _, rounds: _, recipes: _ } = after
 
-    rules.about_people(before, after, edit tx)
-    rules.about_rounds(before, after, edit tx)
-    rules.about_recipes(before, after, edit tx)
+    kept_names = tx.keeps_rule(
+      "only a senior can set someone else's name",
+      rules.names_are_own(before, after, tx),
+    )
+    proved require kept_names
+
+    kept_classes = tx.keeps_rule(
+      "only whoever runs a class can start or change it",
+      rules.seniors_change_classes(before, after, tx),
+    )
+    proved require kept_classes
+
+    kept_enrollments = tx.keeps_rule(
+      "trainees only join, and whoever runs the class does the rest",
+      rules.trainees_only_join(before, after, tx),
+    )
+    proved require kept_enrollments
+
+    kept_rounds = tx.keeps_rule(
+      "only whoever runs a class changes a round, unless it's closing on time",
+      rules.seniors_change_rounds(before, after, tx),
+    )
+    proved require kept_rounds
+
+    kept_order = tx.keeps_rule(
+      "a round opens after the one before has closed, and is never removed",
+      rules.rounds_are_in_order(before, after),
+    )
+    proved require kept_order
+
+    kept_closed =
+      tx.keeps_rule("a closed round never changes", rules.closed_rounds_stay(before, after))
+    proved require kept_closed
+
+    kept_terms = tx.keeps_rule(
+      "a round's terms don't change once a recipe is in",
+      rules.terms_stay(before, after),
+    )
+    proved require kept_terms
+
+    kept_feeds = tx.keeps_rule(
+      "a feed doesn't change once round 1 has opened",
+      rules.feeds_stay(before, after),
+    )
+    proved require kept_feeds
+
+    kept_authors = tx.keeps_rule(
+      "a trainee of the class hands in their own recipe, and none is removed",
+      rules.recipes_are_own(before, after, tx),
+    )
+    proved require kept_authors
+
+    kept_deadlines = tx.keeps_rule(
+      "a recipe only changes while its round is open",
+      rules.recipes_are_in_time(before, after, tx),
+    )
+    proved require kept_deadlines
+
+    kept_limits = tx.keeps_rule(
+      "a recipe weighs 100 kg, meets every limit and is within the allowance",
+      rules.recipes_are_acceptable(before, after),
+    )
+    proved require kept_limits
   }
 }
 
