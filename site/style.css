@@ -24,3 +24,8 @@ input.amount { width: 4.75rem; text-align: end; font-variant-numeric: tabular-nu
 
 tr:has(.is-me) { --row-background: var(--selected) }
 .is-me { font-weight: 600 }
+
+/* For a table that stays a table on a phone. */
+@media (width <= 44rem) {
+  .snug :is(th, td) { padding-inline: 0.25rem }
+}

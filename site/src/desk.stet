@@ -123,6 +123,7 @@ view CorrectionForm(overview: Overview, round: ShownRound, before: List<Price>, 
       on.close()
     }
   >
+    <p class="muted">"Once a recipe has been handed in, only the deadline can change."</p>
     <PlanFields
       class_id={overview.id}
       feed={overview.feed}

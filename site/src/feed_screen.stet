@@ -1,7 +1,6 @@
 // A class's ingredients and limits.
 import extra/data_table
 import ../../share/feed { Feed, Ingredient, Nutrient }
-import ../../share/wording { dollars }
 import ../../src/classes
 import ./class_header { ClassHeader }
 import ./feed_editor { FeedEditor }

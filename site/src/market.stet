@@ -58,7 +58,7 @@ pub view MarketTable(feed: Feed, round: ShownRound, before: List<Price>) {
       </p>
       <MixBar feed={feed} mix={batch}/>
     }
-    <data_table.Table table={@table} label="Prices" cards={false}>
+    <data_table.Table table={@table} label="Prices" cards={false} class="snug">
       view cell(row, field) {
         match field {
           "name" => <IngredientName name={row.name} position={row.position}/>

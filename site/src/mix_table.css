@@ -11,7 +11,6 @@
 /* On a phone, three columns move under the ingredient's name. */
 @media (width <= 44rem) {
   .mix-table :global(:is(th, td):nth-child(n + 2):nth-child(-n + 4)) { display: none }
-  .mix-table :global(:is(th, td)) { padding-inline: 0.25rem }
   .particulars { display: block; white-space: normal }
   .movement { display: block; min-width: 0 }
   .stepper { min-width: 7.5rem }

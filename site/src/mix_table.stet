@@ -35,7 +35,7 @@ pub view MixTable(
   ]
   live table = data_table.table(@rows, row => "{row.position}", @columns)
 
-  <data_table.Table table={@table} label="Your batch" cards={false} class="mix-table">
+  <data_table.Table table={@table} label="Your batch" cards={false} class="snug mix-table">
     view cell(row, field) {
       match field {
         "ingredient.name" => <IngredientCell row={row}/>

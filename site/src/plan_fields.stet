@@ -35,12 +35,12 @@ pub view PlanFields(
       if number == 1 { "List price" } else { "Last round" },
       sortable: false,
     ),
-    data_table.column("price", "Price, $/kg", numeric: true, has_data: false),
-    data_table.column("change", "Change", width: 96, numeric: true, has_data: false),
+    data_table.column("price", "$/kg", numeric: true, has_data: false),
+    data_table.column("change", "Change", numeric: true, has_data: false),
   ]
   live table = data_table.table(@rows, row => "{row.position}", @columns)
 
-  <data_table.Table table={@table} label="Prices" cards={false}>
+  <data_table.Table table={@table} label="Prices" cards={false} class="snug">
     view cell(row, field) {
       // The draft follows a change to the feed a moment after the rows do.
       if row.position >= @plan.terms.prices.size { return }

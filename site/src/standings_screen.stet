@@ -119,7 +119,7 @@ view StandingsTable(standings: Standings) {
     label="Standings"
     empty="Nobody is in this class."
     cards={false}
-    class="standings"
+    class="snug standings"
   >
     view cell(row, field) {
       match field {
