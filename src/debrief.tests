@@ -49,3 +49,11 @@ test "an open round's recipes are refused even to the senior, and a closed one's
     expect joined("mal").send(Server.results.debrief(id, 1)) fails e and e.kind is :not_found
   })
 }
+
+test "the feed's screen has every round's prices, including the open one's" {
+  play(() => {
+    (_, ann, id) = class_after_three_rounds()
+    expect ann.open_tab("/classes/{id}/feed").texts(css("tbody tr:nth-child(2) td"))
+      == ["Soy", "44.0", "6.0", "100", "$0.50", "$0.60", "$0.25", "$0.25"]
+  })
+}

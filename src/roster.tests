@@ -32,7 +32,7 @@ test "a trainee joins with the code on the senior's screen, and reads the feed" 
     tab.click("Join class")
     tab.click("Feed")
     expect tab.texts(css(".stats dd")) == ["100 kg", "16.0–20.0%", "3.0–5.0%"]
-    expect tab.texts(css("tbody tr:last-child td")) == ["Bran", "15.4", "10.0", "25", "0.10"]
+    expect tab.texts(css("tbody tr:last-child td")) == ["Bran", "15.4", "10.0", "25", "$0.10"]
     expect not tab.is_visible("Save feed")
     expect becomes_true(15s, () => desk.is_visible("Remove ann"))
   })
