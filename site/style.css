@@ -27,5 +27,8 @@ tr:has(.is-me) { --row-background: var(--selected) }
 
 /* For a table that stays a table on a phone. */
 @media (width <= 44rem) {
+  input.amount { width: 3.75rem }
   .snug :is(th, td) { padding-inline: 0.25rem }
+  .snug :is(th, td):last-child { padding-inline-end: 0.625rem }
+  .snug :is(th, td):first-child { padding-inline-start: 0.625rem }
 }

@@ -52,6 +52,7 @@ test "a senior removes an ingredient, adds another and tightens a limit" with te
     tab.type("Protein, least %", "17.5")
     tab.click("Save feed")
 
+    expect tab.value("Price of Oats") == "0.22"
     saved = sam.send(Server.classes.overview(id)).feed
     listed = saved.ingredients.map(it => "{it.name} {it.protein} {it.fiber} {it.price} {it.max_kg}")
     expect listed == ["Soy 44.0 6.0 0.50 100", "Bran 15.4 10.0 0.10 25", "Oats 10.5 11.0 0.22 100"]

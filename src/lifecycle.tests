@@ -40,6 +40,7 @@ test "a finished class names its winner, and takes no more rounds or trainees un
     close_latest(sam, id)
     (desk, tab) = (sam.open_tab("/classes/{id}"), ann.open_tab("/classes/{id}"))
     expect tab.texts(css(".recap dd")) == ["2 of 3", "$27.35", "$112.35"]
+    expect tab.texts(css(".names li")) == ["cy", "ann (you)", "bo", "Benchmark"]
     desk.click("Finish class")
     expect becomes_true(15s, () => tab.is_visible("bo won, with a running cost of $107.80."))
     expect open_next(sam, id) fails e and e.message == "This class has finished."

@@ -114,6 +114,18 @@ test "a recipe from another device isn't overwritten unseen" {
   })
 }
 
+test "what a trainee has typed stays while classmates hand in" {
+  play(() => {
+    (sam, ann, id) = class_in_round_1()
+    tab = ann.open_tab("/classes/{id}")
+    compose(tab, 60, 25, 15)
+    submit(enrolled(sam, id, "bo"), id, [57, 18, 25])
+    wait(10s)
+    tab.click("Hand in recipe")
+    expect verdict(tab).starts_with("Handed in.") and readings(tab)[0] == "$26.00"
+  })
+}
+
 test "the senior sees who has handed in for this round" {
   play(() => {
     (sam, ann, id) = class_in_round_1()

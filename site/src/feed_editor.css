@@ -1,5 +1,4 @@
 form { max-width: 54rem }
-footer p { margin-inline-end: auto }
 .limits { display: grid; grid-template-columns: 2fr repeat(4, 1fr); gap: 0.75rem }
 .ingredients { display: grid; gap: 0.5rem }
 .ingredient { display: grid; grid-template-columns: 2fr repeat(4, 1fr) auto; gap: 0.75rem; align-items: start }

@@ -1,6 +1,7 @@
 // The form in which a senior lists a feed's ingredients and sets its limits.
 import editing { Draft }
 import icons { Icon }
+import router
 import widgets/toasts
 import ../../share/feed { max_ingredients, Feed, Ingredient, Limit }
 import ../../src/classes
@@ -15,6 +16,7 @@ pub view FeedEditor(class_id: Text, saved: Feed) {
     on.submit={
       await Server.classes.set_feed(class_id, form)
       toasts.show("The feed is saved.", kind: :success)
+      router.push("/classes/{class_id}")
     }
   >
     <div class="card stack">
@@ -50,10 +52,7 @@ pub view FeedEditor(class_id: Text, saved: Feed) {
         </button>
       </div>
     </div>
-    <footer>
-      <p class="muted">"When the feed is saved, open round 1 under This round."</p>
-      <button class="primary">"Save feed"</button>
-    </footer>
+    <footer><button class="primary">"Save feed"</button></footer>
   </form>
 }
 

@@ -18,7 +18,7 @@
 .summary {
   position: sticky;
   z-index: 3;
-  top: 0;
+  top: 3.25rem;
   display: flex;
   justify-content: space-between;
   margin: 0;

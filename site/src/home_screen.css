@@ -10,4 +10,6 @@
 .class-card h2 a { color: inherit; text-decoration: none }
 .class-card h2 a::after { content: ""; position: absolute; inset: 0 }
 
-.code-field { flex: 0 1 14rem }
+.join-card { border-style: dashed; background: none }
+.code-field { flex: 1 1 8rem }
+.code-field input { width: 100% }

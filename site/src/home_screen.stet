@@ -33,8 +33,8 @@ view HomeScreen() at "/" in Shell {
   }
   <div class="class-cards">
     for overview in @my_classes { <ClassCard overview={overview}/> }
+    <JoinForm/>
   </div>
-  <JoinForm/>
   if @is_starting { <NewClassDialog on.close={@is_starting = false}/> }
 }
 
@@ -66,7 +66,7 @@ view StageBadges(overview: Overview) {
 }
 
 view JoinForm() {
-  <section>
+  <div class="card stack join-card">
     <h2>"Join a class"</h2>
     <form
       class="row"
@@ -86,7 +86,7 @@ view JoinForm() {
       </div>
       <button>"Join class"</button>
     </form>
-  </section>
+  </div>
 }
 
 view NewClassDialog(on.close) {

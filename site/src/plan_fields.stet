@@ -106,7 +106,10 @@ view Preview(class_id: Text, feed: Feed, prices: List<Price>) {
           "At these prices, the benchmark batch costs "
           <strong>{dollars(cost_of(batch, prices))}</strong>"."
         </p>
-        <MixBar feed={feed} mix={batch}/>
+        <details>
+          <summary>"Show its recipe"</summary>
+          <MixBar feed={feed} mix={batch}/>
+        </details>
       </div>
     } else {
       <p class="alert warning">"No 100 kg batch could be found that meets the feed's limits."</p>

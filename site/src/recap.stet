@@ -4,6 +4,7 @@ import locale
 import ../../share/wording { dollars }
 import ../../src/classes { Overview }
 import ../../src/results { Standing }
+import ./running_costs { RunningCosts }
 
 pub view Recap(overview: Overview) {
   live loaded = Server.results.standings(overview.id)
@@ -38,9 +39,16 @@ pub view Recap(overview: Overview) {
       <a class="button" href="/classes/{overview.id}/rounds/{overview.closed_rounds}">
         "See the recipes"
       </a>
-      <a class="button" href="/classes/{overview.id}/standings">"See the chart"</a>
+      <a class="button" href="/classes/{overview.id}/standings">"See the standings"</a>
     </div>
   </div>
+
+  // A senior who has another round to set up needs the room for that.
+  if @loaded is some(standings)
+      and not standings.benchmark.is_empty()
+      and (@is_finished or not overview.runs_class) {
+    <RunningCosts standings={standings}/>
+  }
 }
 
 fn leaders_text(trainees: [Standing], is_finished: Bool) -> Text {

@@ -1,23 +1,16 @@
 // The class's running costs, as a chart and a table.
 import fields
 import extra/data_table
-import widgets/tabs
 import ../../share/feed { Money }
 import ../../share/wording { dollars }
 import ../../src/classes
 import ../../src/results { Standing, Standings }
 import ./class_header { ClassHeader }
-import ./cost_chart { CostChart, Series }
 import ./figures { name_for }
 import ./layout { Shell }
+import ./running_costs { RunningCosts }
 
-// Running costs climb almost together, so it's the gap above the benchmark that tells them apart.
-table Measure | label: Str           | explanation: Str {
-  gap         | "Over the benchmark" | "What each trainee has paid beyond the cheapest batches found. Lower is better."
-  total       | "Total"              | "What one batch in every round has cost so far. Lower is better."
-}
-
-view StandingsScreen(id: Text, edit measure: Measure = :gap) at "/classes/{id}/standings" in Shell {
+view StandingsScreen(id: Text) at "/classes/{id}/standings" in Shell {
   live overview = await Server.classes.overview(id)
   live standings = await Server.results.standings(id)
 
@@ -25,53 +18,8 @@ view StandingsScreen(id: Text, edit measure: Measure = :gap) at "/classes/{id}/s
   if @standings.benchmark.is_empty() {
     <p class="empty">"The standings appear when round 1 closes."</p>
   } else {
-    <div class="card stack">
-      <div class="row">
-        <h2>"Running cost after round {@standings.benchmark.size}"</h2>
-        <tabs.Tabs
-          id="measure"
-          class="end"
-          aria-label="Measure"
-          items={Measure.all}
-          selected={@measure}
-          on.select={@measure = value}
-        >
-          view label(choice) { {choice.label} }
-        </tabs.Tabs>
-      </div>
-      <tabs.Panel id="measure" class="stack">
-        <p class="muted">{@measure.explanation}</p>
-        <CostChart
-          label="Running costs by round. The table below has the latest."
-          series={series_for(@standings, @measure)}
-          round_count={@standings.benchmark.size}
-        />
-      </tabs.Panel>
-    </div>
+    <RunningCosts standings={@standings}/>
     <StandingsTable standings={@standings}/>
-  }
-}
-
-fn series_for(standings: Standings, measure: Measure) -> List<Series> {
-  // The order of the ids gives each trainee a color that doesn't change with their rank.
-  var series = List<Series>()
-  for hue, trainee in standings.trainees.sorted_by(it => it.id[..]) {
-    series.push(Series {
-      id: trainee.id,
-      name: name_for(trainee.name, trainee.is_me),
-      tone: if trainee.is_me { :mine } else { :classmate(hue) },
-      values: measured(trainee.scores.map(it => it.running_cost), standings.benchmark, measure),
-    })
-  }
-
-  values = measured(standings.benchmark, standings.benchmark, measure)
-  series + [Series { id: "benchmark", name: "Benchmark", tone: :benchmark, values }]
-}
-
-fn measured(running_costs: [Money], benchmark: [Money], measure: Measure) -> List<Money> {
-  match measure {
-    :total => running_costs
-    :gap => List.filled_by(running_costs.size, i => running_costs[i] - benchmark[i])
   }
 }
 
