@@ -26,3 +26,17 @@ Rounds:
 - Rounds come one at a time, and a closed round never changes or reopens.
 - Ingredients and limits don't change once round 1 has opened.
 - A round's prices and allowance don't change once a recipe has been handed in for it.
+
+## Other rules that a user would notice
+- A feed has 2 to 20 ingredients, with different names. Its limits are a least and a most for protein and for fiber, and a most for each ingredient. Both ends of a limit are allowed, and nothing is rounded before it's compared.
+- Percentages have one decimal place. Prices are in dollars and cents per kilogram, from 0 to 1,000.
+- Round 1 doesn't open unless the app finds a batch that meets the limits.
+- The senior sets the allowance for each round. What isn't used doesn't carry over.
+- A round closes when the senior closes it, or at its deadline if it has one. The deadline can be moved until it passes.
+- A trainee can replace their recipe until the round closes. Their note on it is shown to the class with the recipe.
+- Running cost is the cost of one batch in each closed round, added up. Trainees who tie share a rank.
+- If nobody has a recipe in a round, everyone is charged the benchmark's cost.
+- The benchmark ignores the swap allowance. Trainees see it once its round has closed.
+- A removed trainee loses access and leaves the standings, and can't rejoin by the code. Nobody else's costs change. Restoring them brings back their recipes.
+- Whoever runs a class can't join it as a trainee.
+- A class can be deleted until round 1 opens, and finished between rounds. A finished class takes no new rounds or trainees until it's resumed.
