@@ -19,6 +19,8 @@ test "a closed round shows each recipe, cheapest first, with what its trainee di
     expect tab.texts(css(".rounds a")) == ["Round 1", "Round 2", "Round 3"]
     expect column(tab, 5) == ["$26.35", "$27.60", "$28.70"]
 
+    expect tab.texts(css(".market td:nth-child(3)")) == ["▲ 50%", "▼ 58%", "▼ 50%"]
+
     tab.click("Round 2")
     expect tab.texts(css(".batches td:first-child span")) == ["cy", "ann (you)", "bo"]
     expect tab.texts(css(".move")) == ["First recipe", "Swapped 5 kg", "Handed in nothing"]

@@ -30,6 +30,10 @@ test "a senior opens round 1, closes it, and opens round 2 at new prices" {
       "2 kg",
     ]
     expect tab.attribute(css(".mix-bar"), "aria-label") == "Corn 76 kg, Soy 22 kg, Bran 2 kg"
+
+    tab.click("Close round 2")
+    tab.click("Close and reveal")
+    expect tab.value("Price of Soy") == "0.60" and tab.value("Swap allowance, kg") == "7"
   })
 }
 

@@ -46,6 +46,10 @@ test "the chart puts each point where its cost is, by either measure" {
     // Ann is $3.10 above the benchmark after round 1, and $7.75 after round 4.
     expect own_point(tab, 1) == "25% 61.25%" and own_point(tab, 4) == "100% 3.125%"
 
+    segment = css("g.mine line:nth-of-type(2)")
+    expect ["x1", "y1", "x2", "y2"].map(it => tab.attribute(segment, it) else "")
+      == ["25%", "61.25%", "50%", "33.75%"]
+
     tab.click("Total")
     expect tab.texts(css(".amount-tick")) == ["$0.00", "$50.00", "$100.00", "$150.00"]
     expect own_point(tab, 4) == "100% 25.1%"

@@ -50,7 +50,13 @@ test "a new round starts from the last recipe at the new prices, and counts the 
     expect readings(tab) == ["$33.00", "100 kg", "18.11%", "4.2%", "0 kg"]
     expect verdict(tab) == "If you hand in nothing, you keep this recipe at the new prices."
 
+    compose(tab, 62, 25, 13)
+    expect tab.attribute(css(".used"), "style") == "width: 40%;"
+    compose(tab, 65, 25, 10)
+    expect tab.count(css(".missed")) == 0
+
     compose(tab, 66, 23, 11)
+    expect tab.texts(css(".missed strong")) == ["6 kg"]
     expect tab.texts(css(".moved")) == ["+6", "−2", "−4"]
     expect tab.is_visible("$1.60 less than keeping your last recipe")
     expect verdict(tab) == "That swaps 6 kg, and this round allows 5 kg."
@@ -137,5 +143,7 @@ test "the senior sees who has handed in for this round" {
     desk = sam.open_tab("/classes/{id}")
     expect desk.texts(css(".trainee .status")) == ["Not handed in", "Handed in", "Not handed in"]
     expect desk.is_visible("1 of 3 handed in")
+    desk.click("Remove bo")
+    expect desk.is_visible("0 of 2 handed in")
   })
 }
