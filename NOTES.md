@@ -2,7 +2,8 @@
 
 ## Open questions about the spec
 - **Is a recipe private from the senior too?** Taken as yes. Until a round closes, the senior sees who has handed in, and not what.
-- **What does a trainee pay for a round in which they have no recipe yet,** because they joined late or missed round 1? They're charged as much as the class's costliest batch of that round, so sitting out never pays. Their first recipe has no swap limit, whichever round it comes in.
+- **What does a trainee pay for a round in which they have no recipe yet,** because they joined late or missed round 1? They're charged as much as the class's costliest batch of that round. Their first recipe has no swap limit, whichever round it comes in.
+- **Should sitting out be able to pay?** It can today. It saves nothing in the round that's missed, but the free first recipe can save more later. In results.tests, a trainee who makes the cheapest move in rounds 1 and 2 ends at $54.30, and one who misses round 1 ends at $52.10.
 - **What is a swapped kilogram?** One taken out and one put in. Replacing 5 kg of corn with 5 kg of barley swaps 5 kg, and not 10.
 - **May ingredients or limits change between rounds?** Taken as no, since a kept recipe could then break a limit.
 

@@ -22,7 +22,7 @@ For every mutation and job, in `State.rules`:
 For single functions:
 - The recipe check accepts exactly the recipes that share/acceptable.stet describes. So keeping a recipe always passes it, and all but the allowance of the last batch stays. That a recipe which passes is then saved is only tested.
 - A query can open a saved recipe only through `access.recipe`, which gives it only to its author, or once its round has closed. That nothing else gives a recipe away is tested, by comparing what others are sent for two different recipes.
-- In settling a round, a trainee who handed in nothing keeps their last recipe, each recipe is charged at the round's prices and added to its running cost, and having no recipe is never cheaper than having one. Fetching the right recipes and prices for that, and ranking, are only tested.
+- In settling a round, a trainee who handed in nothing keeps their last recipe, each recipe is charged at the round's prices and added to its running cost, and nobody without a recipe pays less for that round than a classmate with one. That's about one round: over several, sitting out can pay (see NOTES.md). Fetching the right recipes and prices for that, and ranking, are only tested.
 
 ## What's only tested
 - Everything that the page shows. Tests read back the gauges, tables and chart, and compare them with sums done by hand.

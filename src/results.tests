@@ -62,3 +62,18 @@ test "a round in which nobody has a recipe costs everyone the benchmark" {
     expect ann.send(Server.results.standings(id)).trainees.map(summary) == ["ann: 22.90 #1"]
   })
 }
+
+// NOTES.md asks the owner whether this should stay so.
+test "missing round 1 can pay over two rounds, since a first recipe has no swap limit" {
+  play(() => {
+    (sam, ann, id) = class_in_round_1()
+    bo = enrolled(sam, id, "bo")
+    submit(ann, id, [57, 18, 25])
+    next_round(sam, id)
+    submit(ann, id, [61, 18, 21])
+    submit(bo, id, [76, 22, 2])
+    close_latest(sam, id)
+    expect ann.send(Server.results.standings(id)).trainees.map(summary)
+      == ["bo: 22.90 #1, 52.10 #1", "ann: 22.90 #1, 54.30 #2"]
+  })
+}
