@@ -27,7 +27,7 @@ pub fn settle(
     account.running_cost == before[i].running_cost + account.cost
   }
 
-  // Having no recipe saves nothing in this round. It can later, as a first recipe has no swap limit.
+  // Having no recipe saves nothing in this round, though the free first recipe can in a later one.
   claim every absent in result {
     every other in result { absent.mix is not none or absent.cost >= other.cost }
   }

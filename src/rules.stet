@@ -3,7 +3,7 @@
 // it's added and after it's removed.
 import server/private_rows
 import server/saved_state { Tx }
-import ../share/mix { fault_in, Mix }
+import ../share/mix { fault_in, feed_fault, Mix }
 import ./roles { Role }
 import ./state { Round, State }
 
@@ -57,6 +57,31 @@ pub fn terms_stay(before: State, after: State) -> Bool {
 pub fn feeds_stay(before: State, after: State) -> Bool {
   after.classes.all_changes(before.classes, (class_id, was, now) => {
     was is none or not after.has_begun(class_id) or now?.feed == was?.feed
+  })
+}
+
+// These two skip a round whose figures stay as they were, since its feed can't change either.
+pub fn rounds_price_the_feed(before: State, after: State) -> Bool {
+  after.rounds.all_changes(before.rounds, ((class_id, _), was, now) => {
+    prices = now?.terms.prices else return true
+    was?.terms.prices == prices or after.classes.get(class_id)?.feed.ingredients.size == prices.size
+  })
+}
+
+pub fn benchmarks_are_batches(before: State, after: State) -> Bool {
+  after.rounds.all_changes(before.rounds, ((class_id, _), was, now) => {
+    benchmark = now?.benchmark else return true
+    was?.benchmark == benchmark
+      or (after.classes.get(class_id) is some(class) and feed_fault(class.feed, benchmark) is none)
+  })
+}
+
+// The last line is for a start, at which `before` is empty and every round counts as new.
+pub fn rounds_have_no_gaps(before: State, after: State) -> Bool {
+  after.rounds.all_changes(before.rounds, ((class_id, number), was, _) => {
+    was is not none
+      or before.is_ready_for(class_id, number)
+      or (after.has_begun(class_id) and after.is_ready_for(class_id, number))
   })
 }
 

@@ -4,6 +4,7 @@ import server/members
 import server/private_rows { Private }
 import server/saved_state
 import server/store
+import ../share/acceptable { is_batch_of }
 import ../share/feed { Feed, Kilograms, Price }
 import ../share/mix { Mix }
 import ./class_code
@@ -152,7 +153,46 @@ pub State is saved_state.Stored {
     )
     proved require kept_limits
   }
+
+  // A new release also tests these on the rows that it starts with. A closed round never changes,
+  // so one bad row would spoil its class's standings for good.
+  fn invariants(before: State, after: State, edit checks: saved_state.Checks) {
+    has_prices = rules.rounds_price_the_feed(before, after)
+    kept_prices = checks.keeps_rule("a round has one price for each ingredient", has_prices)
+    proved require kept_prices
+
+    has_benchmarks = rules.benchmarks_are_batches(before, after)
+    kept_benchmarks = checks.keeps_rule("a round's benchmark meets every limit", has_benchmarks)
+    proved require kept_benchmarks
+
+    has_no_gaps = rules.rounds_have_no_gaps(before, after)
+    kept_numbers = checks.keeps_rule("a class's rounds follow one another from 1", has_no_gaps)
+    proved require kept_numbers
+
+    // Those only look at rows that changed, so this proves that the other rows stay sound too.
+    proved require if checks.have_passed() and has_prices and has_benchmarks and has_no_gaps {
+      not before.has_sound_rounds() or after.has_sound_rounds()
+    }
+  }
 }
+
+// What's true of every saved round.
+pub spec fn State.has_sound_rounds(self) -> Bool {
+  every class_id: Text {
+    every number: Int {
+      if @rounds.row((class_id, number)) is some(round) {
+        @classes.row(class_id) is some(class)
+          and round.terms.prices.size == class.feed.ingredients.size
+          and is_batch_of(class.feed, round.benchmark)
+          and @rounds.row((class_id, 1)) is not none
+          and (number == 1
+            or (number > 1 and @rounds.row((class_id, number - 1))?.is_closed == true))
+      }
+    }
+  }
+}
+
+pub proof fn a_new_server_has_sound_rounds() { claim State {}.has_sound_rounds() }
 
 // Admins run every class, so that one isn't stranded when its senior leaves.
 pub fn Class.is_run_by(self, user_id: Str, rank: Int) -> Bool {

@@ -142,3 +142,36 @@ test "a recipe weighs 100 kg, meets every limit and is within the allowance" {
   expect not is_allowed("bo", db => put_recipe(edit db, 2, "bo", [60, 25, 14]))
   expect not is_allowed("bo", db => put_recipe(edit db, 2, "bo", [66, 19, 15]))
 }
+
+test "a round has one price for each ingredient" {
+  var round = new_round()
+  round.terms.prices = if each(true, false) { [0.20, 0.50] } else { [0.20, 0.50, 0.10, 0.30] }
+  expect not is_allowed("sam", db => db.rounds.put(each(("cows", 1), ("pigs", 2)), round))
+  expect is_allowed("sam", db => edit_round(edit db, 2, it => it.terms.prices[0] = 0.99))
+}
+
+test "a round's benchmark meets every limit" {
+  bad: List<Mix> = [[], [60, 25, 14], [54, 20, 26], [58, 17, 25], [49, 26, 25]]
+  round = Round { ..new_round(), benchmark: bad[each(0..bad.size)] }
+  expect not is_allowed("sam", db => db.rounds.put(each(("cows", 1), ("pigs", 2)), round))
+  expect is_allowed("sam", db => edit_round(edit db, 2, it => it.benchmark = [76, 22, 2]))
+}
+
+// A start has no earlier state, so the rule that rounds open in order can't catch these.
+test "a class's rounds follow one another from 1, even in the rows that a release starts with" {
+  (numbers_and_closed, is_sound) = each(
+    ([(1, true), (2, false)], true),
+    ([(1, false), (2, false)], false),
+    ([(1, true), (3, false)], false),
+    ([(2, true), (3, false)], false),
+    ([(0, true), (1, false)], false),
+  )
+
+  empty = State {}
+  var found = copy empty
+  for (number, is_closed) in numbers_and_closed {
+    found.rounds.insert(("pigs", number), Round { ..new_round(), is_closed })
+  }
+
+  expect rules.rounds_have_no_gaps(empty, found) == is_sound
+}
