@@ -48,6 +48,27 @@ pub fn closed_rounds_stay(before: State, after: State) -> Bool {
   after.rounds.all_old_rows(before.rounds, round => not round.is_closed)
 }
 
+// This doesn't ask `is_overdue`, so that a slip in that is noticed.
+pub fn overdue_rounds_only_close(before: State, after: State, tx: Tx) -> Bool {
+  after.rounds.all_changes(before.rounds, (_, was, now) => {
+    round = was else return true
+    deadline = round.deadline else return true
+    tx.now < deadline or now == Round { ..round, is_closed: true }
+  })
+}
+
+pub fn finished_classes_stay(before: State, after: State) -> Bool {
+  has_no_new_rounds = after.rounds.all_changes(before.rounds, ((class_id, _), was, _) => {
+    was is not none or is_unfinished(before, class_id)
+  })
+
+  has_no_new_rounds and after.enrollments.all_changes(before.enrollments, ((class_id, _), was, _) => {
+    was is not none or is_unfinished(before, class_id)
+  })
+}
+
+fn is_unfinished(db: State, class_id: Str) -> Bool { db.classes.get(class_id)?.is_finished == false }
+
 pub fn terms_stay(before: State, after: State) -> Bool {
   after.rounds.all_changes(before.rounds, ((class_id, number), was, now) => {
     was is none or now?.terms == was?.terms or not before.has_recipes_for(class_id, number)

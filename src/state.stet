@@ -123,6 +123,18 @@ pub State is saved_state.Stored {
       tx.keeps_rule("a closed round never changes", rules.closed_rounds_stay(before, after))
     proved require kept_closed
 
+    kept_overdue = tx.keeps_rule(
+      "once its deadline has passed, a round can only close",
+      rules.overdue_rounds_only_close(before, after, tx),
+    )
+    proved require kept_overdue
+
+    kept_finished = tx.keeps_rule(
+      "a finished class takes no new rounds or trainees",
+      rules.finished_classes_stay(before, after),
+    )
+    proved require kept_finished
+
     kept_terms = tx.keeps_rule(
       "a round's terms don't change once a recipe is in",
       rules.terms_stay(before, after),
@@ -198,6 +210,8 @@ pub proof fn a_new_server_has_sound_rounds() { claim State {}.has_sound_rounds()
 pub fn Class.is_run_by(self, user_id: Str, rank: Int) -> Bool {
   claim if result { rank >= Role.senior.rank() }
   claim if result and rank < Role.admin.rank() { user_id == @senior_id }
+  claim if rank >= Role.admin.rank() { result }
+  claim if rank >= Role.senior.rank() and user_id == @senior_id { result }
 
   rank >= Role.admin.rank() or (rank >= Role.senior.rank() and user_id == @senior_id)
 }
@@ -210,7 +224,12 @@ pub fn State.is_trainee(self, class_id: Str, user_id: Str) -> Bool {
   @enrollments.get((class_id, user_id)) is some(enrollment) and not enrollment.is_removed
 }
 
-pub fn Round.is_overdue(self, now: Moment) -> Bool { @deadline is some(time) and time <= now }
+pub fn Round.is_overdue(self, now: Moment) -> Bool {
+  // The job and the rule that lets it close a round both ask this, so it has a claim of its own.
+  claim result == (@deadline.map(deadline => now < deadline) == false)
+
+  @deadline is some(time) and time <= now
+}
 
 pub fn State.round_count(self, class_id: Str) -> Int { @rounds.count_under(class_id) }
 

@@ -101,6 +101,31 @@ test "a closed round never changes" {
   expect not is_allowed("sam", db => edit_round(edit db, 1, it => it.terms.prices[0] = 0.99))
 }
 
+test "once its deadline has passed, a round can only close" {
+  moved = Round { ..new_round(), deadline: each(none, some(Moment.epoch() + 2h)) }
+  expect is_allowed("sam", after_wait: 1h - 1ms, db => db.rounds.put(("pigs", 2), moved))
+  expect not is_allowed("sam", after_wait: 1h, db => db.rounds.put(("pigs", 2), moved))
+  expect not is_allowed(
+    "sam",
+    after_wait: 1h,
+    db => edit_round(edit db, 2, it => it.terms.allowance = 1),
+  )
+  expect is_allowed("sam", after_wait: 1h, db => edit_round(edit db, 2, it => it.is_closed = true))
+}
+
+test "a finished class takes no new rounds or trainees" {
+  is_finished = each(false, true)
+  var pigs = sample_state()
+  edit_round(edit pigs, 2, it => it.is_closed = true)
+  expect pigs.classes.update("pigs", class => class.is_finished = is_finished)
+
+  takes_round = is_allowed_from(pigs, "sam", 0s, db => db.rounds.put(("pigs", 3), new_round()))
+  takes_di =
+    is_allowed_from(pigs, "di", 0s, db => db.enrollments.put(("pigs", "di"), Enrollment {}))
+  expect takes_round == not is_finished and takes_di == not is_finished
+  expect is_allowed_from(pigs, "sam", 0s, db => db.enrollments.put(("pigs", "cy"), Enrollment {}))
+}
+
 test "a feed doesn't change once round 1 has opened" {
   var stricter = class_of("sam")
   stricter.feed.protein.min = 17.0
