@@ -123,7 +123,5 @@ export mutation delete(_: Staff, edit db: State, edit tx: Tx, id: Text, title: S
   }
 
   title.check_unchanged(class.title)
-  _ = db.enrollments.remove_range(:under(id))
-
-  db.classes.remove(id)
+  db.remove_class(id)
 }

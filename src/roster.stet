@@ -3,7 +3,7 @@ import calls
 import server/backend { Staff, Tx, User }
 import ./access
 import ./account
-import ./state { Enrollment, State }
+import ./state { State }
 
 // `has_handed_in` is about the latest round.
 pub data Trainee { key id: Text, name: Text, is_removed: Bool, has_handed_in: Bool }
@@ -29,7 +29,7 @@ export query get(user: User, db: State, id: Text) -> Roster {
 // Returns the class's id. Joining twice does no harm.
 export mutation join(edit db: State, edit tx: Tx, code: Text) -> Text {
   id = access.class_to_join(db, tx, code)
-  db.enrollments.put((id, tx.user_id), Enrollment {})
+  db.enroll(id, tx.user_id, code)
   id
 }
 
@@ -44,5 +44,5 @@ export mutation set_removed(
 ) {
   _ = access.class_to_run(db, tx, id)
   if not db.enrollments.has((id, trainee_id)) { fail calls.not_found("They aren't in this class.") }
-  db.enrollments.put((id, trainee_id), Enrollment { is_removed })
+  db.set_removed(id, trainee_id, is_removed)
 }

@@ -66,3 +66,19 @@ test "a trainee can't see the roster or remove a classmate, and a senior can't j
       and e.message.contains("You run this class")
   })
 }
+
+test "a code lets someone into its own class alone, and no part of it or other name will do" {
+  play(() => {
+    (sam, _) = invited("sam", :senior)
+    (id, _) = (started_class(sam), started_class(sam, "Fall intake"))
+    (ann, code) = (joined("ann"), sam.send(Server.roster.get(id)).code)
+    wrong: List<Text> = ["", "-", code[..8], code[1..], "{code}0", id, "Spring intake"]
+    for typed in wrong {
+      expect ann.send(Server.roster.join(typed)) fails e and e.message.starts_with("No class has")
+    }
+
+    expect ann.send(Server.classes.mine()).is_empty()
+    expect ann.send(Server.roster.join(code)) == id
+    expect ann.send(Server.classes.mine()).map(class => class.id) == [id]
+  })
+}

@@ -22,7 +22,8 @@ pub fn seniors_change_classes(before: State, after: State, tx: Tx) -> Bool {
 
 pub fn trainees_only_join(before: State, after: State, tx: Tx) -> Bool {
   after.enrollments.all_changes(before.enrollments, ((class_id, trainee_id), was, _) => {
-    (was is none and trainee_id == tx.user_id) or before.lets_run(class_id, tx)
+    runs_class = before.lets_run(class_id, tx)
+    if was is none { trainee_id == tx.user_id and not runs_class } else { runs_class }
   })
 }
 

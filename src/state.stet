@@ -53,7 +53,9 @@ pub type State {
   // By user id. Show these to others, and not email addresses.
   pub names: store.Table<Text, UserName> = store.Table(),
   pub classes: store.Table<Text, Class, store.InMemory, ClassIndexes> = store.Table(),  // by id
-  pub enrollments: store.Table<(Text, Text), Enrollment> = store.Table(),  // by class and trainee
+
+  // By class and trainee. Other modules can only add to this with `enroll`.
+  pub readonly enrollments: store.Table<(Text, Text), Enrollment> = store.Table(),
 
   // By class and number. A class's rounds are numbered from 1, with no gaps.
   pub rounds: store.Table<(Text, Int), Round, store.InMemory, RoundIndexes> = store.Table(),
@@ -259,4 +261,26 @@ pub fn State.last_handed_in(self, class_id: Str, number: Int, trainee_id: Str) -
   }
 
   none
+}
+
+// ## Changing who is in a class
+
+// `State.rules` can't see a request, so it's here that every caller has to prove that the code was
+// the class's.
+pub fn State.enroll(edit self, class_id: Str, user_id: Str, typed_code: Str) {
+  proved require @classes.row(class_id) is some(class)
+    and class_code.plain(class.code) == class_code.plain(typed_code)
+
+  @enrollments.put((class_id, user_id), Enrollment {})
+}
+
+pub fn State.set_removed(edit self, class_id: Str, trainee_id: Str, is_removed: Bool) {
+  proved require @enrollments.has((class_id, trainee_id))
+
+  @enrollments.put((class_id, trainee_id), Enrollment { is_removed })
+}
+
+pub fn State.remove_class(edit self, class_id: Str) {
+  _ = @enrollments.remove_range(:under(class_id))
+  @classes.remove(class_id)
 }

@@ -70,7 +70,9 @@ test "only whoever runs a class can start or change it" {
 
 test "trainees only join, and whoever runs the class does the rest" {
   expect is_allowed("di", db => db.enrollments.put(("pigs", "di"), Enrollment {}))
-  expect not is_allowed("ann", db => db.enrollments.put(("pigs", "di"), Enrollment {}))
+  expect not is_allowed(each("ann", "sam"), db => db.enrollments.put(("pigs", "di"), Enrollment {}))
+  runner = each("sam", "admin")
+  expect not is_allowed(runner, db => db.enrollments.put(("pigs", runner), Enrollment {}))
   expect not is_allowed(each("cy", "tess"), db => db.enrollments.put(("pigs", "cy"), Enrollment {}))
   expect not is_allowed("cy", db => db.enrollments.remove(("pigs", "cy")))
   expect is_allowed("sam", db => db.enrollments.put(("pigs", "cy"), Enrollment {}))
