@@ -63,12 +63,15 @@ pub fn finished_classes_stay(before: State, after: State) -> Bool {
     was is not none or is_unfinished(before, class_id)
   })
 
-  has_no_new_rounds and after.enrollments.all_changes(before.enrollments, ((class_id, _), was, _) => {
-    was is not none or is_unfinished(before, class_id)
-  })
+  has_no_new_rounds
+    and after.enrollments.all_changes(before.enrollments, ((class_id, _), was, _) => {
+      was is not none or is_unfinished(before, class_id)
+    })
 }
 
-fn is_unfinished(db: State, class_id: Str) -> Bool { db.classes.get(class_id)?.is_finished == false }
+fn is_unfinished(db: State, class_id: Str) -> Bool {
+  db.classes.get(class_id)?.is_finished == false
+}
 
 pub fn terms_stay(before: State, after: State) -> Bool {
   after.rounds.all_changes(before.rounds, ((class_id, number), was, now) => {
@@ -137,6 +140,15 @@ pub fn recipes_are_acceptable(before: State, after: State) -> Bool {
     }
 
     fault_in(class.feed, mix, last, round.terms.allowance) is none
+  })
+}
+
+pub fn recipes_are_batches(before: State, after: State) -> Bool {
+  after.recipes.all_changes(before.recipes, ((class_id, number, trainee_id), _, now) => {
+    stored = now else return true
+    class = after.classes.get(class_id) else return false
+    recipe = stored.read(private_rows.read_as(trainee_id)) else return false
+    after.rounds.has((class_id, number)) and feed_fault(class.feed, recipe.mix) is none
   })
 }
 

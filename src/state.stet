@@ -4,10 +4,10 @@ import server/members
 import server/private_rows { Private }
 import server/saved_state
 import server/store
-import ../share/acceptable { is_batch_of }
 import ../share/feed { Feed, Kilograms, Price }
 import ../share/mix { Mix }
 import ./class_code
+import ./on_record
 import ./roles { Role }
 import ./rules
 
@@ -183,30 +183,19 @@ pub State is saved_state.Stored {
     kept_numbers = checks.keeps_rule("a class's rounds follow one another from 1", has_no_gaps)
     proved require kept_numbers
 
+    has_batches = rules.recipes_are_batches(before, after)
+    kept_batches = checks.keeps_rule("a recipe is its trainee's, and fits its feed", has_batches)
+    proved require kept_batches
+
     // Those only look at rows that changed, so this proves that the other rows stay sound too.
-    proved require if checks.have_passed() and has_prices and has_benchmarks and has_no_gaps {
-      not before.has_sound_rounds() or after.has_sound_rounds()
+    all_hold = has_prices and has_benchmarks and has_no_gaps and has_batches
+    proved require if on_record.is_sound(before) and all_hold and checks.have_passed() {
+      on_record.is_sound(after)
     }
   }
 }
 
-// What's true of every saved round.
-pub spec fn State.has_sound_rounds(self) -> Bool {
-  every class_id: Text {
-    every number: Int {
-      if @rounds.row((class_id, number)) is some(round) {
-        @classes.row(class_id) is some(class)
-          and round.terms.prices.size == class.feed.ingredients.size
-          and is_batch_of(class.feed, round.benchmark)
-          and @rounds.row((class_id, 1)) is not none
-          and (number == 1
-            or (number > 1 and @rounds.row((class_id, number - 1))?.is_closed == true))
-      }
-    }
-  }
-}
-
-pub proof fn a_new_server_has_sound_rounds() { claim State {}.has_sound_rounds() }
+pub proof fn a_new_server_is_sound() { claim on_record.is_sound(State {}) }
 
 // Admins run every class, so that one isn't stranded when its senior leaves.
 pub fn Class.is_run_by(self, user_id: Str, rank: Int) -> Bool {

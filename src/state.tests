@@ -202,3 +202,21 @@ test "a class's rounds follow one another from 1, even in the rows that a releas
 
   expect rules.rounds_have_no_gaps(empty, found) == is_sound
 }
+
+// At a start, nothing else checks the recipes that another release saved.
+test "a recipe is its trainee's and fits its feed, even in the rows that a release starts with" {
+  cases: List<(Int, Text, Mix, Bool)> = [
+    (1, "bo", [60, 25, 15], true),
+    (3, "bo", [60, 25, 15], false),
+    (1, "ann", [60, 25, 15], false),
+    (1, "bo", [60, 40], false),
+    (1, "bo", [58, 17, 25], false),
+  ]
+
+  for (number, owner, mix, is_sound) in cases {
+    before = sample_state()
+    var found = copy before
+    found.recipes.insert(("pigs", number, "bo"), Private(owner, Recipe { mix, note: "" }))
+    expect rules.recipes_are_batches(before, found) == is_sound
+  }
+}
