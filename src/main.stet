@@ -12,13 +12,18 @@ import server/earlier_pages
 import server/http
 import server/private_rows
 import server/saved_state
+import ./acceptance
 import ./access
 import ./people
 import ./routes
 import ./state { database }
 
 // Only these can look inside a saved recipe, and the rules send nothing to anyone.
-claim never uses private_rows.read_as except [access.recipe, state.State.rules, state.State.invariants]
+claim never uses private_rows.read_as except [
+  access.recipe,
+  state.State.rules,
+  state.State.invariants,
+]
 
 fn main() {
   system.private_file_modes()  // so that this machine's other users can't read what it saves

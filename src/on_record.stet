@@ -2,12 +2,11 @@
 // runs.
 import server/private_rows
 import ../share/acceptable { is_batch_of }
-import ./state { Recipe, Round, State }
+import ../share/mix { Mix }
+import ./state { Recipe, State }
 
 // What's true of every saved row. `State.invariants` proves that each change keeps it so.
-pub spec fn is_sound(db: State) -> Bool {
-  has_sound_rounds(db) and has_sound_recipes(db)
-}
+pub spec fn is_sound(db: State) -> Bool { has_sound_rounds(db) and has_sound_recipes(db) }
 
 spec fn has_sound_rounds(db: State) -> Bool {
   every class_id: Text {
@@ -43,4 +42,10 @@ spec fn has_sound_recipes(db: State) -> Bool {
 pub spec fn recipe(db: State, class_id: Str, number: Int, trainee_id: Str) -> Recipe? {
   stored = try db.recipes.row((class_id, number, trainee_id))
   stored.read(private_rows.read_as(stored.owner))
+}
+
+// The mix that a trainee began a round with.
+pub spec fn last_mix(db: State, class_id: Str, number: Int, trainee_id: Str) -> Mix? {
+  earlier = try db.last_handed_in(class_id, number, trainee_id)
+  recipe(db, class_id, earlier, trainee_id)?.mix
 }

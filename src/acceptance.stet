@@ -1,0 +1,50 @@
+// A server that refused every recipe would keep all of `State.rules`, so this proves that a good
+// one is saved. Nothing calls it.
+import calls { Edit, Seen }
+import server/backend { Tx, User }
+import ../share/acceptable { is_acceptable }
+import ./on_record
+import ./recipes { Recipe }
+import ./state { State }
+
+// A trainee opens their bench while the latest round is open, and hands in an acceptable recipe.
+// Neither call is refused or panics, and just that recipe is saved, in their name.
+pub fn a_good_recipe_is_saved(
+  edit db: State,
+  edit tx: Tx,
+  user: User,
+  id: Text,
+  number: Int,
+  recipe: Recipe,
+) -> ProofOnly<Bool> fails nothing {
+  proved require on_record.is_sound(db) and user.id == tx.user_id and user.role == tx.role
+  proved require db.enrollments.row((id, user.id))?.is_removed == false
+  proved require db.classes.row(id) is some(class)
+    and not class.is_run_by(user.id, user.role)
+    and number == db.rounds.count_under(id)
+    and db.rounds.row((id, number)) is some(latest)
+    and not latest.is_closed
+    and not latest.is_overdue(tx.now)
+    and is_acceptable(
+      class.feed,
+      recipe.mix,
+      on_record.last_mix(db, id, number, user.id),
+      latest.terms.allowance,
+    )
+  claim result
+  claim never panics
+
+  before = copy db.recipes
+  bench = (recipes.bench(user, db, id) catch _ { none }) else return proof_only(false)
+  round = db.rounds.get((id, bench.number)) else return proof_only(false)
+  (terms, change) = (Seen.of(round.terms), Edit.of(bench.recipe, recipe))
+  _ = recipes.hand_in(edit db, edit tx, id, bench.number, terms, change) catch _ {
+    return proof_only(false)
+  }
+
+  proof_only(
+    on_record.recipe(db, id, number, user.id)
+        == some(state.Recipe { mix: recipe.mix, note: recipe.note })
+      and db.recipes.differs_only_at(before, (id, number, user.id))
+  )
+}
