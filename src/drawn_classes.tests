@@ -1,0 +1,259 @@
+// Plays drawn classes on the server and on a plain model, and compares all that the class is shown.
+// The model is written from SPEC.md and NOTES.md, and shares no code with the server.
+import calls { Edit, Seen }
+import server/scenarios { TestClient, kill, start, wait }
+import ../share/feed { small_feed, Kilograms, Money, Price }
+import ./main { play }
+import ./people { invited }
+import ./recipes { Recipe }
+import ./results { Move }
+import ./rounds { sams_class, Plan, Terms }
+import ./roster
+
+with scenarios
+
+// ## The model
+
+// A batch of the small feed, which corn makes up to 100 kg.
+data Blend { soy: Int, bran: Int }
+
+fn Blend.kilograms(self) -> List<Int> { [100 - @soy - @bran, @soy, @bran] }
+
+fn Blend.meets_limits(self) -> Bool {
+  corn = 100 - @soy - @bran
+  (protein, fiber) = (80 * corn + 440 * @soy + 154 * @bran, 20 * corn + 60 * @soy + 100 * @bran)
+  corn >= 0 and @bran <= 25 and 16_000 <= protein <= 20_000 and 3_000 <= fiber <= 5_000
+}
+
+fn Blend.cents_at(self, prices: [Int]) -> Int {
+  (100 - @soy - @bran) * prices[0] + @soy * prices[1] + @bran * prices[2]
+}
+
+// Half of all the changes, since a swap takes one kilogram out and puts one in.
+fn Blend.swaps_from(self, last: Blend) -> Int {
+  (soy, bran) = (@soy - last.soy, @bran - last.bran)
+  (soy.abs() + bran.abs() + (soy + bran).abs()) / 2
+}
+
+const good_blends: List<Blend> = List
+  .filled_by(101 * 101, i => Blend { soy: i / 101, bran: i % 101 })
+  .filter(blend => blend.meets_limits())
+
+type Who = ann | bo | cy | di
+type Place = outside | in_class | removed
+data Turn { move: Move, blend: Blend?, cents: Int }
+
+// `turns` has one for each closed round, even those from before the trainee joined.
+data Trainee {
+  name: Text,
+  place: Place = :outside,
+  held: Blend? = none,
+  handed_in: Blend? = none,
+  turns: List<Turn> = [],
+}
+
+fn Trainee.can_move_to(self, blend: Blend, allowance: Int) -> Bool {
+  blend.meets_limits() and (@held.map(last => blend.swaps_from(last)) else 0) <= allowance
+}
+
+fn Trainee.running_cents(self, rounds: Int) -> Int { @turns[..rounds].sum(turn => turn.cents) }
+
+// `benchmarks` has what each closed round's cheapest batch cost.
+data Model { trainees: List<Trainee>, benchmarks: List<Int> = [] }
+
+fn Model.close_round(edit self, prices: [Int]) {
+  cheapest = good_blends.map(blend => blend.cents_at(prices)).min() else panic("there are some")
+  blends = @trainees.filter_map(trainee => trainee.handed_in else trainee.held)
+  costliest = blends.map(blend => blend.cents_at(prices)).max() else cheapest
+  @benchmarks.push(cheapest)
+  for edit trainee in @trainees {
+    move: Move = match (trainee.held, trainee.handed_in) {
+      (some(last), some(blend)) => :swapped(blend.swaps_from(last))
+      (some(_), none) => :kept
+      (none, some(_)) => :first_recipe
+      (none, none) => :no_recipe
+    }
+
+    blend = trainee.handed_in else trainee.held
+    trainee.turns.push(Turn {
+      move,
+      blend,
+      cents: blend.map(it => it.cents_at(prices)) else costliest,
+    })
+
+    trainee.held = blend
+    trainee.handed_in = none
+  }
+}
+
+fn Model.current(self) -> List<Trainee> { @trainees.filter(trainee => trainee.place is :in_class) }
+
+// Each trainee's name, with their cost, running cost and rank in each round. The best is first.
+fn Model.standings(self) -> List<(Text, List<(Int, Int, Int)>)> {
+  (current, closed) = (@current(), @benchmarks.size)
+  current.sorted_by(it => (it.running_cents(closed), it.name[..])).map(trainee => {
+    scores = List.filled_by(closed, i => {
+      running = trainee.running_cents(i + 1)
+      place =
+        current.map(other => other.running_cents(i + 1)).sorted().find(running) else panic("listed")
+      (trainee.turns[i].cents, running, place + 1)
+    })
+
+    (copy trainee.name, scores)
+  })
+}
+
+// ## What's drawn
+
+// With so few prices, costs often tie.
+type Dimes = Int where 0 <= it <= 6
+type Allowance = Int where 0 <= it <= 12
+type Soy = Int where 16 <= it <= 34
+type Bran = Int where 0 <= it <= 26
+
+// `move_well` hands in one of the trainee's legal moves, and `try_blend` may break any limit.
+type Action =
+  | join(Who)
+  | remove(Who)
+  | restore(Who)
+  | move_well(Who, u16)
+  | try_blend(Who, Soy, Bran)
+
+type Actions = List<Action> where it.size <= 8
+type Ending = by_senior | at_deadline | server_down_at_deadline
+
+data DrawnRound {
+  dimes: [Dimes; 3],
+  allowance: Allowance,
+  during: Actions,
+  ending: Ending,
+  after: Action,
+}
+
+type DrawnRounds = List<DrawnRound> where 2 <= it.size <= 5
+
+// ## The server beside it
+
+data Course {
+  senior: TestClient,
+  id: Text,
+  code: Text,
+  clients: List<(TestClient, Text)>,
+  model: Model,
+}
+
+fn Course.new() -> Course {
+  (senior, id) = sams_class()
+  code = senior.send(Server.roster.get(id)).code
+  model = Model { trainees: Who.all.map(who => Trainee { name: who.name }) }
+  Course { senior, id, code, clients: Who.all.map(who => invited(who.name)), model }
+}
+
+// `open_terms` is none between rounds.
+fn Course.act(edit self, action: Action, open_terms: Terms?) {
+  match action {
+    :join(who) => {
+      edit trainee = @model.trainees[Int(who)]
+      reply = @clients[Int(who)].0.post_call(Server.roster.join(@code))
+      expect reply.status() == if trainee.place is :removed { 403 } else { 200 }
+      if trainee.place is :outside { trainee.place = :in_class }
+    }
+    :remove(who) => @set_place(who, :removed)
+    :restore(who) => @set_place(who, :in_class)
+    :move_well(who, choice) => {
+      @act(:join(who), open_terms)
+      trainee = copy @model.trainees[Int(who)]
+      moves = good_blends.filter(blend => trainee.can_move_to(blend, open_terms?.allowance else 0))
+      @hand_in(who, moves[Int(choice) % moves.size], open_terms)
+    }
+    :try_blend(who, soy, bran) => @hand_in(who, Blend { soy, bran }, open_terms)
+  }
+}
+
+fn Course.set_place(edit self, who: Who, place: Place) {
+  edit trainee = @model.trainees[Int(who)]
+  call = Server.roster.set_removed(@id, @clients[Int(who)].1, place is :removed)
+  expect @senior.post_call(call).status() == if trainee.place is :outside { 404 } else { 200 }
+  if trainee.place is not :outside { trainee.place = place }
+}
+
+fn Course.hand_in(edit self, who: Who, blend: Blend, open_terms: Terms?) {
+  rounds_shown = @senior.send(Server.rounds.list(@id))
+  latest = rounds_shown.last() else panic("round 1 has opened")
+  edit trainee = @model.trainees[Int(who)]
+  change = Edit.of(recipe_of(trainee.handed_in else trainee.held), recipe_of(blend))
+  call = Server.recipes.hand_in(@id, latest.number, Seen.of(latest.plan.terms), change)
+  client = copy @clients[Int(who)].0
+  if trainee.place is not :in_class {
+    expect client.send(call) fails e and e.kind is :not_found
+  } else if open_terms is some(terms) and trainee.can_move_to(blend, terms.allowance) {
+    expect client.send(call) == recipe_of(blend)
+    trainee.handed_in = blend
+  } else {
+    expect client.send(call) fails e and e.kind is :invalid
+  }
+}
+
+fn recipe_of(blend: Blend?) -> Recipe {
+  kilograms: List<Int> = blend.map(it => it.kilograms()) else [0, 0, 0]
+  Recipe { mix: kilograms.map(kg => Kilograms(kg)), note: "" }
+}
+
+fn Course.play_round(edit self, number: Int, round: DrawnRound) {
+  cents = round.dimes.map(dimes => dimes * 10)
+  prices = cents.map(units => Price(Money.units(units)))
+  terms = Terms { prices, allowance: round.allowance, news: "" }
+  plan = Plan { terms, deadline: Clock.now() + 1m }
+  @senior.send(Server.rounds.open(@id, number, Seen.of(small_feed()), plan))
+  for action in round.during { @act(action, terms) }
+  @compare_standings()
+
+  if round.ending is :server_down_at_deadline { kill() }
+  if round.ending is :by_senior { @senior.send(Server.rounds.close(@id, number)) } else { wait(1m) }
+  if round.ending is :server_down_at_deadline { start([]) }
+  wait(2s)
+  @model.close_round(cents)
+  @act(round.after, none)
+  @compare_standings()
+}
+
+// Everyone in the class is shown the same figures.
+fn Course.compare_standings(self) {
+  for i, trainee in @model.trainees {
+    if trainee.place is not :in_class { continue }
+    shown = @clients[i].0.send(Server.results.standings(@id))
+    expect shown.trainees.filter(it => it.is_me).map(it => it.name) == [trainee.name]
+    expect shown.trainees.map(it => {
+      (
+        copy it.name,
+        it.scores.map(score => (score.cost.units, score.running_cost.units, score.rank)),
+      )
+    }) == @model.standings()
+
+    expect shown.benchmark.map(cost => cost.units)
+      == List.filled_by(@model.benchmarks.size, n => @model.benchmarks[..n + 1].sum())
+  }
+}
+
+fn Course.compare_debrief(self, number: Int) {
+  shown = @senior.send(Server.results.debrief(@id, number))
+  expected = @model.current().sorted_by(it => {
+    (it.turns[number - 1].cents, it.turns[number - 1].blend is none, it.name[..])
+  })
+
+  expect shown.map(batch => batch.name) == expected.map(trainee => trainee.name)
+  for i, batch in shown {
+    Turn { move, blend, cents } = expected[i].turns[number - 1]
+    expect batch.move == move and batch.cost.units == cents
+    expect batch.mix == blend.map(it => recipe_of(it).mix)
+  }
+}
+
+test "a class's costs, ranks and refusals agree with a plain model" (drawn: DrawnRounds) {
+  set_time_limit(2m)
+  play(() => {
+    var course = Course()
+    for i, round in drawn { course.play_round(i + 1, round) }
+    for number in 1..=drawn.size { course.compare_debrief(number) }
+  })
+}
