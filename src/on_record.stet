@@ -2,6 +2,7 @@
 // runs.
 import server/private_rows
 import ../share/acceptable { is_batch_of }
+import ../share/feed { Kilograms, Price }
 import ../share/mix { Mix }
 import ./state { Recipe, State }
 
@@ -48,4 +49,54 @@ pub spec fn recipe(db: State, class_id: Str, number: Int, trainee_id: Str) -> Re
 pub spec fn last_mix(db: State, class_id: Str, number: Int, trainee_id: Str) -> Mix? {
   earlier = try db.last_handed_in(class_id, number, trainee_id)
   recipe(db, class_id, earlier, trainee_id)?.mix
+}
+
+// ## Costs, in cents
+// None of these calls the code in ledger.stet or results.stet that they judge.
+
+// The mix that a trainee had when a round closed.
+pub spec fn held_mix(db: State, class_id: Str, number: Int, trainee_id: Str) -> Mix? {
+  if number < 1 { return none }
+  recipe(db, class_id, number, trainee_id)?.mix else held_mix(db, class_id, number - 1, trainee_id)
+}
+
+pub spec fn cents_for(mix: [Kilograms], prices: [Price]) -> Int {
+  range_list(0, min(mix.size, prices.size)).sum(i => mix[i] * prices[i].units)
+}
+
+// Everyone who has joined, including those who were then removed.
+pub spec fn joined(db: State, class_id: Str) -> List<Text> {
+  db.enrollments.keys_in(:under(class_id)).map(key => key.1)
+}
+
+// A trainee with no recipe pays for the class's costliest, or for the benchmark if nobody has one.
+pub spec fn cost(db: State, class_id: Str, number: Int, trainee_id: Str) -> Int {
+  round = db.rounds.row((class_id, number)) else return 0
+  prices = round.terms.prices
+  if held_mix(db, class_id, number, trainee_id) is some(mix) { return cents_for(mix, prices) }
+  costliest(db, class_id, number, prices, joined(db, class_id))
+    else cents_for(round.benchmark, prices)
+}
+
+spec fn costliest(db: State, class_id: Str, number: Int, prices: [Price], among: [Text]) -> Int? {
+  claim every trainee_id in among {
+    if held_mix(db, class_id, number, trainee_id) is some(mix) {
+      result is some(most) and cents_for(mix, prices) <= most
+    }
+  }
+
+  claim if result is some(most) {
+    any trainee_id in among {
+      held_mix(db, class_id, number, trainee_id) is some(mix) and cents_for(mix, prices) == most
+    }
+  }
+
+  last = try among.last()
+  others = costliest(db, class_id, number, prices, among[..among.size - 1])
+  mix = held_mix(db, class_id, number, last) else return others
+  max(cents_for(mix, prices), others else cents_for(mix, prices))
+}
+
+pub spec fn running_cost(db: State, class_id: Str, number: Int, trainee_id: Str) -> Int {
+  range_list(0, number).sum(i => cost(db, class_id, i + 1, trainee_id))
 }

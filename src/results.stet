@@ -6,7 +6,9 @@ import ../share/feed { Money }
 import ../share/mix { cost_of, swapped_kg, Mix }
 import ./access { Viewer }
 import ./account
-import ./ledger { rank_among, settle, Account }
+import ./ledger { rank_among, settle_all, Account, ClosedRound }
+import ./ledger_proof { are_on_record, is_on_record, settles_up_to }
+import ./on_record
 import ./state { State }
 
 // How a trainee did in one round, and where that left them.
@@ -82,32 +84,47 @@ fn move_between(last: Mix?, handed_in: Mix?) -> Move {
 data Books {
   trainee_ids: List<Text>,
   current: List<Int>,
-  rounds: List<List<Account>> = [],
-  benchmark: List<Money> = [],
+  rounds: List<List<Account>>,
+  benchmark: List<Money>,
 }
 
 fn Books.new(db: State, viewer: Viewer) -> Books {
-  class_id = viewer.class_id
-  trainee_ids = db.enrollments.all().under(class_id).keys().map(key => key.1)
+  spec class_id = viewer.class_id
+  claim result.trainee_ids == on_record.joined(db, class_id)
+  claim result.rounds.size == db.closed_count(class_id)
+  claim every i, accounts in result.rounds { are_on_record(db, class_id, i + 1, accounts) }
+
+  trainee_ids = db.enrollments.keys_in(:under(viewer.class_id)).map(key => key.1)
   positions = List.filled_by(trainee_ids.size, i => i)
-  var books = Books {
+  numbers = List.filled_by(db.closed_count(viewer.class_id), i => i + 1)
+  closed = numbers.map(number => closed_round(db, viewer, number, trainee_ids))
+  rounds = settle_all(closed, trainee_ids.size)
+  prove every i, round in closed { is_on_record(db, class_id, i + 1, round) }
+  prove every i in 0..rounds.size { are_on_record(db, class_id, i + 1, rounds[i]) } by {
+    settles_up_to(db, class_id, closed, rounds, i)
+  }
+
+  Books {
     trainee_ids,
-    current: positions.filter(i => db.is_trainee(class_id, trainee_ids[i])),
+    current: positions.filter(i => db.is_trainee(viewer.class_id, trainee_ids[i])),
+    rounds,
+    benchmark: running_benchmark(closed),
   }
+}
 
-  var accounts = List.filled(trainee_ids.size, Account {})
-  for row in db.rounds.all().under(class_id) {
-    ((_, number), round) = (row.key(), row.value())
-    if not round.is_closed { break }
-
-    handed_in = trainee_ids.map(trainee_id => access.recipe(db, viewer, number, trainee_id)?.mix)
-    benchmark_cost = cost_of(round.benchmark, round.terms.prices)
-    accounts = settle(accounts, handed_in, round.terms.prices, benchmark_cost)
-    books.rounds.push(accounts)
-    books.benchmark.push((books.benchmark.last() else 0) + benchmark_cost)
+fn closed_round(db: State, viewer: Viewer, number: Int, trainee_ids: [Text]) -> ClosedRound {
+  round = db.rounds.get((viewer.class_id, number)) else panic("it was counted as closed")
+  ClosedRound {
+    prices: round.terms.prices,
+    handed_in: trainee_ids.map(trainee_id => access.recipe(db, viewer, number, trainee_id)?.mix),
+    benchmark_cost: cost_of(round.benchmark, round.terms.prices),
   }
+}
 
-  books
+fn running_benchmark(rounds: [ClosedRound]) -> List<Money> {
+  var running = List<Money>()
+  for round in rounds { running.push((running.last() else 0) + round.benchmark_cost) }
+  running
 }
 
 fn Books.score_in(self, accounts: [Account], position: Int) -> Score {

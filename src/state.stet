@@ -224,6 +224,16 @@ pub fn Round.is_overdue(self, now: Moment) -> Bool {
 
 pub fn State.round_count(self, class_id: Str) -> Int { @rounds.count_under(class_id) }
 
+// The rounds from 1 to this one have closed.
+pub fn State.closed_count(self, class_id: Str) -> Size {
+  claim every number in 1..result + 1 { @rounds.row((class_id, number))?.is_closed == true }
+  claim @rounds.row((class_id, result + 1))?.is_closed != true
+
+  var count: Size = 0
+  while @rounds.get((class_id, count + 1))?.is_closed == true { count += 1 }
+  count
+}
+
 pub fn State.has_begun(self, class_id: Str) -> Bool { @rounds.has((class_id, 1)) }
 
 // Whether the round before this one is out of the way.
