@@ -80,3 +80,37 @@ pub proof fn settles_up_to(
     settles_one(db, class_id, last + 1, settled[last - 1], closed[last], settled[last])
   }
 }
+
+pub proof fn ranks_agree(
+  db: State,
+  class_id: Str,
+  number: Int,
+  accounts: [Account],
+  current: [Int],
+) {
+  spec trainee_ids = on_record.joined(db, class_id)
+
+  require are_on_record(db, class_id, number, accounts)
+  require every position in current { 0 <= position < accounts.size }
+  require current.map(position => trainee_ids[position]) == on_record.current(db, class_id)
+
+  claim are_ranked(db, class_id, number, accounts, current)
+}
+
+// Whether comparing the accounts at these positions gives each of them the right rank.
+pub spec fn are_ranked(
+  db: State,
+  class_id: Str,
+  number: Int,
+  accounts: [Account],
+  current: [Int],
+) -> Bool {
+  trainee_ids = on_record.joined(db, class_id)
+  accounts.size == trainee_ids.size
+    and (every position in current { 0 <= position < accounts.size })
+    and every position in current {
+      on_record.rank(db, class_id, number, trainee_ids[position])
+        == 1
+          + current.count(other => accounts[other].running_cost < accounts[position].running_cost)
+    }
+}

@@ -100,3 +100,13 @@ spec fn costliest(db: State, class_id: Str, number: Int, prices: [Price], among:
 pub spec fn running_cost(db: State, class_id: Str, number: Int, trainee_id: Str) -> Int {
   range_list(0, number).sum(i => cost(db, class_id, i + 1, trainee_id))
 }
+
+// Removed trainees aren't ranked, and those who tie share a rank.
+pub spec fn rank(db: State, class_id: Str, number: Int, trainee_id: Str) -> Int {
+  own = running_cost(db, class_id, number, trainee_id)
+  1 + current(db, class_id).count(other => running_cost(db, class_id, number, other) < own)
+}
+
+pub spec fn current(db: State, class_id: Str) -> List<Text> {
+  joined(db, class_id).filter(id => db.enrollments.row((class_id, id))?.is_removed == false)
+}

@@ -2,14 +2,15 @@
 // the prices, so there are no saved totals to go wrong.
 import calls
 import server/backend { User }
+import server/store
 import ../share/feed { Money }
 import ../share/mix { cost_of, swapped_kg, Mix }
 import ./access { Viewer }
 import ./account
 import ./ledger { rank_among, settle_all, Account, ClosedRound }
-import ./ledger_proof { are_on_record, is_on_record, settles_up_to }
+import ./ledger_proof { are_on_record, are_ranked, is_on_record, ranks_agree, settles_up_to }
 import ./on_record
-import ./state { State }
+import ./state { Enrollment, State }
 
 // How a trainee did in one round, and where that left them.
 pub data Score { cost: Money, running_cost: Money, rank: Int }
@@ -20,9 +21,29 @@ pub data Standing { key id: Text, name: Text, is_me: Bool, scores: List<Score> }
 // `benchmark` has the running cost of making each closed round's benchmark batch.
 pub data Standings { trainees: List<Standing>, benchmark: List<Money> }
 
-// The best trainee is first.
 export query standings(user: User, db: State, id: Text) -> Standings {
+  // Everyone who is in the class is listed once, with the right figures, and the best is first.
+  claim if succeeds {
+    is_permutation(result.trainees.map(it => it.id), on_record.current(db, id))
+  }
+
+  claim if succeeds {
+    every it in result.trainees { are_scores_of(db, id, it.id, it.scores) }
+  }
+
+  claim if succeeds {
+    every i in 1..result.trainees.size {
+      result.trainees[i - 1].rank() <= result.trainees[i].rank()
+    }
+  }
+
   books = Books(db, access.viewer(db, user, id))
+  prove every i, accounts in books.rounds {
+    are_ranked(db, id, i + 1, accounts, books.current)
+  } by {
+    ranks_agree(db, id, i + 1, accounts, books.current)
+  }
+
   trainees = books.current.map(position => {
     trainee_id = books.trainee_ids[position]
     Standing {
@@ -33,9 +54,21 @@ export query standings(user: User, db: State, id: Text) -> Standings {
     }
   })
 
-  Standings {
-    trainees: trainees.sorted_by(it => (it.scores.last()?.rank else 0, it.name[..])),
-    benchmark: books.benchmark,
+  prove every it in trainees { are_scores_of(db, id, it.id, it.scores) }
+  prove trainees.map(it => it.id) == books.current.map(position => books.trainee_ids[position])
+  spec unranked = trainees
+  ranked = trainees.sorted_by(it => (it.rank(), it.name[..]))
+  proof permutation_map(ranked, unranked, it => it.id)
+  Standings { trainees: ranked, benchmark: books.benchmark }
+}
+
+fn Standing.rank(self) -> Int { @scores.last()?.rank else 0 }
+
+spec fn are_scores_of(db: State, class_id: Str, trainee_id: Str, scores: [Score]) -> Bool {
+  scores.size == db.closed_count(class_id) and every i, score in scores {
+    score.cost.units == on_record.cost(db, class_id, i + 1, trainee_id)
+      and score.running_cost.units == on_record.running_cost(db, class_id, i + 1, trainee_id)
+      and score.rank == on_record.rank(db, class_id, i + 1, trainee_id)
   }
 }
 
@@ -91,11 +124,13 @@ data Books {
 fn Books.new(db: State, viewer: Viewer) -> Books {
   spec class_id = viewer.class_id
   claim result.trainee_ids == on_record.joined(db, class_id)
+  claim every position in result.current { 0 <= position < result.trainee_ids.size }
+  claim result.current.map(position => result.trainee_ids[position])
+    == on_record.current(db, class_id)
   claim result.rounds.size == db.closed_count(class_id)
   claim every i, accounts in result.rounds { are_on_record(db, class_id, i + 1, accounts) }
 
   trainee_ids = db.enrollments.keys_in(:under(viewer.class_id)).map(key => key.1)
-  positions = List.filled_by(trainee_ids.size, i => i)
   numbers = List.filled_by(db.closed_count(viewer.class_id), i => i + 1)
   closed = numbers.map(number => closed_round(db, viewer, number, trainee_ids))
   rounds = settle_all(closed, trainee_ids.size)
@@ -106,10 +141,27 @@ fn Books.new(db: State, viewer: Viewer) -> Books {
 
   Books {
     trainee_ids,
-    current: positions.filter(i => db.is_trainee(viewer.class_id, trainee_ids[i])),
+    current: current_positions(db.enrollments, viewer.class_id, trainee_ids),
     rounds,
     benchmark: running_benchmark(closed),
   }
+}
+
+fn current_positions(
+  enrollments: store.Table<(Text, Text), Enrollment>,
+  class_id: Str,
+  trainee_ids: [Text],
+) -> List<Int> {
+  claim every position in result { 0 <= position < trainee_ids.size }
+  claim result.map(position => trainee_ids[position])
+    == trainee_ids.filter(id => enrollments.row((class_id, id))?.is_removed == false)
+
+  var positions = List<Int>()
+  for position, id in trainee_ids {
+    if enrollments.get((class_id, id))?.is_removed == false { positions.push(position) }
+  }
+
+  positions
 }
 
 fn closed_round(db: State, viewer: Viewer, number: Int, trainee_ids: [Text]) -> ClosedRound {
@@ -128,6 +180,11 @@ fn running_benchmark(rounds: [ClosedRound]) -> List<Money> {
 }
 
 fn Books.score_in(self, accounts: [Account], position: Int) -> Score {
+  claim result.cost == accounts[position].cost
+    and result.running_cost == accounts[position].running_cost
+  claim result.rank
+    == 1 + @current.count(other => accounts[other].running_cost < result.running_cost)
+
   Account { cost, running_cost, .. } = accounts[position]
   rank = rank_among(@current.map(other => accounts[other].running_cost), running_cost)
   Score { cost, running_cost, rank }
