@@ -5,6 +5,7 @@ import server/backend { Tx, User }
 import server/private_rows
 import ../share/mix { Mix }
 import ./class_code
+import ./on_record
 import ./roles { Role }
 import ./state { Class, Recipe, Round, State }
 
@@ -37,6 +38,16 @@ fn find_viewer(db: State, user_id: Str, rank: Int, class_id: Str) -> Viewer? {
         or db.classes.row(class_id)?.senior_id == user_id
         or rank >= Role.admin.rank())
   }
+
+  claim if result is some(found) {
+    found.runs_class == on_record.runs_class(db, class_id, user_id, rank)
+      and db.classes.row(class_id) == found.class
+  }
+
+  claim (result is not none)
+    == (db.classes.has(class_id)
+      and (on_record.runs_class(db, class_id, user_id, rank)
+        or db.enrollments.row((class_id, user_id))?.is_removed == false))
 
   class = try db.classes.get(class_id)
   runs_class = class.is_run_by(user_id, rank)

@@ -4,6 +4,7 @@ import server/private_rows
 import ../share/acceptable { is_batch_of }
 import ../share/feed { Kilograms, Price }
 import ../share/mix { Mix }
+import ./roles { Role }
 import ./state { Recipe, State }
 
 // What's true of every saved row. `State.invariants` proves that each change keeps it so.
@@ -38,6 +39,12 @@ spec fn has_sound_recipes(db: State) -> Bool {
       }
     }
   }
+}
+
+// This doesn't ask `is_run_by`, so that a slip in those is noticed.
+pub spec fn runs_class(db: State, class_id: Str, user_id: Str, rank: Int) -> Bool {
+  rank >= roles.Role.admin.rank()
+    or (rank >= roles.Role.senior.rank() and db.classes.row(class_id)?.senior_id == user_id)
 }
 
 pub spec fn recipe(db: State, class_id: Str, number: Int, trainee_id: Str) -> Recipe? {

@@ -2,15 +2,15 @@
 // the prices, so there are no saved totals to go wrong.
 import calls
 import server/backend { User }
-import server/store
 import ../share/feed { Money }
-import ../share/mix { cost_of, swapped_kg, Mix }
-import ./access { Viewer }
+import ../share/mix { swapped_kg, Mix }
+import ./access
 import ./account
-import ./ledger { rank_among, settle_all, Account, ClosedRound }
-import ./ledger_proof { are_on_record, are_ranked, is_on_record, ranks_agree, settles_up_to }
+import ./history { History }
+import ./ledger { rank_among, settle_all, Account }
+import ./ledger_proof { are_on_record, are_ranked, ranks_agree, settles_up_to }
 import ./on_record
-import ./state { Enrollment, State }
+import ./state { State }
 
 // How a trainee did in one round, and where that left them.
 pub data Score { cost: Money, running_cost: Money, rank: Int }
@@ -22,22 +22,27 @@ pub data Standing { key id: Text, name: Text, is_me: Bool, scores: List<Score> }
 pub data Standings { trainees: List<Standing>, benchmark: List<Money> }
 
 export query standings(user: User, db: State, id: Text) -> Standings {
-  // Everyone who is in the class is listed once, with the right figures, and the best is first.
-  claim if succeeds {
-    is_permutation(result.trainees.map(it => it.id), on_record.current(db, id))
+  claim if succeeds { result.are_right(db, id) }
+
+  standings_from(History(db, access.viewer(db, user, id)), db, id, user.id)
+}
+
+// Everyone who is in the class is listed once, with the right figures, and the best is first.
+spec fn Standings.are_right(self, db: State, class_id: Str) -> Bool {
+  is_permutation(@trainees.map(it => it.id), on_record.current(db, class_id))
+    and (every it in @trainees { are_scores_of(db, class_id, it.id, it.scores) })
+    and every i in 1..@trainees.size { @trainees[i - 1].rank() <= @trainees[i].rank() }
+}
+
+fn standings_from(history: History, db: State, id: Str, user_id: Str) -> Standings {
+  proved require history.is_of(db, id)
+  claim result.are_right(db, id)
+
+  books = Books(history)
+  prove every i in 0..books.rounds.size { are_on_record(db, id, i + 1, books.rounds[i]) } by {
+    settles_up_to(db, id, history.closed, books.rounds, i)
   }
 
-  claim if succeeds {
-    every it in result.trainees { are_scores_of(db, id, it.id, it.scores) }
-  }
-
-  claim if succeeds {
-    every i in 1..result.trainees.size {
-      result.trainees[i - 1].rank() <= result.trainees[i].rank()
-    }
-  }
-
-  books = Books(db, access.viewer(db, user, id))
   prove every i, accounts in books.rounds {
     are_ranked(db, id, i + 1, accounts, books.current)
   } by {
@@ -49,7 +54,7 @@ export query standings(user: User, db: State, id: Text) -> Standings {
     Standing {
       id: trainee_id,
       name: account.name_of(db, trainee_id),
-      is_me: trainee_id == user.id,
+      is_me: trainee_id == user_id,
       scores: books.rounds.map(accounts => books.score_in(accounts, position)),
     }
   })
@@ -85,7 +90,7 @@ export query debrief(user: User, db: State, id: Text, number: Int) -> List<Batch
     fail calls.forbidden("Round {number}'s recipes are private until it closes.")
   }
 
-  books = Books(db, viewer)
+  books = Books(History(db, viewer))
   batches = books.current.map(position => {
     (trainee_id, settled) = (books.trainee_ids[position], books.rounds[number - 1][position])
     handed_in = access.recipe(db, viewer, number, trainee_id)
@@ -112,8 +117,7 @@ fn move_between(last: Mix?, handed_in: Mix?) -> Move {
   }
 }
 
-// Every closed round of a class, settled. Trainees who have been removed are settled with the rest,
-// so that removing one changes nobody's costs, and `current` has the positions of the others.
+// Every closed round of a class, settled.
 data Books {
   trainee_ids: List<Text>,
   current: List<Int>,
@@ -121,62 +125,18 @@ data Books {
   benchmark: List<Money>,
 }
 
-fn Books.new(db: State, viewer: Viewer) -> Books {
-  spec class_id = viewer.class_id
-  claim result.trainee_ids == on_record.joined(db, class_id)
-  claim every position in result.current { 0 <= position < result.trainee_ids.size }
-  claim result.current.map(position => result.trainee_ids[position])
-    == on_record.current(db, class_id)
-  claim result.rounds.size == db.closed_count(class_id)
-  claim every i, accounts in result.rounds { are_on_record(db, class_id, i + 1, accounts) }
-
-  trainee_ids = db.enrollments.keys_in(:under(viewer.class_id)).map(key => key.1)
-  numbers = List.filled_by(db.closed_count(viewer.class_id), i => i + 1)
-  closed = numbers.map(number => closed_round(db, viewer, number, trainee_ids))
-  rounds = settle_all(closed, trainee_ids.size)
-  prove every i, round in closed { is_on_record(db, class_id, i + 1, round) }
-  prove every i in 0..rounds.size { are_on_record(db, class_id, i + 1, rounds[i]) } by {
-    settles_up_to(db, class_id, closed, rounds, i)
+fn Books.new(history: History) -> Books {
+  var benchmark = List<Money>()
+  for round in history.closed {
+    benchmark.push((benchmark.last() else 0) + round.benchmark_cost)
   }
 
   Books {
-    trainee_ids,
-    current: current_positions(db.enrollments, viewer.class_id, trainee_ids),
-    rounds,
-    benchmark: running_benchmark(closed),
+    trainee_ids: history.trainee_ids,
+    current: history.current,
+    rounds: settle_all(history.closed, history.trainee_ids.size),
+    benchmark,
   }
-}
-
-fn current_positions(
-  enrollments: store.Table<(Text, Text), Enrollment>,
-  class_id: Str,
-  trainee_ids: [Text],
-) -> List<Int> {
-  claim every position in result { 0 <= position < trainee_ids.size }
-  claim result.map(position => trainee_ids[position])
-    == trainee_ids.filter(id => enrollments.row((class_id, id))?.is_removed == false)
-
-  var positions = List<Int>()
-  for position, id in trainee_ids {
-    if enrollments.get((class_id, id))?.is_removed == false { positions.push(position) }
-  }
-
-  positions
-}
-
-fn closed_round(db: State, viewer: Viewer, number: Int, trainee_ids: [Text]) -> ClosedRound {
-  round = db.rounds.get((viewer.class_id, number)) else panic("it was counted as closed")
-  ClosedRound {
-    prices: round.terms.prices,
-    handed_in: trainee_ids.map(trainee_id => access.recipe(db, viewer, number, trainee_id)?.mix),
-    benchmark_cost: cost_of(round.benchmark, round.terms.prices),
-  }
-}
-
-fn running_benchmark(rounds: [ClosedRound]) -> List<Money> {
-  var running = List<Money>()
-  for round in rounds { running.push((running.last() else 0) + round.benchmark_cost) }
-  running
 }
 
 fn Books.score_in(self, accounts: [Account], position: Int) -> Score {

@@ -13,15 +13,15 @@ export query get(user: User, db: State, id: Text) -> Roster {
   viewer = access.viewer(db, user, id)
   viewer.check_runs_class()
   latest = db.round_count(id)
-  trainees = db.enrollments.all().under(id).map(row => {
-    (_, trainee_id) = row.key()
-    Trainee {
+  trainees = db.enrollments.all()
+    .under(id)
+    .to_list()
+    .map((((_, trainee_id), enrollment)) => Trainee {
       id: trainee_id,
       name: account.name_of(db, trainee_id),
-      is_removed: row.value().is_removed,
+      is_removed: enrollment.is_removed,
       has_handed_in: db.recipes.has((id, latest, trainee_id)),
-    }
-  })
+    })
 
   Roster { code: viewer.class.code, trainees }
 }

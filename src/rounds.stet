@@ -20,8 +20,8 @@ fn plan_of(round: Round) -> Plan { Plan { terms: round.terms, deadline: round.de
 
 export query list(user: User, db: State, id: Text) -> List<ShownRound> {
   viewer = access.viewer(db, user, id)
-  db.rounds.all().under(id).map(row => {
-    ((_, number), round) = (row.key(), row.value())
+  List.filled_by(db.round_count(id), i => i + 1).map(number => {
+    round = db.rounds.get((id, number)) else panic("a class's rounds have no gaps")
     benchmark = viewer.benchmark_of(round)
     ShownRound { number, plan: plan_of(round), is_closed: round.is_closed, benchmark }
   })

@@ -1,0 +1,207 @@
+// Proves that no reply depends on a secret that its caller may not know, by changing the secret and
+// asking again. Nothing calls this code.
+import calls { CallError }
+import error
+import server/backend { User }
+import ../share/feed { Price }
+import ../share/mix { Mix }
+import ./access { Viewer }
+import ./classes
+import ./history { History }
+import ./on_record
+import ./recipes
+import ./results
+import ./roster
+import ./rounds
+import ./state { Round, State }
+
+// Every query about classes, with its arguments. Add a case for each new one.
+pub type Query =
+  | mine
+  | overview(id: Text)
+  | bench(id: Text)
+  | standings(id: Text)
+  | debrief(id: Text, number: Int)
+  | roster(id: Text)
+  | rounds(id: Text)
+  | preview(id: Text, prices: List<Price>)
+
+type Reply =
+  | mine(List<classes.Overview>)
+  | overview(classes.Overview)
+  | bench(recipes.Bench?)
+  | standings(results.Standings)
+  | debrief(List<results.Batch>)
+  | roster(roster.Roster)
+  | rounds(List<rounds.ShownRound>)
+  | preview(Mix?)
+  | refused(CallError)
+  | failed(error.Error)
+
+fn reply_to(user: User, db: State, query: Query) -> Reply {
+  answer(user, db, query) catch failure {
+    match failure {
+      CallError(refusal) => :refused(refusal)
+      error.Error(fault) => :failed(fault)
+    }
+  }
+}
+
+fn answer(user: User, db: State, query: Query) -> Reply {
+  match query {
+    :mine => :mine(classes.mine(user, db))
+    :overview(id) => :overview(classes.overview(user, db, id))
+    :bench(id) => :bench(recipes.bench(user, db, id))
+    :standings(id) => :standings(results.standings(user, db, id))
+    :debrief(id, number) => :debrief(results.debrief(user, db, id, number))
+    :roster(id) => :roster(roster.get(user, db, id))
+    :rounds(id) => :rounds(rounds.list(user, db, id))
+    :preview(id, prices) => :preview(rounds.preview(user, db, id, prices))
+  }
+}
+
+// ## The secrets
+
+// Whether two states are the same, but for what's in one trainee's recipe.
+pub spec fn differ_in_recipe(a: State, b: State, key: (Text, Int, Text)) -> Bool {
+  have_same_people(a, b)
+    and identical(a.rounds, b.rounds)
+    and b.recipes.differs_only_at(a.recipes, key)
+    and a.recipes.row(key)?.owner == key.2
+    and b.recipes.row(key)?.owner == key.2
+}
+
+// Whether two states are the same, but for one round's benchmark.
+pub spec fn differ_in_benchmark(a: State, b: State, key: (Text, Int)) -> Bool {
+  have_same_people(a, b)
+    and identical(a.recipes, b.recipes)
+    and b.rounds.differs_only_at(a.rounds, key)
+    and a.rounds.row(key) is some(one)
+    and b.rounds.row(key) is some(other)
+    and identical(other, Round { ..one, benchmark: other.benchmark })
+}
+
+spec fn have_same_people(a: State, b: State) -> Bool {
+  identical(a.names, b.names)
+    and identical(a.classes, b.classes)
+    and identical(a.enrollments, b.enrollments)
+}
+
+pub spec fn is_open(db: State, class_id: Str, number: Int) -> Bool {
+  db.rounds.row((class_id, number))?.is_closed == false
+}
+
+pub spec fn reply_alike(a: State, b: State, user: User, query: Query) -> Bool {
+  if reply_to(user, a, query) returns one {
+    if reply_to(user, b, query) returns other { identical(one, other) }
+  }
+}
+
+// ## What's proved of queries
+
+pub proof fn no_query_tells_an_open_recipe(
+  a: State,
+  b: State,
+  key: (Text, Int, Text),
+  user: User,
+  query: Query,
+) {
+  require differ_in_recipe(a, b, key) and is_open(a, key.0, key.1) and user.id != key.2
+  claim reply_alike(a, b, user, query)
+
+  match query {
+    :mine => prove reply_alike(a, b, user, :mine)
+    :overview(id) => prove reply_alike(a, b, user, :overview(id))
+    :bench(id) => prove reply_alike(a, b, user, :bench(id)) by {
+      same_last_round(a, b, key, id, a.round_count(id), user.id)
+    }
+    :standings(id) => prove reply_alike(a, b, user, :standings(id)) by {
+      if access.viewer(a, user, id) returns viewer { history_hides_recipe(a, b, key, viewer) }
+    }
+    :debrief(id, number) => prove reply_alike(a, b, user, :debrief(id, number)) by {
+      if access.viewer(a, user, id) returns viewer { history_hides_recipe(a, b, key, viewer) }
+    }
+    :roster(id) => prove reply_alike(a, b, user, :roster(id))
+    :rounds(id) => prove reply_alike(a, b, user, :rounds(id))
+    :preview(id, prices) => prove reply_alike(a, b, user, :preview(id, prices))
+  }
+}
+
+pub proof fn no_query_tells_an_open_benchmark(
+  a: State,
+  b: State,
+  key: (Text, Int),
+  user: User,
+  query: Query,
+) {
+  require differ_in_benchmark(a, b, key) and is_open(a, key.0, key.1)
+  require not on_record.runs_class(a, key.0, user.id, user.role)
+  claim reply_alike(a, b, user, query)
+
+  match query {
+    :mine => prove reply_alike(a, b, user, :mine)
+    :overview(id) => prove reply_alike(a, b, user, :overview(id))
+    :bench(id) => prove reply_alike(a, b, user, :bench(id))
+    :standings(id) => prove reply_alike(a, b, user, :standings(id)) by {
+      if access.viewer(a, user, id) returns viewer { history_hides_benchmark(a, b, key, viewer) }
+    }
+    :debrief(id, number) => prove reply_alike(a, b, user, :debrief(id, number)) by {
+      if access.viewer(a, user, id) returns viewer { history_hides_benchmark(a, b, key, viewer) }
+    }
+    :roster(id) => prove reply_alike(a, b, user, :roster(id))
+    :rounds(id) => prove reply_alike(a, b, user, :rounds(id))
+    :preview(id, prices) => prove reply_alike(a, b, user, :preview(id, prices))
+  }
+}
+
+// ## Lemmas
+
+spec fn have_same_history(a: State, b: State, viewer: Viewer) -> Bool {
+  if History(a, viewer) returns one {
+    if History(b, viewer) returns other { identical(one, other) }
+  }
+}
+
+proof fn history_hides_recipe(a: State, b: State, key: (Text, Int, Text), viewer: Viewer) {
+  require differ_in_recipe(a, b, key) and is_open(a, key.0, key.1) and viewer.user_id != key.2
+  claim have_same_history(a, b, viewer)
+}
+
+proof fn history_hides_benchmark(a: State, b: State, key: (Text, Int), viewer: Viewer) {
+  require differ_in_benchmark(a, b, key) and is_open(a, key.0, key.1)
+  claim have_same_history(a, b, viewer)
+
+  if a.closed_count(viewer.class_id) returns one {
+    if b.closed_count(viewer.class_id) returns other {
+      prove a.rounds.row((viewer.class_id, one + 1))?.is_closed
+        == b.rounds.row((viewer.class_id, one + 1))?.is_closed
+      prove a.rounds.row((viewer.class_id, other + 1))?.is_closed
+        == b.rounds.row((viewer.class_id, other + 1))?.is_closed
+      prove one == other
+    }
+  }
+}
+
+proof fn same_last_round(
+  a: State,
+  b: State,
+  key: (Text, Int, Text),
+  class_id: Text,
+  number: Int,
+  user_id: Text,
+) {
+  require differ_in_recipe(a, b, key) and user_id != key.2
+  claim a.last_handed_in(class_id, number, user_id) == b.last_handed_in(class_id, number, user_id)
+
+  prove every n: Int {
+    a.recipes.has((class_id, n, user_id)) == b.recipes.has((class_id, n, user_id))
+  }
+
+  if a.last_handed_in(class_id, number, user_id) is some(found) {
+    prove b.recipes.has((class_id, found, user_id))
+  }
+
+  if b.last_handed_in(class_id, number, user_id) is some(found) {
+    prove a.recipes.has((class_id, found, user_id))
+  }
+}
