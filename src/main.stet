@@ -16,6 +16,7 @@ import ./acceptance
 import ./access
 import ./people
 import ./privacy
+import ./privacy_of_changes
 import ./routes
 import ./state { database }
 

@@ -62,6 +62,26 @@ fn answer(user: User, db: State, query: Query) -> Reply {
 
 // ## The secrets
 
+// Each holds its row's key.
+pub type Secret = recipe((Text, Int, Text)) | benchmark((Text, Int))
+
+// While a round is open, a recipe is only for its author, and the benchmark for whoever runs the
+// class.
+pub spec fn Secret.is_kept_from(self, db: State, user_id: Str, rank: Int) -> Bool {
+  match self {
+    :recipe((class_id, number, author_id)) => is_open(db, class_id, number) and user_id != author_id
+    :benchmark((class_id, number)) =>
+      is_open(db, class_id, number) and not on_record.runs_class(db, class_id, user_id, rank)
+  }
+}
+
+pub spec fn Secret.is_all_that_differs(self, a: State, b: State) -> Bool {
+  match self {
+    :recipe(key) => differ_in_recipe(a, b, key)
+    :benchmark(key) => differ_in_benchmark(a, b, key)
+  }
+}
+
 // Whether two states are the same, but for what's in one trainee's recipe.
 pub spec fn differ_in_recipe(a: State, b: State, key: (Text, Int, Text)) -> Bool {
   have_same_people(a, b)
@@ -99,54 +119,21 @@ pub spec fn reply_alike(a: State, b: State, user: User, query: Query) -> Bool {
 
 // ## What's proved of queries
 
-pub proof fn no_query_tells_an_open_recipe(
-  a: State,
-  b: State,
-  key: (Text, Int, Text),
-  user: User,
-  query: Query,
-) {
-  require differ_in_recipe(a, b, key) and is_open(a, key.0, key.1) and user.id != key.2
+pub proof fn no_query_tells(secret: Secret, a: State, b: State, user: User, query: Query) {
+  require secret.is_all_that_differs(a, b) and secret.is_kept_from(a, user.id, user.role)
   claim reply_alike(a, b, user, query)
 
   match query {
     :mine => prove reply_alike(a, b, user, :mine)
     :overview(id) => prove reply_alike(a, b, user, :overview(id))
     :bench(id) => prove reply_alike(a, b, user, :bench(id)) by {
-      same_last_round(a, b, key, id, a.round_count(id), user.id)
+      if secret is :recipe(key) { same_last_round(a, b, key, id, a.round_count(id), user.id) }
     }
     :standings(id) => prove reply_alike(a, b, user, :standings(id)) by {
-      if access.viewer(a, user, id) returns viewer { history_hides_recipe(a, b, key, viewer) }
+      same_history(secret, a, b, user, id)
     }
     :debrief(id, number) => prove reply_alike(a, b, user, :debrief(id, number)) by {
-      if access.viewer(a, user, id) returns viewer { history_hides_recipe(a, b, key, viewer) }
-    }
-    :roster(id) => prove reply_alike(a, b, user, :roster(id))
-    :rounds(id) => prove reply_alike(a, b, user, :rounds(id))
-    :preview(id, prices) => prove reply_alike(a, b, user, :preview(id, prices))
-  }
-}
-
-pub proof fn no_query_tells_an_open_benchmark(
-  a: State,
-  b: State,
-  key: (Text, Int),
-  user: User,
-  query: Query,
-) {
-  require differ_in_benchmark(a, b, key) and is_open(a, key.0, key.1)
-  require not on_record.runs_class(a, key.0, user.id, user.role)
-  claim reply_alike(a, b, user, query)
-
-  match query {
-    :mine => prove reply_alike(a, b, user, :mine)
-    :overview(id) => prove reply_alike(a, b, user, :overview(id))
-    :bench(id) => prove reply_alike(a, b, user, :bench(id))
-    :standings(id) => prove reply_alike(a, b, user, :standings(id)) by {
-      if access.viewer(a, user, id) returns viewer { history_hides_benchmark(a, b, key, viewer) }
-    }
-    :debrief(id, number) => prove reply_alike(a, b, user, :debrief(id, number)) by {
-      if access.viewer(a, user, id) returns viewer { history_hides_benchmark(a, b, key, viewer) }
+      same_history(secret, a, b, user, id)
     }
     :roster(id) => prove reply_alike(a, b, user, :roster(id))
     :rounds(id) => prove reply_alike(a, b, user, :rounds(id))
@@ -159,6 +146,18 @@ pub proof fn no_query_tells_an_open_benchmark(
 spec fn have_same_history(a: State, b: State, viewer: Viewer) -> Bool {
   if History(a, viewer) returns one {
     if History(b, viewer) returns other { identical(one, other) }
+  }
+}
+
+proof fn same_history(secret: Secret, a: State, b: State, user: User, class_id: Text) {
+  require secret.is_all_that_differs(a, b) and secret.is_kept_from(a, user.id, user.role)
+  claim if access.viewer(a, user, class_id) returns viewer { have_same_history(a, b, viewer) }
+
+  if access.viewer(a, user, class_id) returns viewer {
+    match secret {
+      :recipe(key) => history_hides_recipe(a, b, key, viewer)
+      :benchmark(key) => history_hides_benchmark(a, b, key, viewer)
+    }
   }
 }
 
@@ -182,7 +181,7 @@ proof fn history_hides_benchmark(a: State, b: State, key: (Text, Int), viewer: V
   }
 }
 
-proof fn same_last_round(
+pub proof fn same_last_round(
   a: State,
   b: State,
   key: (Text, Int, Text),
