@@ -1,14 +1,15 @@
-import calls { Edit }
+import calls { CallError, Edit, Seen }
 import server/access_test { Customer }
 import server/scenarios { TestClient, anonymous }
 import server/two_worlds
+import ../share/feed { small_feed }
 import ./account { joined, signed_in }
 import ./classes { started_class }
 import ./main { play }
 import ./people { invited }
 import ./recipes { handing_in, next_round, submit }
 import ./roster { enrolled, trainee_id }
-import ./rounds { open_next, plan_for, prices_in, sams_class }
+import ./rounds { open_next, plan_for, prices_in, sams_class, Plan }
 import ./state { Remark, Title }
 
 // This fails if a user can see or change what's another's, or use what's only for staff. It finds
@@ -20,6 +21,15 @@ test "each route keeps users apart" with scenarios {
     :shared("/_calls/reset/*"),
     :shared("/_calls/people/*"),  // Seniors look after all of the mill's accounts.
     :shared_input("/_calls/roster/join", "code"),
+  ])
+}
+
+// A round only opens once, so another class's people can only try that request if it's the last in
+// the set-up. The test above notes that it can't, and this one does.
+test "nobody else can open a class's round" with scenarios {
+  set_time_limit(5m)
+  access_test.run(play, set_up_first_round, [
+    :untested("/* except /_calls/rounds/open /_calls/rounds/list"),
   ])
 }
 
@@ -77,8 +87,27 @@ const not_for_trainees = """
   except /_calls/classes/mine /_calls/classes/overview /_calls/roster/join /_calls/rounds/list
   """
 
-// This is called for each of two classes, on one server. Each has a senior and a trainee.
 fn set_up_users(name: Str) -> Customer {
+  set_up_class(name, (senior, trainee, id) => {
+    run_rounds(senior, trainee, id, name)
+
+    // A correction that changes nothing works again and again, so the test can copy it.
+    plan = plan_with_news(2, name)
+    _ = senior.send(Server.rounds.correct(id, 2, Edit.of(plan, plan)))
+  })
+}
+
+fn set_up_first_round(name: Str) -> Customer {
+  set_up_class(name, (senior, _, id) => {
+    senior.send(Server.rounds.open(id, 1, Seen.of(small_feed()), plan_with_news(1, name)))
+  })
+}
+
+// This is called for each of two classes, on one server. Each has a senior and a trainee.
+fn set_up_class(
+  name: Str,
+  play_rounds: fn(TestClient, TestClient, Text) fails CallError,
+) -> Customer {
   (signed_out, admin) = (joined("old-{name}"), signed_in("admin"))
   expect signed_out.post("/_calls/sign_out", "").status() == 204
   (senior, _) = invited("senior-{name}", :senior)
@@ -87,7 +116,7 @@ fn set_up_users(name: Str) -> Customer {
 
   // Removal from one class leaves a trainee's others, so roster.tests covers that.
   disabling = Server.people.set_disabled(trainee_id(senior, id, "left-{name}"), true)
-  run_rounds(senior, trainee, id, name)
+  play_rounds(senior, trainee, id)
   Customer {
     people: [copy senior, copy trainee],
     staff: [copy admin],  // They run every class.
@@ -102,12 +131,19 @@ fn set_up_users(name: Str) -> Customer {
 
 // The tests can't make up these calls, so they copy them. Round 2 is left open.
 fn run_rounds(senior: TestClient, trainee: TestClient, id: Str, name: Str) {
-  remark = Remark.of("Written for {name}") else panic("that's short enough")
-  var plan = plan_for(1, deadline: Clock.now() + 720h)
-  plan.terms.news = remark
   _ = senior.send(Server.rounds.preview(id, prices_in(1)))
   open_next(senior, id)
-  _ = senior.send(Server.rounds.correct(id, 1, Edit.of(plan_for(1), plan)))
-  submit(trainee, id, [60, 25, 15], note: remark)
+  submit(trainee, id, [60, 25, 15], note: remark_for(name))
   next_round(senior, id)
+  _ = senior.send(Server.rounds.correct(id, 2, Edit.of(plan_for(2), plan_with_news(2, name))))
+}
+
+fn remark_for(name: Str) -> Remark {
+  Remark.of("Written for {name}") else panic("that's short enough")
+}
+
+fn plan_with_news(number: Int, name: Str) -> Plan {
+  var plan = plan_for(number, deadline: Moment.epoch() + 600_000h)
+  plan.terms.news = remark_for(name)
+  plan
 }
