@@ -1,13 +1,13 @@
 import calls { CallError, Edit, Seen }
 import server/access_test { Customer }
-import server/scenarios { TestClient, anonymous }
+import server/scenarios { Reply, TestClient, anonymous }
 import server/two_worlds
 import ../share/feed { small_feed }
 import ./account { joined, signed_in }
 import ./classes { started_class }
 import ./main { play }
 import ./people { invited }
-import ./recipes { handing_in, next_round, submit }
+import ./recipes { class_in_round_1, handing_in, next_round, submit }
 import ./roster { enrolled, trainee_id }
 import ./rounds { open_next, plan_for, prices_in, sams_class, Plan }
 import ./state { Remark, Title }
@@ -74,6 +74,55 @@ test "nobody else can tell what's in a recipe while its round is open" with scen
     },
     except: ["POST /_calls/rounds/close"],
   )
+}
+
+// The proofs in privacy.stet are about the exports. These two compare the bytes that are sent.
+test "nobody else can tell what's in a first recipe, which differs in all that it can"
+    with scenarios {
+  set_time_limit(5m)
+  two_worlds.run(
+    play,
+    worlds => {
+      (sam, ann, id) = class_in_round_1()
+      bo = enrolled(sam, id, "bo")
+      (cheapest, dearest) =
+        (handing_in(ann, id, [57, 18, 25]), handing_in(ann, id, [67, 33, 0], note: "Rich"))
+      _ = worlds.secretly_either(
+        owner: ann,
+        outsiders: [bo, sam],
+        () => ann.post_call(cheapest),
+        () => ann.post_call(dearest),
+      )
+
+      submit(bo, id, [57, 18, 25])
+    },
+    except: ["POST /_calls/rounds/close"],
+  )
+}
+
+test "a trainee can't tell what an open round's benchmark is" with scenarios {
+  set_time_limit(5m)
+  two_worlds.run(play, worlds => {
+    (sam, ann, id) = class_in_round_1()
+    submit(ann, id, [60, 25, 15])
+    next_round(sam, id)
+    _ = worlds.secretly_either(
+      owner: sam,
+      outsiders: [ann],
+      () => level_prices_by_way_of(sam, id, plan_for(1)),
+      () => level_prices_by_way_of(sam, id, plan_for(3)),
+    )
+
+    submit(ann, id, [57, 23, 20])
+  })
+}
+
+// When every batch costs the same, round 2 keeps the benchmark that it had at the prices before.
+fn level_prices_by_way_of(senior: TestClient, id: Str, detour: Plan) -> Reply {
+  var level = plan_for(2)
+  level.terms.prices = [0.20, 0.20, 0.20]
+  _ = senior.post_call(Server.rounds.correct(id, 2, Edit.of(plan_for(2), detour)))
+  senior.post_call(Server.rounds.correct(id, 2, Edit.of(detour, level)))
 }
 
 // List what a lower role may use after `except`, so that a route that's added later is refused too.
