@@ -54,7 +54,7 @@ pub fn overdue_rounds_only_close(before: State, after: State, tx: Tx) -> Bool {
   after.rounds.all_changes(before.rounds, (_, was, now) => {
     round = was else return true
     deadline = round.deadline else return true
-    tx.now < deadline or now == Round { ..round, is_closed: true }
+    tx.now.ms() < deadline.ms() or now == Round { ..round, is_closed: true }
   })
 }
 
@@ -125,7 +125,7 @@ pub fn recipes_are_own(before: State, after: State, tx: Tx) -> Bool {
 pub fn recipes_are_in_time(before: State, after: State, tx: Tx) -> Bool {
   after.recipes.all_changes(before.recipes, ((class_id, number, _), _, _) => {
     round = before.rounds.get((class_id, number)) else return false
-    not round.is_closed and round.deadline.map(deadline => tx.now < deadline) != false
+    not round.is_closed and round.deadline.map(deadline => tx.now.ms() < deadline.ms()) != false
   })
 }
 

@@ -215,11 +215,12 @@ pub fn State.is_trainee(self, class_id: Str, user_id: Str) -> Bool {
   @enrollments.get((class_id, user_id)) is some(enrollment) and not enrollment.is_removed
 }
 
+// A change's time is rounded down to a millisecond, so the deadline has to be too.
 pub fn Round.is_overdue(self, now: Moment) -> Bool {
   // The job and the rule that lets it close a round both ask this, so it has a claim of its own.
-  claim result == (@deadline.map(deadline => now < deadline) == false)
+  claim result == (@deadline.map(deadline => now.ms() < deadline.ms()) == false)
 
-  @deadline is some(time) and time <= now
+  @deadline is some(time) and time.ms() <= now.ms()
 }
 
 pub fn State.round_count(self, class_id: Str) -> Int { @rounds.count_under(class_id) }

@@ -1,0 +1,82 @@
+// Handing in at the same time as a round closes or is corrected. Each input runs the calls in
+// another order, so these try many more orders than a simulation of a scene as long.
+import calls { Edit }
+import tasks
+import server/scenarios { TestClient, wait }
+import ./main { play }
+import ./recipes { class_in_round_1, handing_in }
+import ./roster { enrolled }
+import ./rounds { open_next, plan_for, sams_class }
+import ./results
+
+with scenarios
+
+// How long a caller waits before sending, in milliseconds. Ties are common.
+type Delay = Int where 0 <= it <= 6
+
+fn hold_back(delay: Delay) {
+  if delay > 0 { wait(1ms * delay) }
+}
+
+fn has_recipe_in_round_1(trainee: TestClient, id: Str) -> Bool {
+  batches = trainee.send(Server.results.debrief(id, 1))
+  batches.any(batch => batch.is_me and batch.move is :first_recipe)
+}
+
+test "a recipe that's sent as the senior closes the round counts just if its trainee was told so" (
+  delays: [Delay; 3],
+) {
+  play(() => {
+    (sam, ann, id) = class_in_round_1()
+    trainees = [ann, enrolled(sam, id, "bo")]
+    sent = trainees.map(trainee => handing_in(trainee, id, [60, 25, 15]))
+    replies = tasks.map_index(3, i => {
+      hold_back(delays[i])
+      if i < 2 { return trainees[i].post_call(sent[i]) }
+
+      expect sam.post_call(Server.rounds.close(id, 1)).status() == 200
+      sam.post_call(Server.results.debrief(id, 1))
+    })
+
+    // What was shown the moment that the round closed is final.
+    expect replies[2].body == sam.post_call(Server.results.debrief(id, 1)).body
+    for i, trainee in trainees {
+      expect replies[i].status() == if has_recipe_in_round_1(trainee, id) { 200 } else { 400 }
+    }
+  })
+}
+
+test "a recipe that's sent at the deadline counts just if its trainee was told so" {
+  (delay, fraction) = (Delay(each(0..=6)), each(0us, 100us, 999us))
+  play(() => {
+    (sam, id) = sams_class()
+    ann = enrolled(sam, id, "ann")
+    deadline = Moment.epoch() + Duration.from_ms(Clock.now().ms() + 1_000) + fraction
+    open_next(sam, id, deadline: deadline)
+    sent = handing_in(ann, id, [60, 25, 15])
+    wait(deadline - 3ms - Clock.now())
+    hold_back(delay)
+    is_late = Clock.now() >= deadline
+    reply = ann.post_call(sent)
+    wait(2s)
+    expect reply.status() == if has_recipe_in_round_1(ann, id) { 200 } else { 400 }
+    expect not is_late or reply.status() == 400
+    expect delay > 0 or reply.status() == 200
+  })
+}
+
+test "of a recipe and a correction that are sent together, just one is saved" (delays: [Delay; 2]) {
+  play(() => {
+    (sam, ann, id) = class_in_round_1()
+    sent = handing_in(ann, id, [60, 25, 15])
+    correction = Server.rounds.correct(id, 1, Edit.of(plan_for(1), plan_for(2)))
+    are_saved = tasks.map_index(2, i => {
+      hold_back(delays[i])
+      (if i == 0 { ann.post_call(sent) } else { sam.post_call(correction) }).status() == 200
+    })
+
+    expect are_saved[0] != are_saved[1]
+    expect ann.send(Server.recipes.bench(id))?.is_handed_in == are_saved[0]
+    expect ann.send(Server.rounds.list(id))[0].plan == plan_for(if are_saved[1] { 2 } else { 1 })
+  })
+}
