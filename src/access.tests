@@ -1,5 +1,6 @@
 import calls { CallError, Edit, Seen }
 import server/access_test { Customer }
+import server/request_search
 import server/scenarios { Reply, TestClient, anonymous }
 import server/two_worlds
 import ../share/feed { small_feed }
@@ -33,7 +34,13 @@ test "nobody else can open a class's round" with scenarios {
   ])
 }
 
-// The test above lets a `:shared` route send anything. This one plays a scene twice, changing only
+// Each seed takes about 13 seconds, so this doesn't draw the usual 128.
+test "no request breaks a rule, panics or gets a 500" with scenarios {
+  set_time_limit(5m)
+  request_search.run(play, request_search.Seed(each(1..=6)), set_up_users)
+}
+
+// The first test lets a `:shared` route send anything. This one plays a scene twice, changing only
 // a secret, and fails if any route then sends an outsider something different. Copy it for each
 // thing that your app hides, such as a private title or a bid.
 test "only staff can tell what a member's email address is" with scenarios {
