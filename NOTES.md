@@ -14,8 +14,10 @@ Who may see and do what:
 - Only a senior starts a class. Only that senior, or an admin, sets its feed, opens and closes its rounds, and removes its trainees.
 - Nobody hands in a recipe for someone else, or for a class that they aren't a trainee in.
 - Nobody but its author can see a recipe, or learn anything of what's in it, until its round closes.
+- The app tells a trainee nothing of a round's benchmark until that round closes.
 
 Recipes:
+- A recipe that keeps these rules is accepted.
 - An accepted recipe totals exactly 100 kg, in whole kilograms.
 - An accepted recipe meets every limit: protein, fiber, and the most of each ingredient.
 - An accepted recipe swaps no more than the round's allowance. That's counted from the recipe that the trainee began the round with, so handing in twice gains nothing.
@@ -25,6 +27,9 @@ Recipes:
 
 Rounds:
 - Rounds come one at a time, and a closed round never changes or reopens.
+- A round has one price for each ingredient, and its benchmark meets every limit.
+- A deadline that has passed can't be moved.
+- A finished class takes no new rounds or trainees until it's resumed.
 - Ingredients and limits don't change once round 1 has opened.
 - A round's prices and allowance don't change once a recipe has been handed in for it.
 
@@ -37,7 +42,7 @@ Rounds:
 - A trainee can replace their recipe until the round closes. Their note on it is shown to the class with the recipe.
 - Running cost is the cost of one batch in each closed round, added up. Trainees who tie share a rank.
 - If nobody has a recipe in a round, everyone is charged the benchmark's cost.
-- The benchmark ignores the swap allowance. Trainees see it once its round has closed.
+- The benchmark ignores the swap allowance.
 - A removed trainee loses access and leaves the standings, and can't rejoin by the code. Nobody else's costs change. Restoring them brings back their recipes.
 - Whoever runs a class can't join it as a trainee.
-- A class can be deleted until round 1 opens, and finished between rounds. A finished class takes no new rounds or trainees until it's resumed.
+- A class can be deleted until round 1 opens, and finished between rounds.

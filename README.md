@@ -15,24 +15,35 @@ Sign in as that admin, and either press New class or make someone a senior under
 For every mutation and job, in `State.rules`:
 - A saved recipe totals 100 kg, meets every limit, and is within the round's allowance of the trainee's last one.
 - Only a trainee of the class saves a recipe, only in their own name, and only while the round is open and before its deadline. No recipe is ever removed.
-- A round opens only after the one before has closed, and a closed round never changes.
+- A round opens only after the one before has closed, and a closed round never changes. Once its deadline has passed, a round can only close.
 - The feed doesn't change once round 1 has opened, nor a round's prices and allowance once a recipe is in.
 - Only a class's senior or an admin changes the class or its rounds, except that a round may close at its deadline.
+- People only enroll themselves, and never in a class that they run. A finished class takes no new rounds or trainees.
 
-For single functions:
-- The recipe check accepts exactly the recipes that share/acceptable.stet describes. So keeping a recipe always passes it, and all but the allowance of the last batch stays. That a recipe which passes is then saved is only tested.
-- A query can open a saved recipe only through `access.recipe`, which gives it only to its author, or once its round has closed. That nothing else gives a recipe away is tested, by comparing what others are sent for two different recipes.
-- In settling a round, a trainee who handed in nothing keeps their last recipe, each recipe is charged at the round's prices and added to its running cost, and nobody without a recipe pays less for that round than a classmate with one. That's about one round: over several, sitting out can pay (see NOTES.md). Fetching the right recipes and prices for that, and ranking, are only tested.
+For every saved row, in `State.invariants`. A new release also checks the rows that it finds, and won't start on a bad one:
+- A class's rounds are numbered from 1 with no gaps, and all but the last have closed.
+- Each round has one price for each ingredient, and a benchmark that weighs 100 kg and meets every limit. That holds because the search's answer is checked on every call.
+- Each recipe belongs to its trainee and to a round, weighs 100 kg and meets every limit.
+
+About what people are sent:
+- **A good recipe is saved.** If a trainee opens their bench in the latest round, and hands in an acceptable recipe while the round is open and unchanged, it's saved with no refusal or panic, and no other recipe changes (src/acceptance.stet). The recipe check accepts exactly what share/acceptable.stet describes. So keeping a recipe always passes it, and all but the allowance of the last batch stays.
+- **Secrets are kept.** While a round is open, no reply or refusal about classes depends on what's in someone else's recipe, or on the benchmark unless the caller runs the class. No mutation of theirs copies either one elsewhere (src/privacy.stet and privacy_of_changes.stet). That covers the 19 exports about classes, and a test fails if another is added. It leaves out the exports about accounts, timing and panics. It doesn't hide who has handed in, or stop anyone from working out the cheapest batch from the prices. In any code, only `access.recipe` and the rules can open a saved recipe.
+- **The standings are right.** They list each current trainee once, best first, with the cost, running cost and rank for each closed round that src/on_record.stet defines from the saved recipes and prices. A trainee who hands in nothing keeps their last recipe, at the new prices. One with no recipe pays what the class's costliest batch does in that round. That's all that holds of sitting out, which can pay over several rounds (see NOTES.md).
+- **Joining takes the code.** Outside state.stet, the only way to add a trainee is `State.enroll`, whose callers have to prove that they were given the class's code. How a mistyped code is forgiven is only tested.
+
+The proofs stop at the exports. They trust Stet's store and sign-in, and the ranks in roles.stet. Apart from the one about saving a good recipe, they're about calls that don't panic.
 
 ## What's only tested
 - Everything that the page shows. Tests read back the gauges, tables and chart, and compare them with sums done by hand.
-- That outsiders see nothing of a class, and that trainees don't see an open round's benchmark.
-- That the benchmark is the cheapest batch, which is compared with trying every batch on feeds of up to six ingredients. Its meeting the limits is checked on every call. The search has a fixed budget, so if the limits leave almost no room it may settle for a dearer batch, or find none.
-- Deadlines closing rounds, lost replies, stale screens, people acting at once, and restarts.
+- A past round's list of batches, the benchmark's running cost, and that the standings are sent at all. These are compared with a plain model on drawn classes, with joins, removals, skipped rounds and restarts (src/drawn_classes.tests).
+- That outsiders see nothing of a class. The access test tries the routes as another class's people, with a second test for opening a round. Other tests compare the bytes that are sent for two different recipes, and for two different benchmarks.
+- That a senior's valid requests are accepted, and a trainee's valid code.
+- That the benchmark is the cheapest batch, which is compared with trying every batch on feeds of up to six ingredients. The search has a fixed budget, so if the limits leave almost no room it may settle for a dearer batch, or find none.
+- Deadlines closing rounds, lost replies, stale screens and restarts. src/races.tests hands in as a round is closed, is corrected or reaches its deadline, in about 400 runs.
 
 ## The code
 - share/ has the feed and the recipe check, which the server and the page both run.
-- src/ is the server. Start at state.stet for the data and its rules, and access.stet for who may see what. Its .tests files also drive the page.
+- src/ is the server. Start at state.stet for the data and its rules, and access.stet for who may see what. on_record.stet, acceptance.stet, ledger_proof.stet and the two privacy files are only for proofs. Its .tests files also drive the page.
 - site/src/ is the page. It uses Stet's look, data tables, dialogs, tabs, toasts, tooltips and icons. The feed's editor is a plain form and not data_table's grid, since the grid saves cell by cell, and a feed is checked and saved whole. A class's sections are links and not tabs, so that each has an address. Stet has no part for charts, so that's drawn in SVG.
 
 ## Putting it online

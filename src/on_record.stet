@@ -41,10 +41,10 @@ spec fn has_sound_recipes(db: State) -> Bool {
   }
 }
 
-// This doesn't ask `is_run_by`, so that a slip in those is noticed.
+// This doesn't ask `is_run_by`, so that a slip in that is noticed.
 pub spec fn runs_class(db: State, class_id: Str, user_id: Str, rank: Int) -> Bool {
-  rank >= roles.Role.admin.rank()
-    or (rank >= roles.Role.senior.rank() and db.classes.row(class_id)?.senior_id == user_id)
+  rank >= Role.admin.rank()
+    or (rank >= Role.senior.rank() and db.classes.row(class_id)?.senior_id == user_id)
 }
 
 pub spec fn recipe(db: State, class_id: Str, number: Int, trainee_id: Str) -> Recipe? {

@@ -83,7 +83,7 @@ pub spec fn Secret.is_all_that_differs(self, a: State, b: State) -> Bool {
 }
 
 // Whether two states are the same, but for what's in one trainee's recipe.
-pub spec fn differ_in_recipe(a: State, b: State, key: (Text, Int, Text)) -> Bool {
+spec fn differ_in_recipe(a: State, b: State, key: (Text, Int, Text)) -> Bool {
   have_same_people(a, b)
     and identical(a.rounds, b.rounds)
     and b.recipes.differs_only_at(a.recipes, key)
@@ -92,7 +92,7 @@ pub spec fn differ_in_recipe(a: State, b: State, key: (Text, Int, Text)) -> Bool
 }
 
 // Whether two states are the same, but for one round's benchmark.
-pub spec fn differ_in_benchmark(a: State, b: State, key: (Text, Int)) -> Bool {
+spec fn differ_in_benchmark(a: State, b: State, key: (Text, Int)) -> Bool {
   have_same_people(a, b)
     and identical(a.recipes, b.recipes)
     and b.rounds.differs_only_at(a.rounds, key)
@@ -107,11 +107,11 @@ spec fn have_same_people(a: State, b: State) -> Bool {
     and identical(a.enrollments, b.enrollments)
 }
 
-pub spec fn is_open(db: State, class_id: Str, number: Int) -> Bool {
+spec fn is_open(db: State, class_id: Str, number: Int) -> Bool {
   db.rounds.row((class_id, number))?.is_closed == false
 }
 
-pub spec fn reply_alike(a: State, b: State, user: User, query: Query) -> Bool {
+spec fn reply_alike(a: State, b: State, user: User, query: Query) -> Bool {
   if reply_to(user, a, query) returns one {
     if reply_to(user, b, query) returns other { identical(one, other) }
   }
@@ -119,6 +119,7 @@ pub spec fn reply_alike(a: State, b: State, user: User, query: Query) -> Bool {
 
 // ## What's proved of queries
 
+// The user gets the same reply or refusal whatever the secret is.
 pub proof fn no_query_tells(secret: Secret, a: State, b: State, user: User, query: Query) {
   require secret.is_all_that_differs(a, b) and secret.is_kept_from(a, user.id, user.role)
   claim reply_alike(a, b, user, query)
