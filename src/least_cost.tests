@@ -83,3 +83,14 @@ test "the search ends on the largest feed with no slack, and keeps a batch that 
     expect cost_of(found, list_prices(feed)) <= cost_of(known, list_prices(feed))
   }
 }
+
+test "a feed with an exact protein target has a benchmark, and no trainee can beat it" {
+  cases: List<(Percent, Mix)> = [
+    (17.9, [35, 3, 11, 9, 1, 2, 19, 20]),
+    (18.0, [30, 6, 14, 10, 0, 0, 20, 20]),
+  ]
+  (target, by_hand) = cases[each(0..cases.size)]
+  feed = Feed { ..Example.pig_grower.feed(), protein: Limit { min: target, max: target } }
+  expect feed_fault(feed, by_hand) is none
+  expect least_cost(feed) == cost_of(by_hand, list_prices(feed))
+}
