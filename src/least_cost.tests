@@ -1,5 +1,6 @@
 import random
-import ../share/feed { small_feed, Ingredient, Limit, Money, Percent, Tenths }
+import ../share/feed { small_feed, Ingredient, Ingredients, Limit, Money, Percent, Tenths }
+import ../share/mix { grams_of }
 import ./examples { Example }
 
 fn list_prices(feed: Feed) -> List<Price> { feed.ingredients.map(it => it.price) }
@@ -93,4 +94,42 @@ test "a feed with an exact protein target has a benchmark, and no trainee can be
   feed = Feed { ..Example.pig_grower.feed(), protein: Limit { min: target, max: target } }
   expect feed_fault(feed, by_hand) is none
   expect least_cost(feed) == cost_of(by_hand, list_prices(feed))
+}
+
+// Draws a batch of an example feed, at prices that have moved, and then narrows the limits until
+// that batch only just meets them. Trying every batch of a feed this large would take too long.
+fn feed_around_a_batch(example: Example, seed: Int, fiber_slack: Int) -> (Feed, Mix) {
+  var rng = random.new(seed), feed = example.feed()
+  for edit it in feed.ingredients {
+    it.price = Price(Money.units(it.price.units * (80 + rng.below(41)) / 100))
+  }
+
+  var batch = cheapest_batch(feed, list_prices(feed)) else panic("every example has a batch")
+  loop {
+    (from, to) = (rng.below(batch.size), rng.below(batch.size))
+    if from == to or batch[from] == 0 { continue }
+    var moved = copy batch
+    moved[from] -= 1
+    moved[to] += 1
+    if feed_fault(feed, moved) is not none { continue }
+
+    batch = moved
+    (protein, fiber) = (grams_of(:protein, feed, batch), grams_of(:fiber, feed, batch))
+    if protein % 100 == 0 and fiber % 100 <= fiber_slack * 100 {
+      feed.protein = Limit { min: percent(protein / 100), max: percent(protein / 100) }
+      feed.fiber = Limit { min: percent(fiber / 100), max: percent(fiber / 100 + fiber_slack) }
+      return (feed, batch)
+    }
+  }
+}
+
+test "however narrow the limits, the benchmark is found, and no batch that's known is cheaper" {
+  set_time_limit(120s)
+  (feed, batch) = feed_around_a_batch(each(Example.all), each(0..6), fiber_slack: each(0, 1, 5))
+  expect feed_fault(feed, batch) is none
+  expect least_cost(feed) is some(cost) and cost <= cost_of(batch, list_prices(feed))
+
+  // Listing the ingredients in another order sends the search another way.
+  reordered = Feed { ..feed, ingredients: Ingredients(feed.ingredients.reversed()) }
+  expect least_cost(reordered) == least_cost(feed)
 }
