@@ -38,7 +38,7 @@ The proofs stop at the exports. They trust Stet's store and sign-in, and the ran
 - A past round's list of batches, the benchmark's running cost, and that the standings are sent at all. These are compared with a plain model on drawn classes, with joins, removals, skipped rounds and restarts (src/drawn_classes.tests).
 - That outsiders see nothing of a class. The access test tries the routes as another class's people, with a second test for opening a round. Other tests compare the bytes that are sent for two different recipes, and for two different benchmarks.
 - That a senior's valid requests are accepted, and a trainee's valid code.
-- That the benchmark is the cheapest batch, which is compared with trying every batch on feeds of up to six ingredients. The search has a fixed budget, so if the limits leave almost no room it may settle for a dearer batch, or find none.
+- That the benchmark is the cheapest batch, which is compared with trying every batch on feeds of up to six ingredients, and with a known batch on the example feeds at exact targets. The search has a fixed budget, of about a quarter of a second, so with exact targets it may still settle for a dearer batch, or find none.
 - Deadlines closing rounds, lost replies, stale screens and restarts. src/races.tests hands in as a round is closed, is corrected or reaches its deadline, in about 400 runs.
 
 ## The code

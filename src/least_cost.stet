@@ -5,9 +5,9 @@ import ../share/feed { batch_kg, grams_per_kg, Feed, Kilograms, Nutrient, Price 
 import ../share/mix { cost_of, feed_fault, Mix }
 import ./simplex { cheapest_blend, tolerance, Bounds, Constraint }
 
-// Ordinary feeds take a few hundred blends. One whose limits leave almost no room could take
-// billions, so the search settles for the best that it has found by now.
-const max_blends = 30_000
+// Ordinary feeds take a few hundred blends, and exact targets for both nutrients can take a hundred
+// thousand. Some feeds would take billions, so the search settles for the best that it has by now.
+const max_blends = 200_000
 
 // Returns none if no batch was found. The result is never worse than `known`, if that's a batch of
 // this feed.
@@ -20,17 +20,28 @@ pub fn cheapest_batch(feed: Feed, prices: [Price], known: Mix? = none) -> Mix? {
   if feed_fault(feed, proposed) is none { proposed } else { none }
 }
 
+// Some of the batches, of which none costs less than `least_cents`.
+data Branch { amounts: List<Bounds>, least_cents: F64 }
+
+fn is_cheaper(one: Branch, other: Branch) -> Bool { one.least_cents < other.least_cents }
+
+// This follows a branch to its end, which soon finds a batch, and then takes up the cheapest that's
+// waiting. Taking the latest instead could spend the whole budget in one that has no batch.
 fn search(feed: Feed, prices: [Price], known: Mix?) -> Mix? {
   (cents, constraints) = (prices.map(price => F64(price.units)), constraints_of(feed))
   var best = if known is some(batch) and feed_fault(feed, batch) is none { known } else { none }
-  var branches: List<List<Bounds>> = [feed.ingredients.map(it => bounds(0, it.max_kg))]
+  var followed: List<Bounds>? = feed.ingredients.map(it => bounds(0, it.max_kg))
+  var waiting = Heap<Branch>()
   for _ in 0..max_blends {
-    amounts = branches.pop() else break
+    amounts = followed.take() else waiting.pop(is_cheaper)?.amounts else break
     blend = cheapest_blend(cents, amounts, constraints) else continue
-    if best is some(batch) and not saves_a_cent(blend, batch, prices) { continue }
+    least_cents = cents_for(blend, cents)
+    if best is some(batch) and not saves_a_cent(least_cents, batch, prices) { continue }
 
     if most_fractional(blend) is some(position) {
-      branches.append(split(amounts, position, blend[position]))
+      (nearer, further) = split(amounts, position, blend[position])
+      followed = nearer
+      waiting.push(Branch { amounts: further, least_cents }, is_cheaper)
     } else {
       whole = blend.map(kg => Kilograms(kg.round().to_int_clamped(0, batch_kg)))
       if feed_fault(feed, whole) is none { best = whole }
@@ -50,11 +61,15 @@ fn constraints_of(feed: Feed) -> List<Constraint> {
   })
 }
 
-// No batch in a branch is cheaper than its blend, and a batch costs whole cents.
-fn saves_a_cent(blend: [F64], batch: [Kilograms], prices: [Price]) -> Bool {
+fn cents_for(blend: [F64], cents_per_kg: [F64]) -> F64 {
   var cents = 0.0
-  for i, kg in blend { cents += kg * F64(prices[i].units) }
-  cents < F64(cost_of(batch, prices).units) - 0.99
+  for i, kg in blend { cents += kg * cents_per_kg[i] }
+  cents
+}
+
+// No batch in a branch is cheaper than its blend, and a batch costs whole cents.
+fn saves_a_cent(blend_cents: F64, batch: [Kilograms], prices: [Price]) -> Bool {
+  blend_cents < F64(cost_of(batch, prices).units) - 0.99
 }
 
 // Returns the position of the amount that's furthest from a whole kilogram, unless all are whole.
@@ -67,11 +82,10 @@ fn most_fractional(blend: [F64]) -> Int? {
   furthest
 }
 
-// Splits a branch into one that rounds an amount down and one that rounds it up. The nearer comes
-// last, so that it's tried first.
-fn split(amounts: [Bounds], position: Int, kg: F64) -> List<List<Bounds>> {
+// Splits a branch into one that rounds an amount down and one that rounds it up, the nearer first.
+fn split(amounts: [Bounds], position: Int, kg: F64) -> (List<Bounds>, List<Bounds>) {
   var down: List<Bounds> = amounts, up: List<Bounds> = amounts
   down[position].high = kg.floor()
   up[position].low = kg.ceil()
-  if kg.round() > kg { [down, up] } else { [up, down] }
+  if kg.round() > kg { (up, down) } else { (down, up) }
 }
