@@ -1,6 +1,9 @@
 // A senior runs rounds through the page.
-import test_tabs { css }
+import calls { Edit }
+import test_tabs { BrowserTab, css }
 import server/scenarios { becomes_true, wait }
+import ../share/feed { small_feed, Feed, Ingredient, Ingredients }
+import ./classes
 import ./main { play }
 import ./rounds { open_next, sams_class }
 
@@ -68,5 +71,31 @@ test "moving the market at random keeps each price within a fifth of the last" {
 
     expect seen.size > 1
     for price in seen { expect "0.40" <= price <= "0.60" }
+  })
+}
+
+// Presses Open, and stands by what was typed if the page asks.
+fn open_round_1(tab: BrowserTab) {
+  for label in ["Open round 1", "Keep mine", "Open round 1"] {
+    if tab.is_visible(label) { tab.click(label) }
+  }
+}
+
+const wheat = Ingredient { id: 4, name: "Wheat", protein: 12.0, fiber: 2.5, price: 0.27 }
+
+test "a price that was typed for soy doesn't go to bran when corn is taken off the feed" {
+  play(() => {
+    (sam, id) = sams_class()
+    tab = sam.open_tab("/classes/{id}")
+    tab.type("Price of Soy", "0.90")
+    changed = Feed {
+      ..small_feed(),
+      ingredients: Ingredients(small_feed().ingredients[1..] + [wheat]),
+    }
+
+    _ = sam.send(Server.classes.set_feed(id, Edit.of(small_feed(), changed)))
+    expect becomes_true(15s, () => tab.is_visible("Wheat"))
+    open_round_1(tab)
+    expect sam.send(Server.rounds.list(id))[0].plan.terms.prices[1..] == [0.10, 0.27]
   })
 }
