@@ -99,3 +99,40 @@ test "a price that was typed for soy doesn't go to bran when corn is taken off t
     expect sam.send(Server.rounds.list(id))[0].plan.terms.prices[1..] == [0.10, 0.27]
   })
 }
+
+type FeedChange = add_first | add_last | remove_last | replace_last | reverse | overwrite_last
+
+fn FeedChange.made_to(self, listed: List<Ingredient>) -> List<Ingredient> {
+  (rest, last) = (listed[..listed.size - 1], listed[listed.size - 1])
+  match self {
+    :add_first => [wheat] + listed
+    :add_last => listed + [wheat]
+    :remove_last => rest
+    :replace_last => rest + [wheat]
+    :reverse => listed.reversed()
+    :overwrite_last => rest + [Ingredient { ..wheat, id: last.id }]
+  }
+}
+
+test "however the feed changes under the form, each ingredient opens at a price that's its own" {
+  (change, typed_for) = (each(FeedChange.all), each("Corn", "Bran"))
+  play(() => {
+    (sam, id) = sams_class()
+    tab = sam.open_tab("/classes/{id}")
+    tab.type("Price of {typed_for}", "0.90")
+    ingredients = Ingredients(change.made_to(small_feed().ingredients))
+    _ = sam.send(Server.classes.set_feed(id, Edit.of(small_feed(), Feed {
+      ..small_feed(),
+      ingredients,
+    })))
+
+    wait(15s)
+    open_round_1(tab)
+
+    opened = sam.send(Server.rounds.list(id)).first() else panic("the round didn't open")
+    for i, ingredient in ingredients {
+      price = opened.plan.terms.prices[i]
+      expect price == ingredient.price or (ingredient.name == typed_for and price == 0.90)
+    }
+  })
+}
