@@ -26,7 +26,7 @@ pub view Desk(overview: Overview, rounds: List<ShownRound>) {
           before={prices_before(round.number, overview.feed, rounds)}
         />
       } else {
-        <NextRoundForm key={rounds.size} overview={overview} rounds={rounds}/>
+        <NextRoundForm key={next_round_key(overview.feed, rounds)} overview={overview} rounds={rounds}/>
       }
     </div>
     if @loaded_roster is some(roster) {
@@ -37,6 +37,12 @@ pub view Desk(overview: Overview, rounds: List<ShownRound>) {
       />
     }
   </div>
+}
+
+// Prices go by position, so the form starts over if the ingredients change, as they can before
+// round 1. Otherwise a price that was typed for one would pass to another.
+fn next_round_key(feed: Feed, rounds: [ShownRound]) -> Text {
+  "round {rounds.size + 1} of {feed.ingredients.map(it => it.name).join("\n")}"
 }
 
 view NextRoundForm(overview: Overview, rounds: List<ShownRound>) {
@@ -56,7 +62,7 @@ view NextRoundForm(overview: Overview, rounds: List<ShownRound>) {
   <form
     class="card"
     edits={edit @draft}
-    key={@number}
+    key={next_round_key(overview.feed, rounds)}
     on.submit={await Server.rounds.open(overview.id, @number, @decision.seen, form)}
   >
     <hgroup>

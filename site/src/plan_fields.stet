@@ -42,8 +42,6 @@ pub view PlanFields(
 
   <data_table.Table table={@table} label="Prices" cards={false} class="snug">
     view cell(row, field) {
-      // The draft follows a change to the feed a moment after the rows do.
-      if row.position >= @plan.terms.prices.size { return }
       match field {
         "name" => <IngredientName name={row.name} position={row.position}/>
         "before" => "{dollars(row.before)}"
