@@ -147,3 +147,18 @@ test "the senior sees who has handed in for this round" {
     expect desk.is_visible("0 of 2 handed in")
   })
 }
+
+test "a batch that's being reworked is still there after a look at the past rounds" {
+  play(() => {
+    (sam, ann, id) = class_in_round_1()
+    submit(ann, id, [60, 25, 15])
+    next_round(sam, id)
+    tab = ann.open_tab("/classes/{id}")
+    tab.click("More Corn")
+    tab.click("Less Bran")
+    tab.click("Past rounds")
+    tab.click("This round")
+    tab.click("Hand in recipe")
+    expect ann.send(Server.recipes.bench(id))?.recipe.mix == some([61, 25, 14])
+  })
+}
