@@ -46,3 +46,4 @@ Rounds:
 - A removed trainee loses access and leaves the standings, and can't rejoin by the code. Nobody else's costs change. Restoring them brings back their recipes.
 - Whoever runs a class can't join it as a trainee.
 - A class can be deleted until round 1 opens, and finished between rounds.
+- Unsaved work on a recipe, a round or a feed stays on the device until it's saved or discarded, or its author signs out. If its form has gone, as when the round closes, it's listed at the foot of the screen.

@@ -1,6 +1,7 @@
 // What someone has put into one of the long forms stays there until it's saved.
 import test_tabs { BrowserTab }
-import server/scenarios { TestClient }
+import server/scenarios { TestClient, becomes_true }
+import ./account { sign_in_by_form, signed_in }
 import ./main { play }
 import ./recipes { class_in_round_1, close_latest, next_round, submit }
 import ./rounds { sams_class }
@@ -98,5 +99,35 @@ test "a form has its unsaved work again, however it was left" {
 
     if form is :correction { work.tab.click("Edit round") }
     expect work.entries() == entered
+  })
+}
+
+test "signing out takes an unsent recipe off the device" {
+  play(() => {
+    tab = reworked_recipe().tab
+    address = tab.address()
+    tab.click("Sign out")
+    sign_in_by_form(tab, "ann", "a-password")
+    tab.visit(address)
+    expect tab.value("Kilograms of Corn") == "60" and tab.value(reasoning) == ""
+  })
+}
+
+test "a recipe that wasn't handed in stays out of the next round, and its reasoning can be copied" {
+  play(() => {
+    tab = reworked_recipe().tab
+    next_round(signed_in("sam"), tab.address().cut_last('/').1 else panic("it ends in the id"))
+    expect becomes_true(15s, () => tab.is_visible("Round 3 is open"))
+    expect tab.value("Kilograms of Corn") == "60" and tab.value(reasoning) == ""
+    expect tab.screen().contains("Bran got dear.")
+  })
+}
+
+test "a correction that's canceled doesn't come back" {
+  play(() => {
+    tab = corrected_round().tab
+    tab.click("Cancel")
+    tab.click("Edit round")
+    expect tab.value("Price of Bran") == "0.10"
   })
 }

@@ -13,8 +13,8 @@ import ./reset_screens
 import ./standings_screen
 import ./welcome { Welcome }
 
-// The page's settings, which an ordinary app leaves as they are.
-const config = site.Config {}
+// Trainees share a classroom's computers, and an unsent recipe is as private as one that's in.
+const config = site.Config { erase_unsent_at_sign_out: true }
 
 // This takes a screen's place if there's no such address, or if a query that the screen awaits is
 // refused.

@@ -1,5 +1,6 @@
 // Where a senior runs a class: the open round or the form for the next, beside the trainees.
 import calls
+import drafts
 import editing { Draft }
 import widgets/dialog
 import ../../share/feed { Feed, Price }
@@ -26,7 +27,11 @@ pub view Desk(overview: Overview, rounds: List<ShownRound>) {
           before={prices_before(round.number, overview.feed, rounds)}
         />
       } else {
-        <NextRoundForm key={next_round_key(overview.feed, rounds)} overview={overview} rounds={rounds}/>
+        <NextRoundForm
+          key={next_round_key(overview.feed, rounds)}
+          overview={overview}
+          rounds={rounds}
+        />
       }
     </div>
     if @loaded_roster is some(roster) {
@@ -75,6 +80,7 @@ view NextRoundForm(overview: Overview, rounds: List<ShownRound>) {
         }
       </p>
     </hgroup>
+    <drafts.Autosave name={next_round_key(overview.feed, rounds)}/>
     <PlanFields
       class_id={overview.id}
       feed={overview.feed}
@@ -130,6 +136,7 @@ view CorrectionForm(overview: Overview, round: ShownRound, before: List<Price>, 
     }
   >
     <p class="muted">"Once a recipe has been handed in, only the deadline can change."</p>
+    <drafts.Autosave name="correction of round {round.number}"/>
     <PlanFields
       class_id={overview.id}
       feed={overview.feed}
@@ -138,7 +145,15 @@ view CorrectionForm(overview: Overview, round: ShownRound, before: List<Price>, 
       plan={edit @draft}
     />
     <footer>
-      <button type="button" on.click={on.close()}>"Cancel"</button>
+      <button
+        type="button"
+        on.click={
+          form.reset()
+          on.close()
+        }
+      >
+        "Cancel"
+      </button>
       <button class="primary">"Save round"</button>
     </footer>
   </form>

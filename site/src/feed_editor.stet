@@ -1,4 +1,5 @@
 // The form in which a senior lists a feed's ingredients and sets its limits.
+import drafts
 import editing { Draft }
 import icons { Icon }
 import router
@@ -19,6 +20,7 @@ pub view FeedEditor(class_id: Text, saved: Feed) {
       router.push("/classes/{class_id}")
     }
   >
+    <drafts.Autosave name="feed"/>
     <div class="card stack">
       <hgroup>
         <h2>"Limits"</h2>

@@ -1,5 +1,6 @@
 // Where a trainee composes or reworks a batch while a round is open.
 import calls
+import drafts
 import editing { Draft }
 import icons { Icon }
 import ../../share/feed { Feed, Price }
@@ -26,6 +27,7 @@ pub view Workbench(class_id: Text, feed: Feed, terms: Terms, before: List<Price>
     on.submit={await Server.recipes.hand_in(class_id, bench.number, @decision.seen, form)}
   >
     <div class="stack">
+      <drafts.Autosave name="recipe for round {bench.number}"/>
       <GaugeSummary feed={feed} terms={terms} mix={@mix} last={bench.last}/>
       <MixTable
         feed={feed}
