@@ -162,3 +162,13 @@ test "a batch that's being reworked is still there after a look at the past roun
     expect ann.send(Server.recipes.bench(id))?.recipe.mix == some([61, 25, 14])
   })
 }
+
+test "a batch with 2.5 kg of bran too many isn't said to meet every limit" {
+  play(() => {
+    (_, ann, id) = class_in_round_1()
+    tab = ann.open_tab("/classes/{id}")
+    compose(tab, 75, 25, 0)
+    tab.type("Kilograms of Bran", "2.5")
+    expect verdict(tab) == "Enter whole kilograms of Bran, from 0 to 100."
+  })
+}
