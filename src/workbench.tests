@@ -172,3 +172,19 @@ test "a batch with 2.5 kg of bran too many isn't said to meet every limit" {
     expect verdict(tab) == "Enter whole kilograms of Bran, from 0 to 100."
   })
 }
+
+test "the bench says that a batch meets every limit just if handing it in works" {
+  (corn, bran) = (each("75", "74", "75.5", ""), each("0", "1", "0.5", "-1", "101", ""))
+  note = "n".repeat(each(0, 501))
+  play(() => {
+    (_, ann, id) = class_in_round_1()
+    tab = ann.open_tab("/classes/{id}")
+    tab.type("Kilograms of Corn", corn)
+    tab.type("Kilograms of Soy", "25")
+    tab.type("Kilograms of Bran", bran)
+    tab.type("Your reasoning, which the class reads once the round closes", note)
+    is_approved = verdict(tab).starts_with("This meets every limit")
+    tab.click("Hand in recipe")
+    expect ann.send(Server.recipes.bench(id))?.is_handed_in == is_approved
+  })
+}
