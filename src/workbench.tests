@@ -182,7 +182,10 @@ test "the bench says that a batch meets every limit just if handing it in works"
     tab.type("Kilograms of Corn", corn)
     tab.type("Kilograms of Soy", "25")
     tab.type("Kilograms of Bran", bran)
-    tab.type("Your reasoning, which the class reads once the round closes", note)
+    if note != "" {
+      tab.paste("Your reasoning, which the class reads once the round closes", note)
+    }
+
     is_approved = verdict(tab).starts_with("This meets every limit")
     tab.click("Hand in recipe")
     expect ann.send(Server.recipes.bench(id))?.is_handed_in == is_approved

@@ -3,7 +3,7 @@ import calls
 import drafts
 import editing { Draft }
 import icons { Icon }
-import ../../share/feed { Feed, Price }
+import ../../share/feed { batch_kg, Feed, Price }
 import ../../share/mix { fault_in, Mix }
 import ../../share/wording { explain }
 import ../../src/recipes { Bench, Recipe }
@@ -19,6 +19,18 @@ pub view Workbench(class_id: Text, feed: Feed, terms: Terms, before: List<Price>
   // The gauges count a field that's blank or half typed as nothing.
   live mix: Mix = @draft.mix.map(amount => amount.value() else 0)
   live is_changed = @draft.value() != bench.recipe
+
+  // Why handing in would be refused, if it would.
+  live objection: Text? =
+    if @draft.mix.find_where(amount => amount.value() is none) is some(position) {
+      "Enter whole kilograms of {feed.ingredients[position].name}, from 0 to {batch_kg}."
+    } else if fault_in(feed, @mix, bench.last, terms.allowance) is some(fault) {
+      explain(fault, feed, @mix, terms.allowance)
+    } else if @draft.note.value() is none {
+      "Your reasoning is too long to hand in."
+    } else {
+      none
+    }
 
   <form
     class="with-aside workbench"
@@ -43,10 +55,8 @@ pub view Workbench(class_id: Text, feed: Feed, terms: Terms, before: List<Price>
     </div>
     <aside class="card stack">
       <Gauges feed={feed} terms={terms} mix={@mix} last={bench.last}/>
-      if fault_in(feed, @mix, bench.last, terms.allowance) is some(fault) {
-        <p class="verdict alert warning" role="status">
-          {explain(fault, feed, @mix, terms.allowance)}
-        </p>
+      if @objection is some(reason) {
+        <p class="verdict alert warning" role="status">{reason}</p>
       } else if @is_changed {
         <p class="verdict alert" role="status">
           "This meets every limit, but isn't handed in yet."
