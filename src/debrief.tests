@@ -3,6 +3,7 @@ import test_tabs { BrowserTab, css }
 import server/scenarios
 import ./account { joined }
 import ./main { play }
+import ./recipes { class_in_round_1, close_latest }
 import ./results { class_after_three_rounds }
 
 with scenarios, test_tabs
@@ -57,5 +58,13 @@ test "the feed's screen has every round's prices, including the open one's" {
     (_, ann, id) = class_after_three_rounds()
     expect ann.open_tab("/classes/{id}/feed").texts(css("tbody tr:nth-child(2) td"))
       == ["Soy", "44.0", "6.0", "100", "$0.50", "$0.60", "$0.25", "$0.25"]
+  })
+}
+
+test "in a round with no recipes, nobody is said to be charged for the costliest" {
+  play(() => {
+    (sam, ann, id) = class_in_round_1()
+    close_latest(sam, id)
+    expect column(ann.open_tab("/classes/{id}/rounds/1"), 2) == ["Charged as the benchmark batch."]
   })
 }
