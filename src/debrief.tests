@@ -3,7 +3,8 @@ import test_tabs { BrowserTab, css }
 import server/scenarios
 import ./account { joined }
 import ./main { play }
-import ./recipes { class_in_round_1, close_latest }
+import ./recipes { class_in_round_1, close_latest, submit }
+import ./roster { enrolled, trainee_id }
 import ./results { class_after_three_rounds }
 
 with scenarios, test_tabs
@@ -66,5 +67,35 @@ test "in a round with no recipes, nobody is said to be charged for the costliest
     (sam, ann, id) = class_in_round_1()
     close_latest(sam, id)
     expect column(ann.open_tab("/classes/{id}/rounds/1"), 2) == ["Charged as the benchmark batch."]
+  })
+}
+
+// Bo's batch costs $26.00, Cy's $24.50, and the benchmark $22.90.
+test "a trainee with no recipe can find what they're charged for on the screen, or is told why not" {
+  (is_bo_in, is_cy_in, removed) = (each(false, true), each(false, true), each("nobody", "bo", "cy"))
+  play(() => {
+    (sam, ann, id) = class_in_round_1()
+    (bo, cy) = (enrolled(sam, id, "bo"), enrolled(sam, id, "cy"))
+    if is_bo_in { submit(bo, id, [60, 25, 15]) }
+    if is_cy_in { submit(cy, id, [65, 20, 15]) }
+    if removed != "nobody" {
+      sam.send(Server.roster.set_removed(id, trainee_id(sam, id, removed), true))
+    }
+
+    close_latest(sam, id)
+
+    tab = ann.open_tab("/classes/{id}/rounds/1")
+    own = column(tab, 1).find_where(it => it.starts_with("ann")) else panic("she's listed")
+    costliest = if is_bo_in { "bo" } else if is_cy_in { "cy" } else { "" }
+    expect column(tab, 5)[own]
+      == if is_bo_in { "$26.00" } else if is_cy_in { "$24.50" } else { "$22.90" }
+    expect column(tab, 2)[own]
+      == if costliest == "" {
+        "Charged as the benchmark batch."
+      } else if costliest == removed {
+        "Charged as the round's costliest batch, whose trainee has been removed."
+      } else {
+        "Charged as the round's costliest batch."
+      }
   })
 }
