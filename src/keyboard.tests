@@ -1,7 +1,8 @@
 // What a mouse can find out by pointing, someone with only a keyboard can too.
-import test_tabs { css }
+import test_tabs { BrowserTab, css }
 import server/scenarios
 import ./main { play }
+import ./recipes { close_latest }
 import ./results { class_after_three_rounds }
 import ./rounds { sams_class }
 
@@ -27,5 +28,42 @@ test "moving to a name in the chart picks out its line, and gives its figures" {
     tab.focus(name)
     expect tab.attribute(css("g.pointed circle:nth-of-type(2)"), "data-tip")
       == "bo, $3.00 after round 2"
+  })
+}
+
+// The tooltips of the elements that match, at or below `place`. They're read one at a time.
+fn tips_of(tab: BrowserTab, selector: Str, place: Str = "main") -> List<Text> {
+  var tips = List<Text>()
+  if tab.count(css("{place}{selector}")) == 1
+      and tab.attribute(css(place), "data-tip") is some(tip) {
+    tips.push(tip)
+  }
+
+  if tab.count(css("{place} {selector}[data-tip]")) == 0 { return tips }
+  for number in 1..=tab.count(css("{place} > *")) {
+    tips.append(tips_of(tab, selector, "{place} > :nth-child({number})"))
+  }
+
+  tips
+}
+
+// A tooltip reads "Corn, 60 kg" or "bo, $3.00 after round 2". The bench isn't here, since its bar
+// draws the amounts in its fields.
+test "each figure in a tooltip is also in a row of text, or in a tooltip that takes the focus" {
+  screen = each("", "/standings", "/rounds/2")
+  play(() => {
+    (sam, _, id) = class_after_three_rounds()
+    close_latest(sam, id)
+    tab = sam.open_tab("/classes/{id}{screen}")
+    if screen == "" { tab.click("Show its recipe") }
+
+    readable = tab.texts(css("tr, .preview small")) + tips_of(tab, "[tabindex='0']")
+    for_mouse = tips_of(tab, ":not([tabindex='0'])")
+    expect 0 < for_mouse.size == tab.count(css("main [data-tip]:not([tabindex='0'])"))
+    for tip in for_mouse {
+      (name, rest) = tip.cut_text(", ")
+      figure = (rest else panic("it has a figure")).cut_text(" after").0
+      expect readable.any(text => text.contains(name) and text.contains(figure))
+    }
   })
 }
