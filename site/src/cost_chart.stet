@@ -36,6 +36,10 @@ pub view CostChart(label: Str, series: List<Series>, round_count: Int) {
           class={tone_class(line.tone)}
           class.pointed={@pointed_at == line.id}
           style.top="{@label_places[i]}%"
+          tabindex="0"
+          data-tip={figures_of(line)}
+          on.focus={@pointed_at = line.id}
+          on.blur={@pointed_at = none}
           on.pointerenter={@pointed_at = line.id}
           on.pointerleave={@pointed_at = none}
         >
@@ -47,6 +51,11 @@ pub view CostChart(label: Str, series: List<Series>, round_count: Int) {
 }
 
 fn last_cents(line: Series) -> Int { line.values.last()?.units else 0 }
+
+fn figures_of(line: Series) -> Text {
+  figures = List.filled_by(line.values.size, i => "R{i + 1} {dollars(line.values[i])}")
+  "{line.name}: {figures.join(", ")}"
+}
 
 fn percent_across(round: Int, round_count: Int) -> F64 { F64(round) * 100.0 / F64(round_count) }
 

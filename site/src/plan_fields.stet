@@ -8,7 +8,7 @@ import ../../share/feed { Feed, Money, Price }
 import ../../share/mix { cost_of }
 import ../../share/wording { dollars }
 import ../../src/rounds { Plan }
-import ./figures { IngredientName, MixBar, PriceChange }
+import ./figures { describe, IngredientName, MixBar, PriceChange }
 import ./layout { Field }
 
 data PriceRow { position: Int, name: Text, before: Price }
@@ -107,6 +107,7 @@ view Preview(class_id: Text, feed: Feed, prices: List<Price>) {
         <details>
           <summary>"Show its recipe"</summary>
           <MixBar feed={feed} mix={batch}/>
+          <small class="muted" aria-hidden="true">{describe(feed, batch)}</small>
         </details>
       </div>
     } else {
