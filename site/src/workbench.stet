@@ -18,19 +18,19 @@ pub view Workbench(class_id: Text, feed: Feed, terms: Terms, before: List<Price>
 
   // The gauges count a field that's blank or half typed as nothing.
   live mix: Mix = @draft.mix.map(amount => amount.value() else 0)
+  live first_unreadable = @draft.mix.find_where(amount => amount.value() is none)
   live is_changed = @draft.value() != bench.recipe
 
   // Why handing in would be refused, if it would.
-  live objection: Text? =
-    if @draft.mix.find_where(amount => amount.value() is none) is some(position) {
-      "Enter whole kilograms of {feed.ingredients[position].name}, from 0 to {batch_kg}."
-    } else if fault_in(feed, @mix, bench.last, terms.allowance) is some(fault) {
-      explain(fault, feed, @mix, terms.allowance)
-    } else if @draft.note.value() is none {
-      "Your reasoning is too long to hand in."
-    } else {
-      none
-    }
+  live objection: Text? = if @first_unreadable is some(position) {
+    "Enter whole kilograms of {feed.ingredients[position].name}, from 0 to {batch_kg}."
+  } else if fault_in(feed, @mix, bench.last, terms.allowance) is some(fault) {
+    explain(fault, feed, @mix, terms.allowance)
+  } else if @draft.note.value() is none {
+    "Your reasoning is too long to hand in."
+  } else {
+    none
+  }
 
   <form
     class="with-aside workbench"
