@@ -29,7 +29,7 @@ About what people are sent:
 - **A good recipe is saved.** If a trainee opens their bench in the latest round, and hands in an acceptable recipe while the round is open and unchanged, it's saved with no refusal or panic, and no other recipe changes (src/acceptance.stet). The recipe check accepts exactly what share/acceptable.stet describes. So keeping a recipe always passes it, and all but the allowance of the last batch stays.
 - **Secrets are kept.** While a round is open, no reply or refusal about classes depends on what's in someone else's recipe, or on the benchmark unless the caller runs the class. No mutation of theirs copies either one elsewhere (src/privacy.stet and privacy_of_changes.stet). That covers the 19 exports about classes, and a test fails if another is added. It leaves out the exports about accounts, timing and panics. It doesn't hide who has handed in, or stop anyone from working out the cheapest batch from the prices. In any code, only `access.recipe` and the rules can open a saved recipe.
 - **The standings are right.** They list each current trainee once, best first, with the cost, running cost and rank for each closed round that src/on_record.stet defines from the saved recipes and prices. A trainee who hands in nothing keeps their last recipe, at the new prices. One with no recipe pays what the class's costliest batch does in that round. That's all that holds of sitting out, which can pay over several rounds (see NOTES.md).
-- **Joining takes the code.** Outside state.stet, the only way to add a trainee is `State.enroll`, whose callers have to prove that they were given the class's code. How a mistyped code is forgiven is only tested.
+- **Joining takes the code.** `roster.join` only adds its caller to the class whose code they sent. Outside state.stet, the only way to add a trainee is `State.enroll`, whose callers have to prove that they hold the class's code. A new caller could look that up, so it needs a claim like `join`'s. How a mistyped code is forgiven is only tested.
 
 The proofs stop at the exports. They trust Stet's store and sign-in, and the ranks in roles.stet. Apart from the one about saving a good recipe, they're about calls that don't panic.
 

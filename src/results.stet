@@ -27,11 +27,15 @@ export query standings(user: User, db: State, id: Text) -> Standings {
   standings_from(History(db, access.viewer(db, user, id)), db, id, user.id)
 }
 
-// Everyone who is in the class is listed once, with the right figures, and the best is first.
+// Everyone who is in the class is listed once, with the right figures, and the best is first. This
+// doesn't ask `Standing.rank`, so that a slip in that is noticed.
 spec fn Standings.are_right(self, db: State, class_id: Str) -> Bool {
   is_permutation(@trainees.map(it => it.id), on_record.current(db, class_id))
     and (every it in @trainees { are_scores_of(db, class_id, it.id, it.scores) })
-    and every i in 1..@trainees.size { @trainees[i - 1].rank() <= @trainees[i].rank() }
+    and every i in 1..@trainees.size {
+      (above, below) = (@trainees[i - 1].scores.last(), @trainees[i].scores.last())
+      (above?.rank else 0) <= (below?.rank else 0)
+    }
 }
 
 fn standings_from(history: History, db: State, id: Str, user_id: Str) -> Standings {

@@ -3,6 +3,7 @@ import calls
 import server/backend { Staff, Tx, User }
 import ./access
 import ./account
+import ./class_code
 import ./state { State }
 
 // `has_handed_in` is about the latest round.
@@ -28,6 +29,13 @@ export query get(user: User, db: State, id: Text) -> Roster {
 
 // Returns the class's id. Joining twice does no harm.
 export mutation join(edit db: State, edit tx: Tx, code: Text) -> Text {
+  // `enroll` takes any code that its caller has, so this says that it was the one that was sent.
+  claim if succeeds {
+    db.classes.row(result) is some(class)
+      and class_code.plain(class.code) == class_code.plain(code)
+      and db.enrollments.differs_only_at(old db.enrollments, (result, tx.user_id))
+  }
+
   id = access.class_to_join(db, tx, code)
   db.enroll(id, tx.user_id, code)
   id
