@@ -3,11 +3,16 @@
 ## Open questions about the spec
 - **Is a recipe private from the senior too?** Taken as yes. Until a round closes, the senior sees who has handed in, and not what.
 - **What does a trainee pay for a round in which they have no recipe yet,** because they joined late or missed round 1? They're charged as much as the class's costliest batch of that round. Their first recipe has no swap limit, whichever round it comes in.
-- **Should sitting out be able to pay?** It can today. It saves nothing in the round that's missed, but the free first recipe can save more later. In results.tests, a trainee who makes the cheapest move in rounds 1 and 2 ends at $54.30, and one who misses round 1 ends at $52.10.
+- **Should sitting out be able to pay?** It can today. It saves nothing in the round that's missed, but the free first recipe can save more later. In results.tests, a trainee who makes the cheapest move in rounds 1 and 2 ends at $54.30, and one who misses round 1 ends at $52.10. In a class of two, one who never hands in shares first place. The alternative is to give a trainee with no recipe the batch that they're charged for, and hold them to the allowance from there.
+- **Should a removed trainee's batch still set what having no recipe costs?** It does today, in every later round too, so a prank recipe can't be undone. In results.tests, it adds $8.00 over two rounds. The alternative is to leave it out of the rounds that close after the removal.
+- **What becomes of a trainee who is made an admin during a class?** Today they run it: they see the benchmark, set prices and close rounds. They can't hand in, but are ranked until they're removed. The alternative is that nobody runs a class that they're a trainee in.
+- **Should a senior be able to keep someone out, and tell trainees apart?** A class's code never changes, so a removed trainee can join again under another address, with a free first recipe. Anyone can take a classmate's name, and the roster shows only names. The alternative is a code that can be replaced, and addresses on the roster.
 - **What is a swapped kilogram?** One taken out and one put in. Replacing 5 kg of corn with 5 kg of barley swaps 5 kg, and not 10.
 - **May ingredients or limits change between rounds?** Taken as no, since a kept recipe could then break a limit.
 
 ## Rules that must always hold
+Someone who runs a class doesn't count as its trainee in these rules, even if they joined it first.
+
 Who may see and do what:
 - A visitor sees only the sign-in form. Anyone may create an account, and starts as a trainee.
 - A trainee sees only the classes that they've joined, and joining takes the class's code.

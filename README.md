@@ -26,15 +26,15 @@ For every saved row, in `State.invariants`. A new release also checks the rows t
 - Each recipe belongs to its trainee and to a round, weighs 100 kg and meets every limit.
 
 About what people are sent:
-- **A good recipe is saved.** If a trainee opens their bench in the latest round, and hands in an acceptable recipe while the round is open and unchanged, it's saved with no refusal or panic, and no other recipe changes (src/acceptance.stet). The recipe check accepts exactly what share/acceptable.stet describes. So keeping a recipe always passes it, and all but the allowance of the last batch stays.
+- **A good recipe is saved.** If a trainee opens their bench in the latest round, and hands in an acceptable recipe while the round is open and unchanged, it's saved with no refusal or panic, and no other recipe changes (src/acceptance.stet). That leaves out a trainee who has since come to run the class, as by being made an admin, and who is refused (see NOTES.md). The recipe check accepts exactly what share/acceptable.stet describes. So keeping a recipe always passes it, and all but the allowance of the last batch stays.
 - **Secrets are kept.** While a round is open, no reply or refusal about classes depends on what's in someone else's recipe, or on the benchmark unless the caller runs the class. No mutation of theirs copies either one elsewhere (src/privacy.stet and privacy_of_changes.stet). That covers the 19 exports about classes, and a test fails if another is added. It leaves out the exports about accounts, timing and panics. It doesn't hide who has handed in, or stop anyone from working out the cheapest batch from the prices. In any code, only `access.recipe` and the rules can open a saved recipe.
-- **The standings are right.** They list each current trainee once, best first, with the cost, running cost and rank for each closed round that src/on_record.stet defines from the saved recipes and prices. A trainee who hands in nothing keeps their last recipe, at the new prices. One with no recipe pays what the class's costliest batch does in that round. That's all that holds of sitting out, which can pay over several rounds (see NOTES.md).
+- **The standings are right.** They list each current trainee once, best first, with the cost, running cost and rank for each closed round that src/on_record.stet defines from the saved recipes and prices. A trainee who hands in nothing keeps their last recipe, at the new prices. One with no recipe pays what the class's costliest batch does in that round, counting those of removed trainees, or the benchmark's cost if there's none. That's all that holds of sitting out, which can pay over several rounds (see NOTES.md).
 - **Joining takes the code.** `roster.join` only adds its caller to the class whose code they sent. Outside state.stet, the only way to add a trainee is `State.enroll`, whose callers have to prove that they hold the class's code. A new caller could look that up, so it needs a claim like `join`'s. How a mistyped code is forgiven is only tested.
 
 The proofs stop at the exports. They trust Stet's store and sign-in, and the ranks in roles.stet. Apart from the one about saving a good recipe, they're about calls that don't panic.
 
 ## What's only tested
-- Everything that the page shows. Tests read back the gauges, tables and chart, and compare them with sums done by hand.
+- Everything that the page shows. Tests read back the gauges, tables and chart, and compare them with sums done by hand. Others leave each long form with unsaved work in it, and read the tooltips' figures without a mouse.
 - A past round's list of batches, the benchmark's running cost, and that the standings are sent at all. These are compared with a plain model on drawn classes, with joins, removals, skipped rounds and restarts (src/drawn_classes.tests).
 - That outsiders see nothing of a class. The access test tries the routes as another class's people, with a second test for opening a round. Other tests compare the bytes that are sent for two different recipes, and for two different benchmarks.
 - That a senior's valid requests are accepted, and a trainee's valid code.
@@ -44,7 +44,7 @@ The proofs stop at the exports. They trust Stet's store and sign-in, and the ran
 ## The code
 - share/ has the feed and the recipe check, which the server and the page both run.
 - src/ is the server. Start at state.stet for the data and its rules, and access.stet for who may see what. on_record.stet, acceptance.stet, ledger_proof.stet and the two privacy files are only for proofs. Its .tests files also drive the page.
-- site/src/ is the page. It uses Stet's look, data tables, dialogs, tabs, toasts, tooltips and icons. The feed's editor is a plain form and not data_table's grid, since the grid saves cell by cell, and a feed is checked and saved whole. A class's sections are links and not tabs, so that each has an address. Stet has no part for charts, so that's drawn in SVG.
+- site/src/ is the page. It uses Stet's look, data tables, dialogs, drafts, tabs, toasts, tooltips and icons. The feed's editor is a plain form and not data_table's grid, since the grid saves cell by cell, and a feed is checked and saved whole. A class's sections are links and not tabs, so that each has an address. Stet has no part for charts, so that's drawn in SVG.
 
 ## Putting it online
 Stet's pages are experimental.

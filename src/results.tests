@@ -77,3 +77,31 @@ test "missing round 1 can pay over two rounds, since a first recipe has no swap 
       == ["bo: 22.90 #1, 52.10 #1", "ann: 22.90 #1, 54.30 #2"]
   })
 }
+
+// NOTES.md asks about these two as well.
+test "a trainee who never hands in shares first place with an only classmate who plays well" {
+  play(() => {
+    (sam, ann, id) = class_in_round_1()
+    _ = enrolled(sam, id, "bo")
+    submit(ann, id, [57, 18, 25])
+    next_round(sam, id)
+    submit(ann, id, [61, 18, 21])
+    close_latest(sam, id)
+    expect ann.send(Server.results.standings(id)).trainees.map(summary)
+      == ["ann: 22.90 #1, 54.30 #1", "bo: 22.90 #1, 54.30 #1"]
+  })
+}
+
+test "a removed trainee's batch goes on setting the cost of having no recipe" {
+  play(() => {
+    (sam, ann, id) = class_in_round_1()
+    (_, mal) = (enrolled(sam, id, "bo"), enrolled(sam, id, "mal"))
+    submit(ann, id, [57, 18, 25])
+    submit(mal, id, [67, 33, 0])
+    sam.send(Server.roster.set_removed(id, trainee_id(sam, id, "mal"), true))
+    next_round(sam, id)
+    close_latest(sam, id)
+    expect ann.send(Server.results.standings(id)).trainees.map(summary)
+      == ["ann: 22.90 #1, 55.10 #1", "bo: 29.90 #2, 63.10 #2"]
+  })
+}
