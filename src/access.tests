@@ -9,6 +9,7 @@ import ./classes { started_class }
 import ./main { play }
 import ./people { invited }
 import ./recipes { class_in_round_1, handing_in, next_round, submit }
+import ./roles { Role }
 import ./roster { enrolled, trainee_id }
 import ./rounds { open_next, plan_for, prices_in, sams_class, Plan }
 import ./state { Remark, Title }
@@ -37,7 +38,7 @@ test "nobody else can open a class's round" with scenarios {
 // Each seed takes about 13 seconds, so this doesn't draw the usual 128.
 test "no request breaks a rule, panics or gets a 500" with scenarios {
   set_time_limit(5m)
-  request_search.run(play, request_search.Seed(each(1..=6)), set_up_users)
+  request_search.run(play, request_search.Seed(each(1..=6)), set_up_for_search)
 }
 
 // The first test lets a `:shared` route send anything. This one plays a scene twice, changing only
@@ -150,6 +151,26 @@ fn set_up_users(name: Str) -> Customer {
     // A correction that changes nothing works again and again, so the test can copy it.
     plan = plan_with_news(2, name)
     _ = senior.send(Server.rounds.correct(id, 2, Edit.of(plan, plan)))
+  })
+}
+
+// The search can't make up these calls either. A change of role lets it try a trainee as an admin.
+fn set_up_for_search(name: Str) -> Customer {
+  set_up_class(name, (senior, trainee, id) => {
+    (admin, own_id) = (signed_in("admin"), trainee_id(senior, id, name))
+    title = senior.send(Server.classes.overview(id)).title
+    _ = senior.send(Server.classes.rename(id, Edit.of(title, "Renamed")))
+    for role in [Role.admin, Role.trainee] { admin.send(Server.people.set_role(own_id, role)) }
+
+    admin.send(Server.people.invite("Late", "late-{name}@example.com", :trainee))
+    late = admin.send(Server.people.list()).first_where(it => it.is_invited) else panic("listed")
+    for is_disabled in [true, false] {
+      admin.send(Server.people.set_disabled(late.id, is_disabled))
+    }
+
+    admin.send(Server.people.withdraw(late.id))
+    run_rounds(senior, trainee, id, name)
+    _ = senior.send(Server.account.set_name(Edit.of(senior.send(Server.account.my_name()), "Sam")))
   })
 }
 
