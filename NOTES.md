@@ -1,34 +1,29 @@
 # Notes
 
 ## Open questions about the spec
-- **Is a recipe private from the senior too?** Taken as yes. Until a round closes, the senior sees who has handed in, and not what.
-- **What does a trainee pay for a round in which they have no recipe yet,** because they joined late or missed round 1? They're charged as much as the class's costliest batch of that round. Their first recipe has no swap limit, whichever round it comes in.
-- **Should sitting out be able to pay?** It can today. It saves nothing in the round that's missed, but the free first recipe can save more later. In results.tests, a trainee who makes the cheapest move in rounds 1 and 2 ends at $54.30, and one who misses round 1 ends at $52.10. In a class of two, one who never hands in shares first place. The alternative is to give a trainee with no recipe the batch that they're charged for, and hold them to the allowance from there.
-- **Should a removed trainee's batch still set what having no recipe costs?** It does today, in every later round too, so a prank recipe can't be undone. In results.tests, it adds $8.00 over two rounds. The alternative is to leave it out of the rounds that close after the removal.
-- **What becomes of a trainee who is made an admin during a class?** Today they run it: they see the benchmark, set prices and close rounds. They can't hand in, but are ranked until they're removed. The alternative is that nobody runs a class that they're a trainee in.
-- **Should a senior be able to keep someone out, and tell trainees apart?** A class's code never changes, so a removed trainee can join again under another address, with a free first recipe. Anyone can take a classmate's name, and the roster shows only names. The alternative is a code that can be replaced, and addresses on the roster.
-- **What is a swapped kilogram?** One taken out and one put in. Replacing 5 kg of corn with 5 kg of barley swaps 5 kg, and not 10.
-- **May ingredients or limits change between rounds?** Taken as no, since a kept recipe could then break a limit.
+None.
 
 ## Rules that must always hold
-Someone who runs a class doesn't count as its trainee in these rules, even if they joined it first.
-
 Who may see and do what:
 - A visitor sees only the sign-in form. Anyone may create an account, and starts as a trainee.
 - A trainee sees only the classes that they've joined, and joining takes the class's code.
-- Only a senior starts a class. Only that senior, or an admin, sets its feed, opens and closes its rounds, and removes its trainees.
+- Only a senior starts a class. Only that senior, or an admin, sets its feed, opens and closes its rounds, removes its trainees and replaces its code.
+- Nobody both runs a class and is its trainee. Whoever has joined a class never runs it, whatever role they're given later, and even if they're removed.
+- A code that has been replaced is refused like any unknown one, and gives no clue to the new one.
+- Nothing in a class shows trainees one another's email addresses.
 - Nobody hands in a recipe for someone else, or for a class that they aren't a trainee in.
-- Nobody but its author can see a recipe, or learn anything of what's in it, until its round closes.
+- Nobody but its author can see a recipe, or learn anything of what's in it, until its round closes. The senior sees who has handed in, and not what.
 - The app tells a trainee nothing of a round's benchmark until that round closes.
 
 Recipes:
 - A recipe that keeps these rules is accepted.
 - An accepted recipe totals exactly 100 kg, in whole kilograms.
 - An accepted recipe meets every limit: protein, fiber, and the most of each ingredient.
-- An accepted recipe swaps no more than the round's allowance. That's counted from the recipe that the trainee began the round with, so handing in twice gains nothing.
+- An accepted recipe swaps no more than the round's allowance. That's counted from the recipe that the trainee began the round with, so handing in twice gains nothing. One kilogram out and one in is one swapped.
 - A trainee who hands in nothing keeps their last recipe, at the new prices.
 - No recipe is added or changed once its round has closed or its deadline has passed.
-- A trainee with no recipe is never charged less for a round than a classmate who has one.
+- Once a class has a starting recipe, every trainee has a recipe, and in each later round nobody's batch moves by more than the allowance.
+- A trainee's batch and cost in a closed round never change, whoever joins, is removed or is restored.
 
 Rounds:
 - Rounds come one at a time, and a closed round never changes or reopens.
@@ -46,9 +41,16 @@ Rounds:
 - A round closes when the senior closes it, or at its deadline if it has one. The deadline can be moved until it passes.
 - A trainee can replace their recipe until the round closes. Their note on it is shown to the class with the recipe.
 - Running cost is the cost of one batch in each closed round, added up. Trainees who tie share a rank.
-- If nobody has a recipe in a round, everyone is charged the benchmark's cost.
+- The first time a round closes in which a current trainee has a recipe, the costliest such recipe, at that round's prices, becomes the class's starting recipe. Of several that cost the same, it's the one with most of the first ingredient, then of the second, and so on. A recipe that was kept from an earlier round counts.
+- Trainees who stand removed when that round closes don't count toward the choice, and removing or restoring anyone afterwards doesn't change it. For a round that reaches its deadline, that moment is the deadline.
+- Everyone with no recipe of their own is treated as having handed in the starting recipe in that round, without its note. That includes whoever joins or is restored later. That past round shows their batch as given.
+- Until a class has a starting recipe, a trainee with no recipe pays the benchmark's cost, and their first recipe has no swap limit.
+- While a trainee has no recipe, their bench warns them what handing in nothing leads to. Once they've been given one, it says so until they hand in their own.
+- A class that was saved before there were starting recipes has one by the same rule. Its closed rounds didn't record who stood removed, so everyone counts in those. A recipe that was accepted then stands, even if it's further than the allowance from the starting recipe.
 - The benchmark ignores the swap allowance.
 - A removed trainee loses access and leaves the standings, and can't rejoin by the code. Nobody else's costs change. Restoring them brings back their recipes.
-- Whoever runs a class can't join it as a trainee.
+- The roster shows each trainee's email address beside their name, and so does the question that's asked before one is removed.
+- Whoever runs a class can replace its code at any time, after confirming. Those who have joined stay, and those who were removed stay out.
+- Whoever runs a class can't join it as a trainee. A trainee who is given a role has it as usual outside the classes that they've joined.
 - A class can be deleted until round 1 opens, and finished between rounds.
 - Unsaved work on a recipe, a round or a feed stays on the device until it's saved or discarded, or its author signs out. If its form has gone, as when the round closes, it's listed at the foot of the screen.
