@@ -7,8 +7,8 @@ import ./on_record
 import ./recipes { Recipe }
 import ./state { State }
 
-// A trainee opens their bench while the latest round is open, and hands in an acceptable recipe.
-// Neither call is refused or panics, and just that recipe is saved, in their name.
+// A trainee of any role opens their bench while the latest round is open, and hands in an acceptable
+// recipe. Neither call is refused or panics, and just that recipe is saved, in their name.
 pub fn a_good_recipe_is_saved(
   edit db: State,
   edit tx: Tx,
@@ -20,7 +20,6 @@ pub fn a_good_recipe_is_saved(
   proved require on_record.is_sound(db) and user.id == tx.user_id and user.role == tx.role
   proved require db.enrollments.row((id, user.id))?.is_removed == false
   proved require db.classes.row(id) is some(class)
-    and not class.is_run_by(user.id, user.role)
     and number == db.rounds.count_under(id)
     and db.rounds.row((id, number)) is some(latest)
     and not latest.is_closed

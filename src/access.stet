@@ -44,13 +44,18 @@ fn find_viewer(db: State, user_id: Str, rank: Int, class_id: Str) -> Viewer? {
       and db.classes.row(class_id) == found.class
   }
 
+  // Whoever has joined never runs the class, and is shut out if they're removed.
+  claim if db.enrollments.row((class_id, user_id)) is some(enrollment) {
+    result?.runs_class != true and (result is none or not enrollment.is_removed)
+  }
+
   claim (result is not none)
     == (db.classes.has(class_id)
       and (on_record.runs_class(db, class_id, user_id, rank)
         or db.enrollments.row((class_id, user_id))?.is_removed == false))
 
   class = try db.classes.get(class_id)
-  runs_class = class.is_run_by(user_id, rank)
+  runs_class = db.is_run_by(class_id, user_id, rank)
   if not runs_class and not db.is_trainee(class_id, user_id) { return none }
   Viewer { user_id, class_id, class, runs_class }
 }
@@ -88,7 +93,7 @@ pub fn class_to_join(db: State, tx: Tx, code: Str) -> Text {
   (id, class) = db.classes.find(it => it.code, class_code.plain(code))
     else fail calls.invalid("No class has that code. Check it with your senior.", field: "code")
 
-  if class.is_run_by(tx.user_id, tx.role) {
+  if db.lets_run(id, tx) {
     fail calls.invalid("You run this class, so you can't be a trainee in it.", field: "code")
   }
 

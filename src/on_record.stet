@@ -43,8 +43,9 @@ spec fn has_sound_recipes(db: State) -> Bool {
 
 // This doesn't ask `is_run_by`, so that a slip in that is noticed.
 pub spec fn runs_class(db: State, class_id: Str, user_id: Str, rank: Int) -> Bool {
-  rank >= Role.admin.rank()
+  has_role = rank >= Role.admin.rank()
     or (rank >= Role.senior.rank() and db.classes.row(class_id)?.senior_id == user_id)
+  has_role and db.enrollments.row((class_id, user_id)) is none
 }
 
 pub spec fn recipe(db: State, class_id: Str, number: Int, trainee_id: Str) -> Recipe? {

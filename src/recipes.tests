@@ -1,9 +1,7 @@
 import tasks
 import server/scenarios { TestClient, anonymous, kill, start, wait }
-import ./account { joined, signed_in }
+import ./account { joined }
 import ./main { play }
-import ./people
-import ./results
 import ./roster { enrolled, trainee_id }
 import ./rounds { open_next, plan_for, sams_class }
 
@@ -187,19 +185,7 @@ test "a recipe is saved once, even if the server crashes or its disk fails" {
   })
 }
 
-// NOTES.md asks the owner whether these two should stay so.
-test "a trainee who is made an admin is still ranked, but runs the class and can't hand in" {
-  play(() => {
-    (sam, ann, id) = class_in_round_1()
-    call = handing_in(ann, id, [60, 25, 15])
-    signed_in("admin").send(Server.people.set_role(trainee_id(sam, id, "ann"), :admin))
-    expect ann.send(call) fails e and e.kind is :forbidden
-    expect ann.send(Server.rounds.list(id))[0].benchmark == some([57, 18, 25])
-    close_latest(ann, id)
-    expect ann.send(Server.results.standings(id)).trainees.map(it => it.name) == ["ann"]
-  })
-}
-
+// NOTES.md asks the owner whether this should stay so.
 test "a removed trainee can come back under another address, with any name and a free recipe" {
   play(() => {
     (sam, ann, id) = class_in_round_1()

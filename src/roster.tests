@@ -1,9 +1,12 @@
+import calls { Edit }
 import test_tabs { css }
 import server/scenarios { TestClient, becomes_true }
-import ./account { joined }
+import ./account { joined, signed_in }
 import ./classes { started_class }
 import ./main { play }
 import ./people { invited }
+import ./recipes { class_in_round_1, close_latest, submit }
+import ./rounds { open_next, plan_for, prices_in, sams_class }
 
 with scenarios
 
@@ -80,5 +83,61 @@ test "a code lets someone into its own class alone, and no part of it or other n
     expect ann.send(Server.classes.mine()).is_empty()
     expect ann.send(Server.roster.join(code)) == id
     expect ann.send(Server.classes.mine()).map(class => class.id) == [id]
+  })
+}
+
+test "a trainee who is made an admin stays a trainee in that class, and runs any other" {
+  play(() => {
+    (sam, ann, id) = class_in_round_1()
+    ann_id = trainee_id(sam, id, "ann")
+    signed_in("admin").send(Server.people.set_role(ann_id, :admin))
+    submit(ann, id, [60, 25, 15])
+    expect ann.send(Server.rounds.list(id))[0].benchmark is none
+    expect ann.send(Server.roster.join(sam.send(Server.roster.get(id)).code)) == id
+
+    refusals = [
+      ann.post_call(Server.roster.get(id)),
+      ann.post_call(Server.roster.set_removed(id, ann_id, true)),
+      ann.post_call(Server.rounds.preview(id, prices_in(1))),
+      ann.post_call(Server.rounds.correct(id, 1, Edit.of(plan_for(1), plan_for(1)))),
+      ann.post_call(Server.rounds.close(id, 1)),
+      ann.post_call(Server.classes.rename(id, Edit.of("Spring intake", "Mine"))),
+    ]
+    expect refusals.all(reply => reply.status() == 403)
+
+    other_id = started_class(sam, "Fall intake")
+    open_next(sam, other_id)
+    close_latest(ann, other_id)
+    expect sam.send(Server.rounds.list(other_id))[0].is_closed
+
+    sam.send(Server.roster.set_removed(id, ann_id, true))
+    expect ann.send(Server.classes.overview(id)) fails e and e.kind is :not_found
+    expect ann.send(Server.roster.set_removed(id, ann_id, false)) fails e and e.kind is :not_found
+    expect ann.send(Server.roster.join(sam.send(Server.roster.get(id)).code)) fails e
+      and e.message.contains("You were removed")
+    expect ann.send(Server.classes.mine()).map(class => class.id) == [other_id]
+  })
+}
+
+test "a trainee who is made an admin sees their bench, and nothing of the desk" with test_tabs {
+  play(() => {
+    (sam, ann, id) = class_in_round_1()
+    signed_in("admin").send(Server.people.set_role(trainee_id(sam, id, "ann"), :admin))
+    tab = ann.open_tab("/classes/{id}")
+    expect tab.is_visible("Hand in recipe") and tab.is_visible("People")
+    expect not tab.is_visible("Close round 1") and not tab.is_visible("Rename")
+  })
+}
+
+test "a senior who joins their own class while demoted doesn't get it back with their role" {
+  play(() => {
+    ((sam, sam_id), admin) = (invited("sam", :senior), signed_in("admin"))
+    id = started_class(sam)
+    admin.send(Server.people.set_role(sam_id, :trainee))
+    _ = sam.send(Server.roster.join(admin.send(Server.roster.get(id)).code))
+    admin.send(Server.people.set_role(sam_id, :senior))
+    expect open_next(sam, id) fails e and e.kind is :forbidden
+    open_next(admin, id)
+    submit(sam, id, [60, 25, 15])
   })
 }

@@ -15,8 +15,12 @@ pub fn names_are_own(before: State, after: State, tx: Tx) -> Bool {
 }
 
 pub fn seniors_change_classes(before: State, after: State, tx: Tx) -> Bool {
-  after.classes.all_changes(before.classes, (_, was, now) => {
-    (was else now else return true).is_run_by(tx.user_id, tx.role)
+  after.classes.all_changes(before.classes, (class_id, was, now) => {
+    if was is none {
+      (now else return true).may_be_run_by(tx.user_id, tx.role)
+    } else {
+      before.lets_run(class_id, tx)
+    }
   })
 }
 
@@ -24,6 +28,13 @@ pub fn trainees_only_join(before: State, after: State, tx: Tx) -> Bool {
   after.enrollments.all_changes(before.enrollments, ((class_id, trainee_id), was, _) => {
     runs_class = before.lets_run(class_id, tx)
     if was is none { trainee_id == tx.user_id and not runs_class } else { runs_class }
+  })
+}
+
+// It's their row that keeps a trainee from running the class, so it only goes when the class does.
+pub fn enrollments_stay(before: State, after: State) -> Bool {
+  after.enrollments.all_changes(before.enrollments, ((class_id, _), _, now) => {
+    now is not none or not after.classes.has(class_id)
   })
 }
 

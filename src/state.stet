@@ -109,6 +109,12 @@ pub State is saved_state.Stored {
     )
     proved require kept_enrollments
 
+    kept_trainees = tx.keeps_rule(
+      "whoever has joined a class stays on its roster",
+      rules.enrollments_stay(before, after),
+    )
+    proved require kept_trainees
+
     kept_rounds = tx.keeps_rule(
       "only whoever runs a class changes a round, unless it's closing on time",
       rules.seniors_change_rounds(before, after, tx),
@@ -197,8 +203,9 @@ pub State is saved_state.Stored {
 
 pub proof fn a_new_server_is_sound() { claim on_record.is_sound(State {}) }
 
-// Admins run every class, so that one isn't stranded when its senior leaves.
-pub fn Class.is_run_by(self, user_id: Str, rank: Int) -> Bool {
+// Admins may run every class, so that one isn't stranded when its senior leaves. This only goes by
+// the role, and `State.is_run_by` has the whole answer.
+pub fn Class.may_be_run_by(self, user_id: Str, rank: Int) -> Bool {
   claim if result { rank >= Role.senior.rank() }
   claim if result and rank < Role.admin.rank() { user_id == @senior_id }
   claim if rank >= Role.admin.rank() { result }
@@ -207,8 +214,17 @@ pub fn Class.is_run_by(self, user_id: Str, rank: Int) -> Bool {
   rank >= Role.admin.rank() or (rank >= Role.senior.rank() and user_id == @senior_id)
 }
 
+// Whoever has joined a class never runs it, whatever their role, and even if they're removed.
+pub fn State.is_run_by(self, class_id: Str, user_id: Str, rank: Int) -> Bool {
+  claim if result { @enrollments.row((class_id, user_id)) is none }
+
+  @classes.get(class_id) is some(class)
+    and class.may_be_run_by(user_id, rank)
+    and not @enrollments.has((class_id, user_id))
+}
+
 pub fn State.lets_run(self, class_id: Str, tx: saved_state.Tx) -> Bool {
-  @classes.get(class_id) is some(class) and class.is_run_by(tx.user_id, tx.role)
+  @is_run_by(class_id, tx.user_id, tx.role)
 }
 
 pub fn State.is_trainee(self, class_id: Str, user_id: Str) -> Bool {

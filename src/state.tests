@@ -78,6 +78,28 @@ test "trainees only join, and whoever runs the class does the rest" {
   expect is_allowed("sam", db => db.enrollments.put(("pigs", "cy"), Enrollment {}))
 }
 
+test "whoever has joined a class stays on its roster" {
+  expect not is_allowed("sam", db => db.enrollments.remove(("pigs", each("ann", "cy"))))
+  var cows = sample_state()
+  cows.enrollments.insert(("cows", "ann"), Enrollment {})
+  expect is_allowed_from(cows, "sam", 0s, db => db.remove_class("cows"))
+}
+
+test "whoever has joined a class never runs it" {
+  runner = each("sam", "admin")
+  var joined = sample_state()
+  joined.enrollments.insert(("pigs", runner), Enrollment { is_removed: each(false, true) })
+  expect not is_allowed_from(joined, runner, 0s, db => db.classes.put("pigs", class_of("sam")))
+  expect not is_allowed_from(joined, runner, 0s, db => db.set_removed("pigs", "cy", false))
+  expect not is_allowed_from(
+    joined,
+    runner,
+    0s,
+    db => edit_round(edit db, 2, it => it.deadline = none),
+  )
+  expect is_allowed_from(joined, runner, 0s, db => db.classes.remove("cows"))
+}
+
 fn edit_round(edit db: State, number: Int, change: fn(edit Round)) {
   expect db.rounds.update(("pigs", number), round => change(edit round))
 }
