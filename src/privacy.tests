@@ -7,7 +7,7 @@ const proved_exports = """
   classes/mine classes/overview recipes/bench results/standings results/debrief roster/get
   rounds/list rounds/preview
   classes/start classes/set_feed classes/rename classes/set_finished classes/delete roster/join
-  roster/set_removed rounds/open rounds/correct rounds/close recipes/hand_in
+  roster/replace_code roster/set_removed rounds/open rounds/correct rounds/close recipes/hand_in
   """
 
 // These are about accounts, and access.tests tries them for leaks.

@@ -83,6 +83,13 @@ pub fn join(worlds: Worlds, code: Text) -> ProofOnly<Bool> fails nothing {
   worlds.agree_on((db, tx) => roster.join(edit db, edit tx, code))
 }
 
+pub fn replace_code(worlds: Worlds, staff: Staff, id: Text, code: Seen<Text>) -> ProofOnly<Bool>
+    fails nothing {
+  claim result
+
+  worlds.agree_on((db, tx) => roster.replace_code(staff, edit db, edit tx, id, code))
+}
+
 pub fn set_removed(
   worlds: Worlds,
   staff: Staff,

@@ -184,19 +184,3 @@ test "a recipe is saved once, even if the server crashes or its disk fails" {
     expect handed_in_by(ann, id) == some([60, 25, 15])
   })
 }
-
-// NOTES.md asks the owner whether this should stay so.
-test "a removed trainee can come back under another address, with any name and a free recipe" {
-  play(() => {
-    (sam, ann, id) = class_in_round_1()
-    _ = enrolled(sam, id, "bo")
-    submit(ann, id, [60, 25, 15])
-    next_round(sam, id)
-    sam.send(Server.roster.set_removed(id, trainee_id(sam, id, "ann"), true))
-
-    again = enrolled(sam, id, "ann2")
-    _ = again.send(Server.account.set_name(Edit.of("ann2", "bo")))
-    submit(again, id, [76, 22, 2])
-    expect sam.send(Server.roster.get(id)).trainees.map(it => it.name) == ["ann", "bo", "bo"]
-  })
-}

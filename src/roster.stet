@@ -1,10 +1,10 @@
 // Who is in a class.
-import calls
+import calls { Seen }
 import server/backend { Staff, Tx, User }
 import ./access
 import ./account
 import ./class_code
-import ./state { State }
+import ./state { Class, State }
 
 // `has_handed_in` is about the latest round.
 pub data Trainee { key id: Text, name: Text, is_removed: Bool, has_handed_in: Bool }
@@ -39,6 +39,16 @@ export mutation join(edit db: State, edit tx: Tx, code: Text) -> Text {
   id = access.class_to_join(db, tx, code)
   db.enroll(id, tx.user_id, code)
   id
+}
+
+// `code` is the one that the caller saw, so a screen that's out of date can't take back a new code
+// that's already been given out.
+export mutation replace_code(_: Staff, edit db: State, edit tx: Tx, id: Text, code: Seen<Text>) {
+  claim identical(db.enrollments, old db.enrollments)
+
+  class = access.class_to_run(db, tx, id)
+  code.check_unchanged(class.code, message: "The code has already been replaced.")
+  db.classes.put(id, Class { ..class, code: class_code.from_seed(tx.new_id()) })
 }
 
 // A removed trainee's recipes stay, so coming back gives them no fresh start.

@@ -1,4 +1,5 @@
-import calls { Edit }
+import calls { Edit, Seen }
+import tasks
 import test_tabs { css }
 import server/scenarios { TestClient, becomes_true }
 import ./account { joined, signed_in }
@@ -20,6 +21,11 @@ pub fn enrolled(senior: TestClient, class_id: Str, name: Str) -> TestClient {
 pub fn trainee_id(senior: TestClient, class_id: Str, name: Str) -> Text {
   trainees = senior.send(Server.roster.get(class_id)).trainees
   copy (trainees.first_where(it => it.name == name) else panic("not in the class")).id
+}
+
+// Makes the call that the senior's page would make now.
+pub fn replacing_code(senior: TestClient, class_id: Str) -> calls.ExportCall<()> {
+  Server.roster.replace_code(class_id, Seen.of(senior.send(Server.roster.get(class_id)).code))
 }
 
 test "a trainee joins with the code on the senior's screen, and reads the feed" with test_tabs {
@@ -98,6 +104,7 @@ test "a trainee who is made an admin stays a trainee in that class, and runs any
     refusals = [
       ann.post_call(Server.roster.get(id)),
       ann.post_call(Server.roster.set_removed(id, ann_id, true)),
+      ann.post_call(replacing_code(sam, id)),
       ann.post_call(Server.rounds.preview(id, prices_in(1))),
       ann.post_call(Server.rounds.correct(id, 1, Edit.of(plan_for(1), plan_for(1)))),
       ann.post_call(Server.rounds.close(id, 1)),
@@ -139,5 +146,61 @@ test "a senior who joins their own class while demoted doesn't get it back with 
     expect open_next(sam, id) fails e and e.kind is :forbidden
     open_next(admin, id)
     submit(sam, id, [60, 25, 15])
+  })
+}
+
+test "a replaced code is refused like any unknown one, and nobody's place changes" {
+  play(() => {
+    (sam, ann, id) = class_in_round_1()
+    (mal, di) = (enrolled(sam, id, "mal"), joined("di"))
+    old_code = sam.send(Server.roster.get(id)).code
+    sam.send(Server.roster.set_removed(id, trainee_id(sam, id, "mal"), true))
+    sam.send(replacing_code(sam, id))
+
+    for caller in [di, mal, ann, sam] {
+      expect caller.send(Server.roster.join(old_code)) fails e
+        and e.message == "No class has that code. Check it with your senior."
+      expect caller.post_call(Server.roster.join(old_code)).body
+        == caller.post_call(Server.roster.join("AAAA-AAAA")).body
+    }
+
+    code = sam.send(Server.roster.get(id)).code
+    expect di.send(Server.roster.join(code)) == id
+    expect mal.send(Server.roster.join(code)) fails e and e.message.contains("You were removed")
+    submit(ann, id, [60, 25, 15])
+    expect ann.send(replacing_code(sam, id)) fails e and e.kind is :forbidden
+    expect invited("tess", :senior).0.send(replacing_code(sam, id)) fails e and e.kind is :not_found
+  })
+}
+
+test "a senior replaces the code after confirming, however far the class has got" with test_tabs {
+  rounds_closed = each(0, 1)
+  is_finished = rounds_closed > 0 and each(false, true)
+  play(() => {
+    (sam, id) = sams_class()
+    if rounds_closed > 0 {
+      open_next(sam, id)
+      close_latest(sam, id)
+    }
+
+    if is_finished { sam.send(Server.classes.set_finished(id, true)) }
+    (desk, old_code) = (sam.open_tab("/classes/{id}"), sam.send(Server.roster.get(id)).code)
+    desk.click("Replace the code")
+    desk.click("Cancel")
+    expect sam.send(Server.roster.get(id)).code == old_code
+
+    desk.click("Replace the code")
+    desk.click("Replace")
+    code = sam.send(Server.roster.get(id)).code
+    expect code != old_code and desk.texts(css(".code")) == [code]
+  })
+}
+
+test "of two people who replace a code at once, one does, so neither gives out a dead code" {
+  play(() => {
+    (sam, id) = sams_class()
+    (runners, call) = ([copy sam, signed_in("admin")], replacing_code(sam, id))
+    replies = tasks.map_index(2, i => runners[i].post_call(call))
+    expect replies.count(reply => reply.status() == 200) == 1
   })
 }

@@ -18,7 +18,7 @@ view ClassScreen(id: Text) at "/classes/{id}" in Shell {
   <ClassHeader overview={@overview} section={:round}/>
   if @overview.stage is :between_rounds | :finished { <Recap overview={@overview}/> }
   if @overview.runs_class {
-    if @overview.stage is not :finished { <Desk overview={@overview} rounds={@all_rounds}/> }
+    <Desk overview={@overview} rounds={@all_rounds}/>
   } else if @open_bench is some(bench) and @all_rounds.get(bench.number - 1) is some(round) {
     <RoundBanner round={round} is_free={bench.last is none}/>
     <Workbench

@@ -26,6 +26,8 @@ pub view Desk(overview: Overview, rounds: List<ShownRound>) {
           round={round}
           before={prices_before(round.number, overview.feed, rounds)}
         />
+      } else if overview.stage is :finished {
+        <p class="empty">"Resume the class to set up another round."</p>
       } else {
         <NextRoundForm
           key={next_round_key(overview.feed, rounds)}

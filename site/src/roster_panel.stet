@@ -1,13 +1,16 @@
 // The senior's list of a class's trainees, with the code that more can join by.
 import avatar { Avatar }
+import calls
 import icons { Icon }
 import locale
+import widgets/dialog
 import widgets/toasts
 import ../../src/roster { Roster, Trainee }
 
 pub view RosterPanel(class_id: Text, roster: Roster, is_round_open: Bool) {
   live trainees = by_name(roster.trainees)
   live active = roster.trainees.filter(trainee => not trainee.is_removed)
+  live decision = calls.deciding_on(roster.code)
 
   <aside class="card stack">
     <div class="row">
@@ -31,6 +34,22 @@ pub view RosterPanel(class_id: Text, roster: Roster, is_round_open: Bool) {
         <Icon name={icons.clipboard_copy}/>
       </button>
     </div>
+    <button
+      class="ghost small"
+      on.click={
+        if await dialog.confirm(
+          "Replace the code {roster.code}?",
+          detail: "Nobody can join with it after that. Those who have joined stay in the class.",
+          accept: "Replace",
+          is_destructive: true,
+        ) {
+          await Server.roster.replace_code(class_id, @decision.seen)
+        }
+      }
+    >
+      <Icon name={icons.refresh_cw}/>
+      "Replace the code"
+    </button>
     if @trainees.is_empty() { <p class="muted">"Nobody has joined yet."</p> }
     <ul class="list">
       for trainee in @trainees {
