@@ -12,7 +12,7 @@ import ./recipes { class_in_round_1, handing_in, next_round, submit }
 import ./roles { Role }
 import ./roster { enrolled, trainee_id }
 import ./rounds { open_next, plan_for, prices_in, sams_class, Plan }
-import ./state { Remark, Title }
+import ./state { Remark, Title, UserName }
 
 // This fails if a user can see or change what's another's, or use what's only for staff. It finds
 // each export by itself. What the app is meant to share is listed here.
@@ -59,6 +59,33 @@ test "only staff can tell what a member's email address is" with scenarios {
     _ = bo.send(Server.roster.join(admin.send(Server.roster.get(id)).code))
     run_rounds(admin, bo, id, "bo")
   })
+}
+
+// The routes that are left out would be sent with Bo's own password, or the code from Bo's mailbox.
+test "a trainee can't tell what a classmate's email address is" with scenarios {
+  set_time_limit(5m)
+  two_worlds.run(
+    play,
+    worlds => {
+      (sam, id) = sams_class()
+      (ann, code) = (enrolled(sam, id, "ann"), sam.send(Server.roster.get(id)).code)
+      _ = worlds.secretly_either(
+        owner: sam,
+        outsiders: [ann],
+        () => join_as_bo("bo1", code),
+        () => join_as_bo("bo2", code),
+      )
+
+      run_rounds(sam, ann, id, "ann")
+    },
+    except: ["POST /_calls/account/join", "POST /_calls/account/sign_in"],
+  )
+}
+
+fn join_as_bo(mailbox: UserName, code: Str) -> Reply {
+  bo = joined(mailbox)
+  _ = bo.send(Server.account.set_name(Edit.of(mailbox, "Bo")))
+  bo.post_call(Server.roster.join(code))
 }
 
 test "nobody else can tell what's in a recipe while its round is open" with scenarios {

@@ -3,6 +3,7 @@
 import calls { CallError }
 import error
 import server/backend { User }
+import server/members { Members }
 import ../share/feed { Price }
 import ../share/mix { Mix }
 import ./access { Viewer }
@@ -22,7 +23,7 @@ pub type Query =
   | bench(id: Text)
   | standings(id: Text)
   | debrief(id: Text, number: Int)
-  | roster(id: Text)
+  | roster(id: Text, accounts: Frozen<Members>)
   | rounds(id: Text)
   | preview(id: Text, prices: List<Price>)
 
@@ -54,7 +55,7 @@ fn answer(user: User, db: State, query: Query) -> Reply {
     :bench(id) => :bench(recipes.bench(user, db, id))
     :standings(id) => :standings(results.standings(user, db, id))
     :debrief(id, number) => :debrief(results.debrief(user, db, id, number))
-    :roster(id) => :roster(roster.get(user, db, id))
+    :roster(id, accounts) => :roster(roster.roster_for(user, db, accounts, id))
     :rounds(id) => :rounds(rounds.list(user, db, id))
     :preview(id, prices) => :preview(rounds.preview(user, db, id, prices))
   }
@@ -136,7 +137,7 @@ pub proof fn no_query_tells(secret: Secret, a: State, b: State, user: User, quer
     :debrief(id, number) => prove reply_alike(a, b, user, :debrief(id, number)) by {
       same_history(secret, a, b, user, id)
     }
-    :roster(id) => prove reply_alike(a, b, user, :roster(id))
+    :roster(id, accounts) => prove reply_alike(a, b, user, :roster(id, accounts))
     :rounds(id) => prove reply_alike(a, b, user, :rounds(id))
     :preview(id, prices) => prove reply_alike(a, b, user, :preview(id, prices))
   }

@@ -1,16 +1,26 @@
 // Who is in a class.
 import calls { Seen }
 import server/backend { Staff, Tx, User }
+import server/members { Members }
 import ./access
 import ./account
 import ./class_code
-import ./state { Class, State }
+import ./on_record
+import ./state { database, Class, State }
 
 // `has_handed_in` is about the latest round.
-pub data Trainee { key id: Text, name: Text, is_removed: Bool, has_handed_in: Bool }
+pub data Trainee { key id: Text, name: Text, email: Text, is_removed: Bool, has_handed_in: Bool }
 pub data Roster { code: Text, trainees: List<Trainee> }
 
-export query get(user: User, db: State, id: Text) -> Roster {
+// The addresses are kept with the accounts, which a query that takes `db` can't read. They're
+// read after the state, so that nobody who has just joined is missing from them.
+export query get(user: User, id: Text) -> Roster {
+  roster_for(user, database.state(), database.members(), id)
+}
+
+pub fn roster_for(user: User, db: State, accounts: Members, id: Str) -> Roster {
+  claim if succeeds { on_record.runs_class(db, id, user.id, user.role) }
+
   viewer = access.viewer(db, user, id)
   viewer.check_runs_class()
   latest = db.round_count(id)
@@ -20,6 +30,7 @@ export query get(user: User, db: State, id: Text) -> Roster {
     .map((((_, trainee_id), enrollment)) => Trainee {
       id: trainee_id,
       name: account.name_of(db, trainee_id),
+      email: accounts.get(trainee_id)?.name else panic("every trainee has an account"),
       is_removed: enrollment.is_removed,
       has_handed_in: db.recipes.has((id, latest, trainee_id)),
     })

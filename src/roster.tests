@@ -6,8 +6,9 @@ import ./account { joined, signed_in }
 import ./classes { started_class }
 import ./main { play }
 import ./people { invited }
-import ./recipes { class_in_round_1, close_latest, submit }
+import ./recipes { class_in_round_1, close_latest, next_round, submit }
 import ./rounds { open_next, plan_for, prices_in, sams_class }
+import ./results
 
 with scenarios
 
@@ -43,7 +44,7 @@ test "a trainee joins with the code on the senior's screen, and reads the feed" 
     expect tab.texts(css(".stats dd")) == ["100 kg", "16.0–20.0%", "3.0–5.0%"]
     expect tab.texts(css("tbody tr:last-child td")) == ["Bran", "15.4", "10.0", "25", "$0.10"]
     expect not tab.is_visible("Save feed")
-    expect becomes_true(15s, () => desk.is_visible("Remove ann"))
+    expect becomes_true(15s, () => desk.is_visible("Remove ann (ann@example.com)"))
   })
 }
 
@@ -52,13 +53,14 @@ test "a removed trainee is shut out, even with the code, until they're restored"
     (sam, _) = invited("sam", :senior)
     id = started_class(sam)
     (ann, desk) = (enrolled(sam, id, "ann"), sam.open_tab("/classes/{id}"))
-    desk.click("Remove ann")
+    desk.click("Remove ann (ann@example.com)")
+    desk.click("Remove")
     expect ann.send(Server.classes.overview(id)) fails e and e.kind is :not_found
     expect ann.send(Server.classes.mine()).is_empty()
     expect ann.send(Server.roster.join(sam.send(Server.roster.get(id)).code)) fails e
       and e.message.contains("You were removed")
 
-    desk.click("Restore ann")
+    desk.click("Restore ann (ann@example.com)")
     expect ann.send(Server.classes.mine()).size == 1
   })
 }
@@ -202,5 +204,38 @@ test "of two people who replace a code at once, one does, so neither gives out a
     (runners, call) = ([copy sam, signed_in("admin")], replacing_code(sam, id))
     replies = tasks.map_index(2, i => runners[i].post_call(call))
     expect replies.count(reply => reply.status() == 200) == 1
+  })
+}
+
+test "a senior tells two trainees of one name apart by address, and a classmate is sent neither"
+    with test_tabs {
+  play(() => {
+    (sam, ann, id) = class_in_round_1()
+    (bo, bo2) = (enrolled(sam, id, "bo"), enrolled(sam, id, "bo2"))
+    _ = bo2.send(Server.account.set_name(Edit.of("bo2", "bo")))
+    submit(bo, id, [60, 25, 15])
+    next_round(sam, id)
+
+    replies = [
+      ann.post_call(Server.classes.mine()),
+      ann.post_call(Server.classes.overview(id)),
+      ann.post_call(Server.rounds.list(id)),
+      ann.post_call(Server.recipes.bench(id)),
+      ann.post_call(Server.results.standings(id)),
+      ann.post_call(Server.results.debrief(id, 1)),
+      ann.post_call(Server.roster.get(id)),
+    ]
+    expect replies.map(reply => reply.status()) == [200, 200, 200, 200, 200, 200, 403]
+    expect not replies.any(reply => reply.contains("@example.com"))
+
+    desk = sam.open_tab("/classes/{id}")
+    expect desk.texts(css(".trainee .email"))
+      == ["ann@example.com", "bo@example.com", "bo2@example.com"]
+    desk.click("Remove bo (bo@example.com)")
+    expect desk.is_visible("Remove bo (bo@example.com)?")
+    desk.click("Cancel")
+    desk.click("Remove bo (bo2@example.com)")
+    desk.click("Remove")
+    expect bo.send(Server.classes.mine()).size == 1 and bo2.send(Server.classes.mine()).is_empty()
   })
 }

@@ -50,7 +50,7 @@ pub RoundIndexes is store.Indexes<(Text, Int), Round> {
 pub data Recipe { mix: Mix, note: Remark }
 
 pub type State {
-  // By user id. Show these to others, and not email addresses.
+  // By user id. Show these to trainees, and not email addresses.
   pub names: store.Table<Text, UserName> = store.Table(),
   pub classes: store.Table<Text, Class, store.InMemory, ClassIndexes> = store.Table(),  // by id
 

@@ -143,7 +143,8 @@ test "the senior sees who has handed in for this round" {
     desk = sam.open_tab("/classes/{id}")
     expect desk.texts(css(".trainee .status")) == ["Not handed in", "Handed in", "Not handed in"]
     expect desk.is_visible("1 of 3 handed in")
-    desk.click("Remove bo")
+    desk.click("Remove bo (bo@example.com)")
+    desk.click("Remove")
     expect desk.is_visible("0 of 2 handed in")
   })
 }

@@ -9,3 +9,4 @@
 
 .code { display: block; font: 600 1.5rem ui-monospace, monospace; letter-spacing: 0.08em }
 .trainee { flex: 1 1 0; min-width: 0 }
+.email { overflow-wrap: anywhere }

@@ -68,10 +68,14 @@ fn by_name(trainees: List<Trainee>) -> List<Trainee> {
 view TraineeRow(class_id: Text, trainee: Trainee, is_round_open: Bool) {
   live verb = if trainee.is_removed { "Restore" } else { "Remove" }
 
+  // Two trainees may have the same name.
+  live who = "{trainee.name} ({trainee.email})"
+
   <li>
     <Avatar name={trainee.name}/>
     <div class="trainee">
       {trainee.name}
+      <small class="email">{trainee.email}</small>
       if trainee.is_removed {
         <small>"Removed"</small>
       } else if is_round_open {
@@ -84,8 +88,14 @@ view TraineeRow(class_id: Text, trainee: Trainee, is_round_open: Bool) {
     </div>
     <button
       class="ghost small"
-      aria-label="{@verb} {trainee.name}"
-      on.click={await Server.roster.set_removed(class_id, trainee.id, not trainee.is_removed)}
+      aria-label="{@verb} {@who}"
+      on.click={
+        if trainee.is_removed {
+          await Server.roster.set_removed(class_id, trainee.id, false)
+        } else if await dialog.confirm("Remove {@who}?", accept: "Remove", is_destructive: true) {
+          await Server.roster.set_removed(class_id, trainee.id, true)
+        }
+      }
     >
       {@verb}
     </button>
