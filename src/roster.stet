@@ -6,6 +6,7 @@ import ./access
 import ./account
 import ./class_code
 import ./on_record
+import ./rounds
 import ./state { database, Class, State }
 
 // `has_handed_in` is about the latest round.
@@ -73,5 +74,8 @@ export mutation set_removed(
 ) {
   _ = access.class_to_run(db, tx, id)
   if not db.enrollments.has((id, trainee_id)) { fail calls.not_found("They aren't in this class.") }
+
+  // The job may be late, and this mustn't count in a round whose deadline has already passed.
+  rounds.close_if_due(edit db, edit tx, (id, db.round_count(id)))
   db.set_removed(id, trainee_id, is_removed)
 }

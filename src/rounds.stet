@@ -91,9 +91,7 @@ export mutation correct(
 export mutation close(_: Staff, edit db: State, edit tx: Tx, id: Text, number: Int) {
   _ = access.class_to_run(db, tx, id)
   round = db.rounds.get((id, number)) else fail calls.not_found("There's no such round.")
-  if not round.is_closed {
-    db.rounds.put((id, number), Round { ..round, is_closed: true })
-  }
+  if not round.is_closed { db.rounds.put((id, number), closed(db, id, round)) }
 }
 
 // Runs until the server stops.
@@ -101,11 +99,15 @@ pub fn close_at_deadlines() {
   jobs.when_due(database, db => db.rounds.times(it => it.deadline), close_if_due)
 }
 
-fn close_if_due(edit db: State, edit tx: Tx, key: (Text, Int)) {
+pub fn close_if_due(edit db: State, edit tx: Tx, key: (Text, Int)) {
   round = db.rounds.get(key) else return
   if not round.is_closed and round.is_overdue(tx.now) {
-    db.rounds.put(key, Round { ..round, is_closed: true })
+    db.rounds.put(key, closed(db, key.0, round))
   }
+}
+
+fn closed(db: State, id: Str, round: Round) -> Round {
+  Round { ..round, is_closed: true, removed_ids: db.removed_ids(id) }
 }
 
 // The job that closes a round may be late, so this looks at the deadline too.

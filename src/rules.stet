@@ -43,9 +43,7 @@ pub fn enrollments_stay(before: State, after: State) -> Bool {
 // The job that closes a round at its deadline acts for nobody.
 pub fn seniors_change_rounds(before: State, after: State, tx: Tx) -> Bool {
   after.rounds.all_changes(before.rounds, ((class_id, _), was, now) => {
-    is_closing_on_time = was is some(round)
-      and round.is_overdue(tx.now)
-      and now == Round { ..round, is_closed: true }
+    is_closing_on_time = was is some(round) and round.is_overdue(tx.now) and only_closes(round, now)
     is_closing_on_time or before.lets_run(class_id, tx)
   })
 }
@@ -65,7 +63,25 @@ pub fn overdue_rounds_only_close(before: State, after: State, tx: Tx) -> Bool {
   after.rounds.all_changes(before.rounds, (_, was, now) => {
     round = was else return true
     deadline = round.deadline else return true
-    tx.now.ms() < deadline.ms() or now == Round { ..round, is_closed: true }
+    tx.now.ms() < deadline.ms() or only_closes(round, now)
+  })
+}
+
+fn only_closes(was: Round, now: Round?) -> Bool {
+  now is some(round) and round == Round { ..was, is_closed: true, removed_ids: round.removed_ids }
+}
+
+// The job may close a round late, so nobody is removed or restored between its deadline and then.
+pub fn closing_records_removals(before: State, after: State, tx: Tx) -> Bool {
+  are_recorded = after.rounds.all_changes(before.rounds, ((class_id, _), _, now) => {
+    round = now else return true
+    not round.is_closed or round.removed_ids == before.removed_ids(class_id)
+  })
+
+  are_recorded and after.enrollments.all_changes(before.enrollments, ((class_id, _), was, now) => {
+    if was is none or now is none { return true }
+    latest = after.rounds.get((class_id, before.round_count(class_id))) else return true
+    latest.is_closed or not latest.is_overdue(tx.now)
   })
 }
 

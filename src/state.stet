@@ -36,7 +36,14 @@ pub type Remark = Text where it.char_count() <= 500, "Keep this to 500 character
 pub data Terms { prices: List<Price>, allowance: Kilograms, news: Remark }
 
 // `benchmark` is the cheapest batch that was found at the round's prices, with no limit on swaps.
-pub data Round { terms: Terms, deadline: Moment?, benchmark: Mix, is_closed: Bool = false }
+// `removed_ids` has the trainees who stood removed when it closed.
+pub data Round {
+  terms: Terms,
+  deadline: Moment?,
+  benchmark: Mix,
+  is_closed: Bool = false,
+  removed_ids: List<Text> = [],
+}
 
 pub data RoundIndexes { deadline: store.Due }
 
@@ -137,6 +144,12 @@ pub State is saved_state.Stored {
     )
     proved require kept_overdue
 
+    kept_removals = tx.keeps_rule(
+      "a round records who stood removed when it closed, or when its deadline passed",
+      rules.closing_records_removals(before, after, tx),
+    )
+    proved require kept_removals
+
     kept_finished = tx.keeps_rule(
       "a finished class takes no new rounds or trainees",
       rules.finished_classes_stay(before, after),
@@ -229,6 +242,15 @@ pub fn State.lets_run(self, class_id: Str, tx: saved_state.Tx) -> Bool {
 
 pub fn State.is_trainee(self, class_id: Str, user_id: Str) -> Bool {
   @enrollments.get((class_id, user_id)) is some(enrollment) and not enrollment.is_removed
+}
+
+pub fn State.removed_ids(self, class_id: Str) -> List<Text> {
+  claim every id: Text {
+    result.has(id) == (@enrollments.row((class_id, id))?.is_removed == true)
+  }
+
+  joined = @enrollments.keys_in(:under(class_id)).map(key => key.1)
+  joined.filter(id => @enrollments.get((class_id, id))?.is_removed == true)
 }
 
 // A change's time is rounded down to a millisecond, so the deadline has to be too.

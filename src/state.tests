@@ -27,6 +27,10 @@ fn new_round() -> Round {
   Round { terms, deadline: Moment.epoch() + 1h, benchmark: [57, 18, 25] }
 }
 
+fn closed_round() -> Round {
+  Round { ..new_round(), is_closed: true, removed_ids: ["cy"] }
+}
+
 fn class_of(senior_id: Str, code: Str = "HENS") -> Class {
   Class { title: "Pigs", senior_id, code, feed: small_feed() }
 }
@@ -105,7 +109,7 @@ fn edit_round(edit db: State, number: Int, change: fn(edit Round)) {
 }
 
 test "only whoever runs a class changes a round, unless it's closing on time" {
-  closed = Round { ..new_round(), is_closed: true }
+  closed = closed_round()
   expect is_allowed("sam", db => db.rounds.put(("pigs", 2), closed))
   expect not is_allowed(each("ann", "tess", ""), db => db.rounds.put(("pigs", 2), closed))
   expect is_allowed("", after_wait: 1h, db => db.rounds.put(("pigs", 2), closed))
@@ -134,7 +138,20 @@ test "once its deadline has passed, a round can only close" {
     after_wait: 1h,
     db => edit_round(edit db, 2, it => it.terms.allowance = 1),
   )
-  expect is_allowed("sam", after_wait: 1h, db => edit_round(edit db, 2, it => it.is_closed = true))
+  expect is_allowed("sam", after_wait: 1h, db => db.rounds.put(("pigs", 2), closed_round()))
+}
+
+test "a round records who stood removed when it closed, or when its deadline passed" {
+  wrong: List<List<Text>> = [[], ["ann"], ["ann", "cy"]]
+  misrecorded = Round { ..closed_round(), removed_ids: wrong[each(0..wrong.size)] }
+  expect not is_allowed("sam", db => db.rounds.put(("pigs", 2), misrecorded))
+
+  expect is_allowed("sam", after_wait: 1h - 1ms, db => db.set_removed("pigs", "ann", true))
+  expect not is_allowed("sam", after_wait: 1h, db => db.set_removed("pigs", "ann", true))
+  expect is_allowed("sam", after_wait: 1h, db => {
+    db.rounds.put(("pigs", 2), closed_round())
+    db.set_removed("pigs", "ann", true)
+  })
 }
 
 test "a finished class takes no new rounds or trainees" {
