@@ -1,7 +1,7 @@
 # Notes
 
 ## Open questions about the spec
-None.
+- **Is Di's $86.75 in the ticket's case 2 a slip?** Taken as yes. Her 55/30/15 costs $16.50 + $7.50 + $3.00 = $27.00 in round 3, and with the case's own $26.00 and $33.00 that makes $86.00, which is what the app shows. No rule adds the other $0.75.
 
 ## Rules that must always hold
 Who may see and do what:

@@ -7,8 +7,9 @@ import ./on_record
 import ./recipes { Recipe }
 import ./state { State }
 
-// A trainee of any role opens their bench while the latest round is open, and hands in an acceptable
-// recipe. Neither call is refused or panics, and just that recipe is saved, in their name.
+// A trainee of any role opens their bench while the latest round is open, and hands in an
+// acceptable recipe. Neither call is refused or panics, and just that recipe is saved, in their
+// name.
 pub fn a_good_recipe_is_saved(
   edit db: State,
   edit tx: Tx,
@@ -27,7 +28,7 @@ pub fn a_good_recipe_is_saved(
     and is_acceptable(
       class.feed,
       recipe.mix,
-      on_record.last_mix(db, id, number, user.id),
+      on_record.held_mix(db, id, number - 1, user.id),
       latest.terms.allowance,
     )
   claim result

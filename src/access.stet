@@ -121,10 +121,9 @@ pub fn recipe(db: State, viewer: Viewer, number: Int, trainee_id: Str) -> Recipe
   stored.read(private_rows.read_as(if is_revealed { stored.owner } else { viewer.user_id }))
 }
 
-// The mix that the viewer began a round with, if they had one.
-pub fn last_mix(db: State, viewer: Viewer, number: Int) -> Mix? {
-  earlier = try db.last_handed_in(viewer.class_id, number, viewer.user_id)
-  own = recipe(db, viewer, earlier, viewer.user_id)
-    else panic("a trainee can read their own recipe")
-  own.mix
+// The last mix that a trainee handed in before a round, if they did.
+pub fn last_mix(db: State, viewer: Viewer, number: Int, trainee_id: Str) -> Mix? {
+  earlier = try db.last_handed_in(viewer.class_id, number, trainee_id)
+  last = recipe(db, viewer, earlier, trainee_id) else panic("an earlier round has closed")
+  last.mix
 }

@@ -25,7 +25,7 @@ test "a closed round shows each recipe, cheapest first, with what its trainee di
 
     tab.click("Round 2")
     expect tab.texts(css(".batches td:first-child span")) == ["cy", "ann (you)", "bo"]
-    expect tab.texts(css(".move")) == ["First recipe", "Swapped 5 kg", "Handed in nothing"]
+    expect tab.texts(css(".move")) == ["Swapped 16 kg", "Swapped 5 kg", "Handed in nothing"]
     expect tab.texts(css(".amounts")) == [
       "Corn 76 kg, Soy 22 kg, Bran 2 kg",
       "Corn 65 kg, Soy 22 kg, Bran 13 kg",
@@ -39,8 +39,9 @@ test "a closed round shows each recipe, cheapest first, with what its trainee di
     expect tab.has_text(css(".market"), "It costs $29.20.")
 
     tab.click("Round 1")
-    expect tab.texts(css(".move")) == ["First recipe", "First recipe", "No recipe yet"]
+    expect tab.texts(css(".move")) == ["First recipe", "First recipe", "Given the starting recipe"]
     expect column(tab, 5) == ["$22.90", "$26.00", "$26.00"]
+    expect tab.texts(css(".amounts"))[2] == "Corn 60 kg, Soy 25 kg, Bran 15 kg"
   })
 }
 
@@ -62,7 +63,7 @@ test "the feed's screen has every round's prices, including the open one's" {
   })
 }
 
-test "in a round with no recipes, nobody is said to be charged for the costliest" {
+test "in a round with no recipes, everyone is said to be charged for the benchmark" {
   play(() => {
     (sam, ann, id) = class_in_round_1()
     close_latest(sam, id)
@@ -71,7 +72,7 @@ test "in a round with no recipes, nobody is said to be charged for the costliest
 }
 
 // Bo's batch costs $26.00, Cy's $24.50, and the benchmark $22.90.
-test "a trainee with no recipe can find what they're charged for on the screen, or is told why not" {
+test "a trainee with no recipe is shown what they're charged for, whoever was removed" {
   (is_bo_in, is_cy_in, removed) = (each(false, true), each(false, true), each("nobody", "bo", "cy"))
   play(() => {
     (sam, ann, id) = class_in_round_1()
@@ -86,16 +87,16 @@ test "a trainee with no recipe can find what they're charged for on the screen, 
 
     tab = ann.open_tab("/classes/{id}/rounds/1")
     own = column(tab, 1).find_where(it => it.starts_with("ann")) else panic("she's listed")
-    costliest = if is_bo_in { "bo" } else if is_cy_in { "cy" } else { "" }
-    expect column(tab, 5)[own]
-      == if is_bo_in { "$26.00" } else if is_cy_in { "$24.50" } else { "$22.90" }
-    expect column(tab, 2)[own]
-      == if costliest == "" {
-        "Charged as the benchmark batch."
-      } else if costliest == removed {
-        "Charged as the round's costliest batch, whose trainee has been removed."
+    expect [column(tab, 1)[own], column(tab, 5)[own]]
+      == if is_bo_in and removed != "bo" {
+        ["ann (you) Given the starting recipe", "$26.00"]
+      } else if is_cy_in and removed != "cy" {
+        ["ann (you) Given the starting recipe", "$24.50"]
       } else {
-        "Charged as the round's costliest batch."
+        ["ann (you) No recipe yet", "$22.90"]
       }
+
+    expect (column(tab, 2)[own] == "Charged as the benchmark batch.")
+      == (column(tab, 5)[own] == "$22.90")
   })
 }

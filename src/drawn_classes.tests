@@ -63,22 +63,24 @@ data Model { trainees: List<Trainee>, benchmarks: List<Int> = [] }
 
 fn Model.close_round(edit self, prices: [Int]) {
   cheapest = good_blends.map(blend => blend.cents_at(prices)).min() else panic("there are some")
-  blends = @trainees.filter_map(trainee => trainee.handed_in else trainee.held)
-  costliest = blends.map(blend => blend.cents_at(prices)).max() else cheapest
+
+  // This is only given out once, since everyone has a recipe after that, even those yet to join.
+  blends = @current().filter_map(trainee => trainee.handed_in else trainee.held)
+  starting = blends.sorted_by(it => (it.cents_at(prices), 100 - it.soy - it.bran, it.soy)).last()
   @benchmarks.push(cheapest)
   for edit trainee in @trainees {
     move: Move = match (trainee.held, trainee.handed_in) {
       (some(last), some(blend)) => :swapped(blend.swaps_from(last))
       (some(_), none) => :kept
       (none, some(_)) => :first_recipe
-      (none, none) => :no_recipe
+      (none, none) => if starting is none { :no_recipe } else { :given }
     }
 
-    blend = trainee.handed_in else trainee.held
+    blend = trainee.handed_in else trainee.held else starting
     trainee.turns.push(Turn {
       move,
       blend,
-      cents: blend.map(it => it.cents_at(prices)) else costliest,
+      cents: blend.map(it => it.cents_at(prices)) else cheapest,
     })
 
     trainee.held = blend

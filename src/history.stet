@@ -5,6 +5,8 @@ import ./access { Viewer }
 import ./ledger { ClosedRound }
 import ./ledger_proof { is_on_record }
 import ./on_record
+import ./starting_recipe
+import ./starting_recipe { StartingRecipe }
 import ./state { Enrollment, State }
 
 // Trainees who have been removed are settled with the rest, so that removing one changes nobody's
@@ -14,10 +16,11 @@ pub data History { trainee_ids: List<Text>, current: List<Int>, closed: List<Clo
 pub fn History.new(db: State, viewer: Viewer) -> History {
   trainee_ids = db.enrollments.keys_in(:under(viewer.class_id)).map(key => key.1)
   numbers = List.filled_by(db.closed_count(viewer.class_id), i => i + 1)
+  starting = starting_recipe.find(db, viewer)
   History {
     trainee_ids,
     current: current_positions(db.enrollments, viewer.class_id, trainee_ids),
-    closed: numbers.map(number => closed_round(db, viewer, number, trainee_ids)),
+    closed: numbers.map(number => closed_round(db, viewer, number, trainee_ids, starting)),
   }
 }
 
@@ -46,11 +49,18 @@ fn current_positions(
   positions
 }
 
-fn closed_round(db: State, viewer: Viewer, number: Int, trainee_ids: [Text]) -> ClosedRound {
+fn closed_round(
+  db: State,
+  viewer: Viewer,
+  number: Int,
+  trainee_ids: [Text],
+  starting: StartingRecipe?,
+) -> ClosedRound {
   round = db.rounds.get((viewer.class_id, number)) else panic("it was counted as closed")
   ClosedRound {
     prices: round.terms.prices,
     handed_in: trainee_ids.map(trainee_id => access.recipe(db, viewer, number, trainee_id)?.mix),
+    starting_mix: if starting is some(it) and it.number <= number { it.mix } else { none },
     benchmark_cost: cost_of(round.benchmark, round.terms.prices),
   }
 }

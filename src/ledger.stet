@@ -3,67 +3,54 @@ import ../share/feed { Money, Price }
 import ../share/mix { cost_of, Mix }
 import ./on_record { cents_for }
 
-// Where a trainee stands after a round. `mix` is none until they've handed in their first recipe.
+// Where a trainee stands after a round. `mix` is none until they have a recipe.
 pub data Account { mix: Mix? = none, cost: Money = 0, running_cost: Money = 0 }
 
-// What settling one round has to do.
-pub spec fn is_settled(
-  before: [Account],
-  handed_in: [Mix?],
-  prices: [Price],
-  fallback: Money,
-  after: [Account],
-) -> Bool {
-  if after.size != before.size or handed_in.size != before.size { return false }
+// What it takes to settle a round. `handed_in` has an item for each trainee. `starting_mix` is the
+// class's starting recipe, if it had one once this round had closed.
+pub data ClosedRound {
+  prices: List<Price>,
+  handed_in: List<Mix?>,
+  starting_mix: Mix?,
+  benchmark_cost: Money,
+}
 
-  // A trainee who hands in nothing keeps their last recipe, and every recipe is charged at this
-  // round's prices.
-  keeps_recipes = every i, account in after { account.mix == (handed_in[i] else before[i].mix) }
+// What settling one round has to do.
+pub spec fn is_settled(before: [Account], round: ClosedRound, after: [Account]) -> Bool {
+  if after.size != before.size or round.handed_in.size != before.size { return false }
+
+  // A trainee who hands in nothing keeps their last recipe, or else is given the starting recipe.
+  keeps_recipes = every i, account in after {
+    account.mix == (round.handed_in[i] else before[i].mix else round.starting_mix)
+  }
+
+  // Every recipe is charged at this round's prices, and having none costs what the benchmark does.
   charges_recipes = every account in after {
-    if account.mix is some(mix) { account.cost.units == cents_for(mix, prices) }
+    if account.mix is some(mix) {
+      account.cost.units == cents_for(mix, round.prices)
+    } else {
+      account.cost == round.benchmark_cost
+    }
   }
 
   adds_up = every i, account in after {
     account.running_cost.units == before[i].running_cost.units + account.cost.units
   }
 
-  // Having no recipe saves nothing in this round, though the free first recipe can in a later one.
-  absence_saves_nothing = every absent in after {
-    every other in after { absent.mix is not none or absent.cost >= other.cost }
-  }
-
-  // Nor does it cost more than a classmate's recipe, if there is one.
-  absence_adds_nothing = every absent in after {
-    absent.mix is not none
-      or (any other in after { other.mix is not none and other.cost == absent.cost })
-      or (absent.cost == fallback and every other in after { other.mix is none })
-  }
-
-  keeps_recipes and charges_recipes and adds_up and absence_saves_nothing and absence_adds_nothing
+  keeps_recipes and charges_recipes and adds_up
 }
 
-// Charges a class for one round. `before` and `handed_in` have an item for each trainee.
-// `fallback` is what everyone pays if nobody has a recipe.
-pub fn settle(
-  before: [Account],
-  handed_in: [Mix?],
-  prices: [Price],
-  fallback: Money,
-) -> List<Account> {
-  require handed_in.size == before.size
-  claim is_settled(before, handed_in, prices, fallback, result)
+// Charges a class for one round. `before` has an item for each trainee.
+pub fn settle(before: [Account], round: ClosedRound) -> List<Account> {
+  require round.handed_in.size == before.size
+  claim is_settled(before, round, result)
 
-  mixes = List.filled_by(before.size, i => handed_in[i] else before[i].mix)
-  costs = mixes.map(held => held.map(mix => cost_of(mix, prices)))
-  costliest = costs.filter_map(cost => cost).max() else fallback
   List.filled_by(before.size, i => {
-    cost = costs[i] else costliest
-    Account { mix: mixes[i], cost, running_cost: before[i].running_cost + cost }
+    mix = round.handed_in[i] else before[i].mix else round.starting_mix
+    cost = mix.map(held => cost_of(held, round.prices)) else round.benchmark_cost
+    Account { mix, cost, running_cost: before[i].running_cost + cost }
   })
 }
-
-// What it takes to settle a round. `handed_in` has an item for each trainee.
-pub data ClosedRound { prices: List<Price>, handed_in: List<Mix?>, benchmark_cost: Money }
 
 // Returns everyone's account after each round.
 pub fn settle_all(rounds: [ClosedRound], class_size: Size) -> List<List<Account>> {
@@ -75,7 +62,7 @@ pub fn settle_all(rounds: [ClosedRound], class_size: Size) -> List<List<Account>
     invariant settled.size == done and are_settled(rounds, class_size, settled)
 
     before = settled.last() else List.filled(class_size, Account {})
-    accounts = settle(before, round.handed_in, round.prices, round.benchmark_cost)
+    accounts = settle(before, round)
     settled.push(accounts)
   }
 
@@ -86,7 +73,7 @@ pub fn settle_all(rounds: [ClosedRound], class_size: Size) -> List<List<Account>
 spec fn are_settled(rounds: [ClosedRound], class_size: Size, settled: [List<Account>]) -> Bool {
   settled.size <= rounds.size and every i, after in settled {
     before = if i == 0 { List.filled(class_size, Account {}) } else { settled[i - 1] }
-    is_settled(before, rounds[i].handed_in, rounds[i].prices, rounds[i].benchmark_cost, after)
+    is_settled(before, rounds[i], after)
   }
 }
 

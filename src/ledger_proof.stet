@@ -9,6 +9,7 @@ pub spec fn is_on_record(db: State, class_id: Str, number: Int, round: ClosedRou
   db.rounds.row((class_id, number)) is some(saved)
     and round.prices == saved.terms.prices
     and round.benchmark_cost.units == on_record.cents_for(saved.benchmark, saved.terms.prices)
+    and round.starting_mix == on_record.starting_mix(db, class_id, number)
     and round.handed_in.size == trainee_ids.size
     and every i, trainee_id in trainee_ids {
       round.handed_in[i] == on_record.recipe(db, class_id, number, trainee_id)?.mix
@@ -37,7 +38,7 @@ proof fn settles_one(
   require number >= 1
     and are_on_record(db, class_id, number - 1, before)
     and is_on_record(db, class_id, number, round)
-  require is_settled(before, round.handed_in, round.prices, round.benchmark_cost, after)
+  require is_settled(before, round, after)
   claim are_on_record(db, class_id, number, after)
 
   trainee_ids = on_record.joined(db, class_id)

@@ -53,19 +53,46 @@ pub spec fn recipe(db: State, class_id: Str, number: Int, trainee_id: Str) -> Re
   stored.read(private_rows.read_as(stored.owner))
 }
 
-// The mix that a trainee began a round with.
-pub spec fn last_mix(db: State, class_id: Str, number: Int, trainee_id: Str) -> Mix? {
-  earlier = try db.last_handed_in(class_id, number, trainee_id)
-  recipe(db, class_id, earlier, trainee_id)?.mix
+// ## Batches and their costs, in cents
+// None of these calls the code in starting_recipe.stet, ledger.stet or results.stet that they
+// judge.
+
+// The mix that a trainee had when a round closed, and so began the next one with.
+pub spec fn held_mix(db: State, class_id: Str, number: Int, trainee_id: Str) -> Mix? {
+  own_mix(db, class_id, number, trainee_id) else starting_mix(db, class_id, number)
 }
 
-// ## Costs, in cents
-// None of these calls the code in ledger.stet or results.stet that they judge.
-
-// The mix that a trainee had when a round closed.
-pub spec fn held_mix(db: State, class_id: Str, number: Int, trainee_id: Str) -> Mix? {
+// The last mix that a trainee handed in, for this round or an earlier one.
+pub spec fn own_mix(db: State, class_id: Str, number: Int, trainee_id: Str) -> Mix? {
   if number < 1 { return none }
-  recipe(db, class_id, number, trainee_id)?.mix else held_mix(db, class_id, number - 1, trainee_id)
+  recipe(db, class_id, number, trainee_id)?.mix else own_mix(db, class_id, number - 1, trainee_id)
+}
+
+// The class's starting recipe, if it had one once this round had closed.
+pub spec fn starting_mix(db: State, class_id: Str, number: Int) -> Mix? {
+  if number < 1 { return none }
+  authors = db.recipes.keys_in(:under(class_id)).map(key => key.2)
+  starting_mix(db, class_id, number - 1) else costliest(db, class_id, number, authors)
+}
+
+// A trainee who stood removed when the round closed doesn't count toward the starting recipe.
+pub spec fn counted_mix(db: State, class_id: Str, number: Int, trainee_id: Str) -> Mix? {
+  round = try db.rounds.row((class_id, number))
+  if round.removed_ids.has(trainee_id) { none } else { own_mix(db, class_id, number, trainee_id) }
+}
+
+spec fn costliest(db: State, class_id: Str, number: Int, among: [Text]) -> Mix? {
+  last = try among.last()
+  prices = (try db.rounds.row((class_id, number))).terms.prices
+  others = costliest(db, class_id, number, among[..among.size - 1])
+  mix = counted_mix(db, class_id, number, last) else return others
+  if others is some(other) and is_chosen_over(other, mix, prices) { other } else { mix }
+}
+
+// Of two that cost the same, it's the one with more of the first ingredient in which they differ.
+pub spec fn is_chosen_over(mix: Mix, other: Mix, prices: [Price]) -> Bool {
+  (cents, other_cents) = (cents_for(mix, prices), cents_for(other, prices))
+  cents > other_cents or (cents == other_cents and mix > other)
 }
 
 pub spec fn cents_for(mix: [Kilograms], prices: [Price]) -> Int {
@@ -77,32 +104,10 @@ pub spec fn joined(db: State, class_id: Str) -> List<Text> {
   db.enrollments.keys_in(:under(class_id)).map(key => key.1)
 }
 
-// A trainee with no recipe pays for the class's costliest, or for the benchmark if nobody has one.
+// A trainee with no recipe pays for the benchmark.
 pub spec fn cost(db: State, class_id: Str, number: Int, trainee_id: Str) -> Int {
   round = db.rounds.row((class_id, number)) else return 0
-  prices = round.terms.prices
-  if held_mix(db, class_id, number, trainee_id) is some(mix) { return cents_for(mix, prices) }
-  costliest(db, class_id, number, prices, joined(db, class_id))
-    else cents_for(round.benchmark, prices)
-}
-
-spec fn costliest(db: State, class_id: Str, number: Int, prices: [Price], among: [Text]) -> Int? {
-  claim every trainee_id in among {
-    if held_mix(db, class_id, number, trainee_id) is some(mix) {
-      result is some(most) and cents_for(mix, prices) <= most
-    }
-  }
-
-  claim if result is some(most) {
-    any trainee_id in among {
-      held_mix(db, class_id, number, trainee_id) is some(mix) and cents_for(mix, prices) == most
-    }
-  }
-
-  last = try among.last()
-  others = costliest(db, class_id, number, prices, among[..among.size - 1])
-  mix = held_mix(db, class_id, number, last) else return others
-  max(cents_for(mix, prices), others else cents_for(mix, prices))
+  cents_for(held_mix(db, class_id, number, trainee_id) else round.benchmark, round.terms.prices)
 }
 
 pub spec fn running_cost(db: State, class_id: Str, number: Int, trainee_id: Str) -> Int {

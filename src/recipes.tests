@@ -2,6 +2,7 @@ import tasks
 import server/scenarios { TestClient, anonymous, kill, start, wait }
 import ./account { joined }
 import ./main { play }
+import ./results
 import ./roster { enrolled, trainee_id }
 import ./rounds { open_next, plan_for, sams_class }
 
@@ -95,12 +96,13 @@ test "handing in twice doesn't double the allowance, and skipping a round doesn'
   })
 }
 
-test "a latecomer's first recipe is free, but being removed and restored gives no fresh start" {
+test "neither joining late nor being removed and restored gives a fresh start" {
   play(() => {
     (sam, ann, id) = class_in_round_1()
     submit(ann, id, [60, 25, 15])
     next_round(sam, id)
-    submit(enrolled(sam, id, "bo"), id, [76, 22, 2])
+    expect submit(enrolled(sam, id, "bo"), id, [76, 22, 2]) fails e
+      and e.message.starts_with("That swaps 16 kg")
 
     call = handing_in(ann, id, [60, 25, 15])
     sam.send(Server.roster.set_removed(id, trainee_id(sam, id, "ann"), true))
@@ -165,7 +167,8 @@ test "when trainees hand in as the round closes, just those who were told so are
 
       open_next(sam, id)
       for i, trainee in trainees {
-        has_recipe = trainee.send(Server.recipes.bench(id))?.last is not none
+        batches = trainee.send(Server.results.debrief(id, 1))
+        has_recipe = batches.any(batch => batch.is_me and batch.move is :first_recipe)
         expect has_recipe == (replies[i].status() == 200)
       }
     })

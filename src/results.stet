@@ -81,8 +81,8 @@ spec fn are_scores_of(db: State, class_id: Str, trainee_id: Str, scores: [Score]
   }
 }
 
-// What a trainee did in a round.
-pub type Move = no_recipe | first_recipe | kept | swapped(kg: Int)
+// What a trainee did in a round. `given` is for the round in which they got the starting recipe.
+pub type Move = no_recipe | given | first_recipe | kept | swapped(kg: Int)
 
 pub data Batch { name: Text, is_me: Bool, move: Move, mix: Mix?, note: Text, cost: Money }
 
@@ -102,7 +102,7 @@ export query debrief(user: User, db: State, id: Text, number: Int) -> List<Batch
     Batch {
       name: account.name_of(db, trainee_id),
       is_me: trainee_id == user.id,
-      move: move_between(last, handed_in?.mix),
+      move: move_between(last, handed_in?.mix, settled.mix),
       mix: settled.mix,
       note: handed_in?.note else "",
       cost: settled.cost,
@@ -112,9 +112,9 @@ export query debrief(user: User, db: State, id: Text, number: Int) -> List<Batch
   batches.sorted_by(batch => (batch.cost, batch.mix is none, batch.name[..]))
 }
 
-fn move_between(last: Mix?, handed_in: Mix?) -> Move {
+fn move_between(last: Mix?, handed_in: Mix?, held: Mix?) -> Move {
   match (last, handed_in) {
-    (none, none) => :no_recipe
+    (none, none) => if held is none { :no_recipe } else { :given }
     (none, some(_)) => :first_recipe
     (some(_), none) => :kept
     (some(from), some(to)) => :swapped(swapped_kg(from, to))

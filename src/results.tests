@@ -10,14 +10,14 @@ with scenarios
 //                  round 1           round 2            round 3            running
 //     ann          60/25/15  26.00   65/22/13  31.40    kept      27.60    85.00
 //     bo           57/18/25  22.90   kept      32.20    52/23/25  26.35    81.45
-//     cy           none      26.00   76/22/2   29.20    kept      28.70    83.90
+//     cy           given     26.00   76/22/2   29.20    kept      28.70    83.90
 //     benchmark              22.90             29.20              26.25    78.35
 pub fn class_after_three_rounds() -> (TestClient, TestClient, Text) {
   (sam, ann, id) = class_in_round_1()
   bo = enrolled(sam, id, "bo")
   submit(ann, id, [60, 25, 15])
   submit(bo, id, [57, 18, 25])
-  next_round(sam, id)
+  next_round(sam, id, allowance: 16)
 
   submit(ann, id, [65, 22, 13], note: "Soy got dearer.")
   submit(enrolled(sam, id, "cy"), id, [76, 22, 2])
@@ -29,7 +29,7 @@ pub fn class_after_three_rounds() -> (TestClient, TestClient, Text) {
   (sam, ann, id)
 }
 
-fn summary(standing: Standing) -> Text {
+pub fn summary(standing: Standing) -> Text {
   "{standing.name}: {standing.scores.map(it => "{it.running_cost} #{it.rank}").join(", ")}"
 }
 
@@ -60,48 +60,5 @@ test "a round in which nobody has a recipe costs everyone the benchmark" {
     (sam, ann, id) = class_in_round_1()
     close_latest(sam, id)
     expect ann.send(Server.results.standings(id)).trainees.map(summary) == ["ann: 22.90 #1"]
-  })
-}
-
-// NOTES.md asks the owner whether this should stay so.
-test "missing round 1 can pay over two rounds, since a first recipe has no swap limit" {
-  play(() => {
-    (sam, ann, id) = class_in_round_1()
-    bo = enrolled(sam, id, "bo")
-    submit(ann, id, [57, 18, 25])
-    next_round(sam, id)
-    submit(ann, id, [61, 18, 21])
-    submit(bo, id, [76, 22, 2])
-    close_latest(sam, id)
-    expect ann.send(Server.results.standings(id)).trainees.map(summary)
-      == ["bo: 22.90 #1, 52.10 #1", "ann: 22.90 #1, 54.30 #2"]
-  })
-}
-
-// NOTES.md asks about these two as well.
-test "a trainee who never hands in shares first place with an only classmate who plays well" {
-  play(() => {
-    (sam, ann, id) = class_in_round_1()
-    _ = enrolled(sam, id, "bo")
-    submit(ann, id, [57, 18, 25])
-    next_round(sam, id)
-    submit(ann, id, [61, 18, 21])
-    close_latest(sam, id)
-    expect ann.send(Server.results.standings(id)).trainees.map(summary)
-      == ["ann: 22.90 #1, 54.30 #1", "bo: 22.90 #1, 54.30 #1"]
-  })
-}
-
-test "a removed trainee's batch goes on setting the cost of having no recipe" {
-  play(() => {
-    (sam, ann, id) = class_in_round_1()
-    (_, mal) = (enrolled(sam, id, "bo"), enrolled(sam, id, "mal"))
-    submit(ann, id, [57, 18, 25])
-    submit(mal, id, [67, 33, 0])
-    sam.send(Server.roster.set_removed(id, trainee_id(sam, id, "mal"), true))
-    next_round(sam, id)
-    close_latest(sam, id)
-    expect ann.send(Server.results.standings(id)).trainees.map(summary)
-      == ["ann: 22.90 #1, 55.10 #1", "bo: 29.90 #2, 63.10 #2"]
   })
 }

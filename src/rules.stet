@@ -4,7 +4,9 @@
 import server/private_rows
 import server/saved_state { Tx }
 import ../share/mix { fault_in, feed_fault, Mix }
+import ./access
 import ./roles { Role }
+import ./starting_recipe
 import ./state { Round, State }
 
 // ## People
@@ -156,14 +158,17 @@ pub fn recipes_are_in_time(before: State, after: State, tx: Tx) -> Bool {
   })
 }
 
-pub fn recipes_are_acceptable(before: State, after: State) -> Bool {
+pub fn recipes_are_acceptable(before: State, after: State, tx: Tx) -> Bool {
   after.recipes.all_changes(before.recipes, ((class_id, number, trainee_id), _, _) => {
     class = after.classes.get(class_id) else return false
     round = after.rounds.get((class_id, number)) else return false
     mix = mix_in(after, class_id, number, trainee_id) else return false
     last = match before.last_handed_in(class_id, number, trainee_id) {
       some(earlier) => mix_in(before, class_id, earlier, trainee_id)
-      none => none
+      none => {
+        author = access.trainee(before, tx, class_id) catch _ { return false }
+        starting_recipe.find(before, author)?.mix
+      }
     }
 
     fault_in(class.feed, mix, last, round.terms.allowance) is none

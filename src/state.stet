@@ -182,7 +182,7 @@ pub State is saved_state.Stored {
 
     kept_limits = tx.keeps_rule(
       "a recipe weighs 100 kg, meets every limit and is within the allowance",
-      rules.recipes_are_acceptable(before, after),
+      rules.recipes_are_acceptable(before, after, tx),
     )
     proved require kept_limits
   }
@@ -282,6 +282,16 @@ pub fn State.is_ready_for(self, class_id: Str, number: Int) -> Bool {
 
 pub fn State.has_recipes_for(self, class_id: Str, number: Int) -> Bool {
   @recipes.count_under((class_id, number)) > 0
+}
+
+// Whoever handed in for any of the rounds from 1 to `number`, once for each recipe.
+pub fn State.authors_up_to(self, class_id: Str, number: Int) -> List<Text> {
+  var authors = List<Text>()
+  for earlier in 1..number + 1 {
+    authors.append(@recipes.keys_in(:under((class_id, earlier))).map(key => key.2))
+  }
+
+  authors
 }
 
 // Returns the latest round before `number` that the trainee handed in a recipe for.

@@ -209,6 +209,15 @@ test "a recipe weighs 100 kg, meets every limit and is within the allowance" {
   expect not is_allowed("bo", db => put_recipe(edit db, 2, "bo", [66, 19, 15]))
 }
 
+test "a trainee with no recipe of their own swaps from the starting recipe, if there is one" {
+  expect is_allowed("bo", db => put_recipe(edit db, 2, "bo", [55, 25, 20]))
+  expect not is_allowed("bo", db => put_recipe(edit db, 2, "bo", [54, 25, 21]))
+
+  var uncounted = sample_state()
+  edit_round(edit uncounted, 1, it => it.removed_ids = ["ann"])
+  expect is_allowed_from(uncounted, "bo", 0s, db => put_recipe(edit db, 2, "bo", [76, 22, 2]))
+}
+
 test "a round has one price for each ingredient" {
   var round = new_round()
   round.terms.prices = if each(true, false) { [0.20, 0.50] } else { [0.20, 0.50, 0.10, 0.30] }

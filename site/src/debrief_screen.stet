@@ -2,7 +2,7 @@
 import fields
 import extra/data_table
 import ../../share/feed { Feed, Money }
-import ../../share/mix { cost_of, grams_of }
+import ../../share/mix { grams_of }
 import ../../share/wording { dollars, percent_of_batch }
 import ../../src/classes
 import ../../src/results { Batch }
@@ -34,7 +34,7 @@ view DebriefScreen(id: Text, number: Int) at "/classes/{id}/rounds/{number}" in 
     <div class="card stack batches">
       <Heading round={round}/>
       <Legend feed={@overview.feed}/>
-      <BatchTable feed={@overview.feed} round={round} batches={@batches}/>
+      <BatchTable feed={@overview.feed} batches={@batches}/>
     </div>
     <MarketTable
       feed={@overview.feed}
@@ -59,7 +59,7 @@ view Heading(round: ShownRound) {
 data BatchRow { position: Int, name: Text, protein_grams: Int?, fiber_grams: Int?, cost: Money }
 BatchRow is fields.Fields
 
-view BatchTable(feed: Feed, round: ShownRound, batches: List<Batch>) {
+view BatchTable(feed: Feed, batches: List<Batch>) {
   live rows = List.filled_by(batches.size, i => BatchRow {
     position: i,
     name: name_for(batches[i].name, batches[i].is_me),
@@ -85,9 +85,7 @@ view BatchTable(feed: Feed, round: ShownRound, batches: List<Batch>) {
           <span class.is-me={batch.is_me}>{row.name}</span>
           <small class="muted move">{move_text(batch)}</small>
         }
-        "recipe" => {
-          <RecipeCell feed={feed} batch={batch} charge={charge_text(batch.cost, round, batches)}/>
-        }
+        "recipe" => <RecipeCell feed={feed} batch={batch}/>
         "protein_grams" => "{row.protein_grams.map(percent_of_batch) else "–"}"
         "fiber_grams" => "{row.fiber_grams.map(percent_of_batch) else "–"}"
         else => <strong>{dollars(row.cost)}</strong>
@@ -100,6 +98,7 @@ view BatchTable(feed: Feed, round: ShownRound, batches: List<Batch>) {
 fn move_text(batch: Batch) -> Text {
   match batch.move {
     :no_recipe => "No recipe yet"
+    :given => "Given the starting recipe"
     :first_recipe => "First recipe"
     :kept => "Handed in nothing"
     :swapped(0) => "Chose to hold"
@@ -107,25 +106,13 @@ fn move_text(batch: Batch) -> Text {
   }
 }
 
-// Says where the cost of having no recipe comes from.
-fn charge_text(cost: Money, round: ShownRound, batches: [Batch]) -> Text {
-  if batches.any(batch => batch.mix is not none and batch.cost == cost) {
-    "Charged as the round's costliest batch."
-  } else if round.benchmark.map(mix => cost_of(mix, round.plan.terms.prices)) == cost {
-    "Charged as the benchmark batch."
-  } else {
-    "Charged as the round's costliest batch, whose trainee has been removed."
-  }
-}
-
-// `charge` is shown if there's no recipe.
-view RecipeCell(feed: Feed, batch: Batch, charge: Text) {
+view RecipeCell(feed: Feed, batch: Batch) {
   <div class="recipe-cell">
     if batch.mix is some(mix) {
       <MixBar feed={feed} mix={mix}/>
       <small class="muted amounts" aria-hidden="true">{describe(feed, mix)}</small>
     } else {
-      <span class="muted">{charge}</span>
+      <span class="muted">"Charged as the benchmark batch."</span>
     }
     if not batch.note.is_blank() { <q>{batch.note}</q> }
   </div>
