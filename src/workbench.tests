@@ -192,3 +192,42 @@ test "the bench says that a batch meets every limit just if handing it in works"
     expect ann.send(Server.recipes.bench(id))?.is_handed_in == is_approved
   })
 }
+
+fn notice(tab: BrowserTab) -> Text { tab.texts(css(".starting")).join("") }
+
+test "a trainee with no recipe is warned what handing in nothing leads to, until they hand in" {
+  play(() => {
+    (sam, ann, id) = class_in_round_1()
+    if each(false, true) { next_round(sam, id) }
+    tab = ann.open_tab("/classes/{id}")
+    compose(tab, 76, 22, 2)
+    expect notice(tab).contains("If you hand in nothing, you're given the costliest recipe")
+    expect tab.is_visible("A first recipe has no swap limit")
+    tab.click("Hand in recipe")
+    expect notice(tab) == ""
+  })
+}
+
+test "a trainee who was given the starting recipe is told so, until they hand in their own" {
+  play(() => {
+    (sam, ann, id) = class_in_round_1()
+    bo = enrolled(sam, id, "bo")
+    submit(bo, id, [60, 25, 15])
+    next_round(sam, id)
+    if each(false, true) { next_round(sam, id) }
+    expect notice(bo.open_tab("/classes/{id}")) == ""
+
+    tab = ann.open_tab("/classes/{id}")
+    expect notice(tab).contains("you were given the class's starting recipe")
+    expect tab.value("Kilograms of Corn") == "60" and tab.is_visible("Swap up to 5 kg")
+    compose(tab, 66, 23, 11)
+    expect verdict(tab) == "That swaps 6 kg, and this round allows 5 kg."
+
+    compose(tab, 60, 25, 15)
+    tab.click("Hand in recipe")
+    expect notice(tab) == ""
+    next_round(sam, id)
+    tab.reload()
+    expect notice(tab) == "" and verdict(tab).starts_with("If you hand in nothing, you keep")
+  })
+}

@@ -118,8 +118,8 @@ view OpenRound(overview: Overview, round: ShownRound, before: List<Price>) {
 }
 
 fn close_after_asking(class_id: Text, number: Int) {
-  detail =
-    "Every recipe is then shown to the class. Anyone who hasn't handed in keeps their last one."
+  detail = "Every recipe is then shown to the class. Anyone who hasn't handed in keeps their last "
+    + "one. Anyone with none is given the costliest."
   if await dialog.confirm("Close round {number}?", detail: detail, accept: "Close and reveal") {
     await Server.rounds.close(class_id, number)
   }

@@ -40,6 +40,7 @@ pub view Workbench(class_id: Text, feed: Feed, terms: Terms, before: List<Price>
   >
     <div class="stack">
       <drafts.Autosave name="recipe for round {bench.number}"/>
+      if not bench.is_handed_in { <StartingNotice bench={bench}/> }
       <GaugeSummary feed={feed} terms={terms} mix={@mix} last={bench.last}/>
       <MixTable
         feed={feed}
@@ -79,4 +80,20 @@ pub view Workbench(class_id: Text, feed: Feed, terms: Terms, before: List<Price>
       }
     </aside>
   </form>
+}
+
+// For a trainee who has never handed in a recipe.
+view StartingNotice(bench: Bench) {
+  if bench.last is none {
+    <p class="starting alert warning">
+      "You have no recipe yet. If you hand in nothing, you're given the costliest recipe in the "
+      "class when this round closes. You then pay for it, and swap from it within the allowance. "
+      "If nobody has one, you pay the benchmark's cost."
+    </p>
+  } else if bench.is_given {
+    <p class="starting alert">
+      "You had no recipe of your own, so you were given the class's starting recipe. Your swaps "
+      "are counted from it."
+    </p>
+  }
 }
