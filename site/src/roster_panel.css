@@ -9,4 +9,6 @@
 
 .code { display: block; font: 600 1.5rem ui-monospace, monospace; letter-spacing: 0.08em }
 .trainee { flex: 1 1 0; min-width: 0 }
-.email { overflow-wrap: anywhere }
+
+/* Two addresses may differ only at the end, so none is cut short. */
+.email { white-space: normal; overflow-wrap: anywhere }
