@@ -1,13 +1,14 @@
-// Handing in at the same time as a round closes or is corrected. Each input runs the calls in
+// Handing in or being removed as a round closes or is corrected. Each input runs the calls in
 // another order, so these try many more orders than a simulation of a scene as long.
 import calls { Edit }
 import tasks
-import server/scenarios { TestClient, wait }
+import server/scenarios { TestClient, kill, start, wait }
 import ./main { play }
-import ./recipes { class_in_round_1, handing_in }
-import ./roster { enrolled }
+import ./recipes { class_in_round_1, handing_in, submit }
+import ./roster { enrolled, trainee_id }
 import ./rounds { open_next, plan_for, sams_class }
 import ./results
+import ../share/feed { Money }
 
 with scenarios
 
@@ -78,5 +79,51 @@ test "of a recipe and a correction that are sent together, just one is saved" (d
     expect are_saved[0] != are_saved[1]
     expect ann.send(Server.recipes.bench(id))?.is_handed_in == are_saved[0]
     expect ann.send(Server.rounds.list(id))[0].plan == plan_for(if are_saved[1] { 2 } else { 1 })
+  })
+}
+
+// Mal's recipe costs $29.90, and Bo's $26.00.
+fn class_with_a_prank(deadline: Moment?) -> (TestClient, TestClient, Text) {
+  (sam, id) = sams_class()
+  ann = enrolled(sam, id, "ann")
+  open_next(sam, id, deadline: deadline)
+  submit(enrolled(sam, id, "bo"), id, [60, 25, 15])
+  submit(enrolled(sam, id, "mal"), id, [67, 33, 0])
+  (sam, ann, id)
+}
+
+fn cost_in_round_1(trainee: TestClient, id: Str) -> Money? {
+  trainee.send(Server.results.debrief(id, 1)).first_where(batch => batch.is_me)?.cost
+}
+
+test "a removal that's sent as the senior closes the round can't change what was first shown" (
+  delays: [Delay; 2],
+) {
+  play(() => {
+    (sam, ann, id) = class_with_a_prank(none)
+    removal = Server.roster.set_removed(id, trainee_id(sam, id, "mal"), true)
+    costs = tasks.map_index(2, i => {
+      hold_back(delays[i])
+      sam.send(if i == 0 { copy removal } else { Server.rounds.close(id, 1) })
+      if i == 0 { none } else { cost_in_round_1(ann, id) }
+    })
+
+    expect costs[1] == cost_in_round_1(ann, id)
+    expect costs[1] == 26.00 or costs[1] == 29.90
+  })
+}
+
+test "a removal counts toward the starting recipe just if it came before the deadline" {
+  (lateness, is_down) = each((-1s, false), (0s, false), (1ms, false), (1s, true))
+  play(() => {
+    deadline = Clock.now() + 1h
+    (sam, ann, id) = class_with_a_prank(deadline)
+    removal = Server.roster.set_removed(id, trainee_id(sam, id, "mal"), true)
+    if is_down { kill() }
+    wait(deadline + lateness - Clock.now())
+    if is_down { start([]) }
+    sam.send(removal)
+    wait(3s)
+    expect cost_in_round_1(ann, id) == if lateness < 0s { 26.00 } else { 29.90 }
   })
 }
