@@ -5,7 +5,7 @@ import ./state { State }
 
 // Whether these are the prices and the recipes that were saved for the round.
 pub spec fn is_on_record(db: State, class_id: Str, number: Int, round: ClosedRound) -> Bool {
-  trainee_ids = on_record.joined(db, class_id)
+  trainee_ids = on_record.current(db, class_id)
   db.rounds.row((class_id, number)) is some(saved)
     and round.prices == saved.terms.prices
     and round.benchmark_cost.units == on_record.cents_for(saved.benchmark, saved.terms.prices)
@@ -18,7 +18,7 @@ pub spec fn is_on_record(db: State, class_id: Str, number: Int, round: ClosedRou
 
 // Whether each account is right as of the end of the round. Round 0 is the start.
 pub spec fn are_on_record(db: State, class_id: Str, number: Int, accounts: [Account]) -> Bool {
-  trainee_ids = on_record.joined(db, class_id)
+  trainee_ids = on_record.current(db, class_id)
   accounts.size == trainee_ids.size and every i, trainee_id in trainee_ids {
     accounts[i].mix == on_record.held_mix(db, class_id, number, trainee_id)
       and (number == 0
@@ -41,7 +41,7 @@ proof fn settles_one(
   require is_settled(before, round, after)
   claim are_on_record(db, class_id, number, after)
 
-  trainee_ids = on_record.joined(db, class_id)
+  trainee_ids = on_record.current(db, class_id)
   prove every i, trainee_id in trainee_ids {
     after[i].mix == on_record.held_mix(db, class_id, number, trainee_id)
   }
@@ -64,7 +64,7 @@ pub proof fn settles_up_to(
 ) {
   require 0 <= last < closed.size
   require every i, round in closed { is_on_record(db, class_id, i + 1, round) }
-  require settled == settle_all(closed, on_record.joined(db, class_id).size)
+  require settled == settle_all(closed, on_record.current(db, class_id).size)
   claim are_on_record(db, class_id, last + 1, settled[last])
 
   if last == 0 {
@@ -72,7 +72,7 @@ pub proof fn settles_up_to(
       db,
       class_id,
       1,
-      List.filled(on_record.joined(db, class_id).size, Account {}),
+      List.filled(on_record.current(db, class_id).size, Account {}),
       closed[0],
       settled[0],
     )
@@ -82,36 +82,16 @@ pub proof fn settles_up_to(
   }
 }
 
-pub proof fn ranks_agree(
-  db: State,
-  class_id: Str,
-  number: Int,
-  accounts: [Account],
-  current: [Int],
-) {
-  spec trainee_ids = on_record.joined(db, class_id)
-
+pub proof fn ranks_agree(db: State, class_id: Str, number: Int, accounts: [Account]) {
   require are_on_record(db, class_id, number, accounts)
-  require every position in current { 0 <= position < accounts.size }
-  require current.map(position => trainee_ids[position]) == on_record.current(db, class_id)
-
-  claim are_ranked(db, class_id, number, accounts, current)
+  claim are_ranked(db, class_id, number, accounts)
 }
 
-// Whether comparing the accounts at these positions gives each of them the right rank.
-pub spec fn are_ranked(
-  db: State,
-  class_id: Str,
-  number: Int,
-  accounts: [Account],
-  current: [Int],
-) -> Bool {
-  trainee_ids = on_record.joined(db, class_id)
-  accounts.size == trainee_ids.size
-    and (every position in current { 0 <= position < accounts.size })
-    and every position in current {
-      on_record.rank(db, class_id, number, trainee_ids[position])
-        == 1
-          + current.count(other => accounts[other].running_cost < accounts[position].running_cost)
-    }
+// Whether comparing these accounts gives each of them the right rank.
+pub spec fn are_ranked(db: State, class_id: Str, number: Int, accounts: [Account]) -> Bool {
+  trainee_ids = on_record.current(db, class_id)
+  accounts.size == trainee_ids.size and every i, account in accounts {
+    on_record.rank(db, class_id, number, trainee_ids[i])
+      == 1 + accounts.count(other => other.running_cost < account.running_cost)
+  }
 }

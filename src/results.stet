@@ -47,24 +47,22 @@ fn standings_from(history: History, db: State, id: Str, user_id: Str) -> Standin
     settles_up_to(db, id, history.closed, books.rounds, i)
   }
 
-  prove every i, accounts in books.rounds {
-    are_ranked(db, id, i + 1, accounts, books.current)
-  } by {
-    ranks_agree(db, id, i + 1, accounts, books.current)
+  prove every i, accounts in books.rounds { are_ranked(db, id, i + 1, accounts) } by {
+    ranks_agree(db, id, i + 1, accounts)
   }
 
-  trainees = books.current.map(position => {
+  trainees = List.filled_by(books.trainee_ids.size, position => {
     trainee_id = books.trainee_ids[position]
     Standing {
       id: trainee_id,
       name: account.name_of(db, trainee_id),
       is_me: trainee_id == user_id,
-      scores: books.rounds.map(accounts => books.score_in(accounts, position)),
+      scores: books.rounds.map(accounts => score_in(accounts, position)),
     }
   })
 
   prove every it in trainees { are_scores_of(db, id, it.id, it.scores) }
-  prove trainees.map(it => it.id) == books.current.map(position => books.trainee_ids[position])
+  prove trainees.map(it => it.id) == books.trainee_ids
   spec unranked = trainees
   ranked = trainees.sorted_by(it => (it.rank(), it.name[..]))
   proof permutation_map(ranked, unranked, it => it.id)
@@ -95,7 +93,7 @@ export query debrief(user: User, db: State, id: Text, number: Int) -> List<Batch
   }
 
   books = Books(History(db, viewer))
-  batches = books.current.map(position => {
+  batches = List.filled_by(books.trainee_ids.size, position => {
     (trainee_id, settled) = (books.trainee_ids[position], books.rounds[number - 1][position])
     handed_in = access.recipe(db, viewer, number, trainee_id)
     last = if number > 1 { books.rounds[number - 2][position].mix } else { none }
@@ -122,12 +120,7 @@ fn move_between(last: Mix?, handed_in: Mix?, held: Mix?) -> Move {
 }
 
 // Every closed round of a class, settled.
-data Books {
-  trainee_ids: List<Text>,
-  current: List<Int>,
-  rounds: List<List<Account>>,
-  benchmark: List<Money>,
-}
+data Books { trainee_ids: List<Text>, rounds: List<List<Account>>, benchmark: List<Money> }
 
 fn Books.new(history: History) -> Books {
   var benchmark = List<Money>()
@@ -137,19 +130,17 @@ fn Books.new(history: History) -> Books {
 
   Books {
     trainee_ids: history.trainee_ids,
-    current: history.current,
     rounds: settle_all(history.closed, history.trainee_ids.size),
     benchmark,
   }
 }
 
-fn Books.score_in(self, accounts: [Account], position: Int) -> Score {
+fn score_in(accounts: [Account], position: Int) -> Score {
   claim result.cost == accounts[position].cost
     and result.running_cost == accounts[position].running_cost
-  claim result.rank
-    == 1 + @current.count(other => accounts[other].running_cost < result.running_cost)
+  claim result.rank == 1 + accounts.count(other => other.running_cost < result.running_cost)
 
   Account { cost, running_cost, .. } = accounts[position]
-  rank = rank_among(@current.map(other => accounts[other].running_cost), running_cost)
+  rank = rank_among(accounts.map(other => other.running_cost), running_cost)
   Score { cost, running_cost, rank }
 }
