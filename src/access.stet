@@ -7,6 +7,7 @@ import ../share/mix { Mix }
 import ./class_code
 import ./on_record
 import ./roles { Role }
+import ./starting_proof
 import ./state { Class, Recipe, Round, State }
 
 // A stranger gets the same answer whether or not the class exists.
@@ -116,6 +117,10 @@ pub fn recipe(db: State, viewer: Viewer, number: Int, trainee_id: Str) -> Recipe
       or db.rounds.row((viewer.class_id, number))?.is_closed == true
   }
 
+  claim if db.rounds.row((viewer.class_id, number))?.is_closed == true {
+    (result is none) == (db.recipes.row((viewer.class_id, number, trainee_id)) is none)
+  }
+
   stored = try db.recipes.get((viewer.class_id, number, trainee_id))
   is_revealed = db.rounds.get((viewer.class_id, number))?.is_closed == true
   stored.read(private_rows.read_as(if is_revealed { stored.owner } else { viewer.user_id }))
@@ -123,6 +128,16 @@ pub fn recipe(db: State, viewer: Viewer, number: Int, trainee_id: Str) -> Recipe
 
 // The last mix that a trainee handed in before a round, if they did.
 pub fn last_mix(db: State, viewer: Viewer, number: Int, trainee_id: Str) -> Mix? {
+  claim if number >= 1 {
+    result == on_record.own_mix(db, viewer.class_id, number - 1, trainee_id)
+  }
+
+  proof {
+    if number >= 1 {
+      starting_proof.own_mix_is_last(db, viewer.class_id, number - 1, trainee_id)
+    }
+  }
+
   earlier = try db.last_handed_in(viewer.class_id, number, trainee_id)
   last = recipe(db, viewer, earlier, trainee_id) else panic("an earlier round has closed")
   last.mix

@@ -1,24 +1,33 @@
 // Reads from the saved rows all that a class's costs are worked out from.
-import ../share/mix { cost_of }
+import ../share/mix { cost_of, Mix }
 import ./access { Viewer }
 import ./ledger { ClosedRound }
 import ./ledger_proof { is_on_record }
 import ./on_record
 import ./starting_recipe
-import ./starting_recipe { StartingRecipe }
 import ./state { State }
 
 // `trainee_ids` leaves out those who are removed.
 pub data History { trainee_ids: List<Text>, closed: List<ClosedRound> }
 
 pub fn History.new(db: State, viewer: Viewer) -> History {
+  claim result.is_of(db, viewer.class_id)
+  claim every i in 0..result.closed.size {
+    db.rounds.row((viewer.class_id, i + 1))?.is_closed == true
+  }
+
+  claim db.rounds.row((viewer.class_id, result.closed.size + 1))?.is_closed != true
+
   joined = db.enrollments.keys_in(:under(viewer.class_id)).map(key => key.1)
   trainee_ids = joined.filter(id => db.is_trainee(viewer.class_id, id))
   numbers = List.filled_by(db.closed_count(viewer.class_id), i => i + 1)
-  starting = starting_recipe.find(db, viewer)
+  starting = starting_recipe.find(db, viewer, numbers.size + 1)
   History {
     trainee_ids,
-    closed: numbers.map(number => closed_round(db, viewer, number, trainee_ids, starting)),
+    closed: numbers.map(number => {
+      starting_mix = if starting is some(it) and it.number <= number { some(it.mix) } else { none }
+      closed_round(db, viewer, number, trainee_ids, starting_mix)
+    }),
   }
 }
 
@@ -33,13 +42,18 @@ fn closed_round(
   viewer: Viewer,
   number: Int,
   trainee_ids: [Text],
-  starting: StartingRecipe?,
+  starting_mix: Mix?,
 ) -> ClosedRound {
+  proved require trainee_ids == on_record.current(db, viewer.class_id)
+  proved require db.rounds.row((viewer.class_id, number))?.is_closed == true
+  proved require on_record.starting_mix(db, viewer.class_id, number) == starting_mix
+  claim is_on_record(db, viewer.class_id, number, result)
+
   round = db.rounds.get((viewer.class_id, number)) else panic("it was counted as closed")
   ClosedRound {
     prices: round.terms.prices,
     handed_in: trainee_ids.map(trainee_id => access.recipe(db, viewer, number, trainee_id)?.mix),
-    starting_mix: if starting is some(it) and it.number <= number { it.mix } else { none },
+    starting_mix,
     benchmark_cost: cost_of(round.benchmark, round.terms.prices),
   }
 }

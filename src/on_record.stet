@@ -64,6 +64,10 @@ pub spec fn held_mix(db: State, class_id: Str, number: Int, trainee_id: Str) -> 
 
 // The last mix that a trainee handed in, for this round or an earlier one.
 pub spec fn own_mix(db: State, class_id: Str, number: Int, trainee_id: Str) -> Mix? {
+  claim if result is not none {
+    any earlier in 1..number + 1 { db.recipes.row((class_id, earlier, trainee_id)) is not none }
+  }
+
   if number < 1 { return none }
   recipe(db, class_id, number, trainee_id)?.mix else own_mix(db, class_id, number - 1, trainee_id)
 }
@@ -71,9 +75,11 @@ pub spec fn own_mix(db: State, class_id: Str, number: Int, trainee_id: Str) -> M
 // The class's starting recipe, if it had one once this round had closed.
 pub spec fn starting_mix(db: State, class_id: Str, number: Int) -> Mix? {
   if number < 1 { return none }
-  authors = db.recipes.keys_in(:under(class_id)).map(key => key.2)
-  starting_mix(db, class_id, number - 1) else costliest(db, class_id, number, authors)
+  starting_mix(db, class_id, number - 1) else costliest(db, class_id, number, authors(db))
 }
+
+// Whoever has handed in a recipe in any class.
+pub spec fn authors(db: State) -> List<Text> { db.recipes.entries().map(((key, _)) => key.2) }
 
 // A trainee who stood removed when the round closed doesn't count toward the starting recipe.
 pub spec fn counted_mix(db: State, class_id: Str, number: Int, trainee_id: Str) -> Mix? {
@@ -81,12 +87,36 @@ pub spec fn counted_mix(db: State, class_id: Str, number: Int, trainee_id: Str) 
   if round.removed_ids.has(trainee_id) { none } else { own_mix(db, class_id, number, trainee_id) }
 }
 
-spec fn costliest(db: State, class_id: Str, number: Int, among: [Text]) -> Mix? {
+// Whether this is one of the recipes that count in a round, and none of those is chosen over it.
+// It's none just if there aren't any.
+pub spec fn is_costliest(db: State, class_id: Str, number: Int, found: Mix?) -> Bool {
+  (found is none or any id: Text { counted_mix(db, class_id, number, id) == found })
+    and every id: Text { is_no_dearer(db, class_id, number, id, found) }
+}
+
+pub spec fn is_no_dearer(
+  db: State,
+  class_id: Str,
+  number: Int,
+  trainee_id: Str,
+  than: Mix?,
+) -> Bool {
+  round = db.rounds.row((class_id, number)) else return true
+  mix = counted_mix(db, class_id, number, trainee_id) else return true
+  than is some(other) and not is_chosen_over(mix, other, round.terms.prices)
+}
+
+pub spec fn costliest(db: State, class_id: Str, number: Int, among: [Text]) -> Mix? {
+  claim result is none or any id in among { counted_mix(db, class_id, number, id) == result }
+  claim every id in among { is_no_dearer(db, class_id, number, id, result) }
+
   last = try among.last()
-  prices = (try db.rounds.row((class_id, number))).terms.prices
   others = costliest(db, class_id, number, among[..among.size - 1])
-  mix = counted_mix(db, class_id, number, last) else return others
-  if others is some(other) and is_chosen_over(other, mix, prices) { other } else { mix }
+  if is_no_dearer(db, class_id, number, last, others) {
+    others
+  } else {
+    counted_mix(db, class_id, number, last)
+  }
 }
 
 // Of two that cost the same, it's the one with more of the first ingredient in which they differ.

@@ -14,6 +14,8 @@ import ./recipes
 import ./results
 import ./roster
 import ./rounds
+import ./starting_proof
+import ./starting_recipe
 import ./state { Round, State }
 
 // Every query about classes, with its arguments. Add a case for each new one.
@@ -76,6 +78,12 @@ pub spec fn Secret.is_kept_from(self, db: State, user_id: Str, rank: Int) -> Boo
   }
 }
 
+pub spec fn Secret.is_in_open_round(self, db: State) -> Bool {
+  match self {
+    :recipe((class_id, number, _)) | :benchmark((class_id, number)) => is_open(db, class_id, number)
+  }
+}
+
 pub spec fn Secret.is_all_that_differs(self, a: State, b: State) -> Bool {
   match self {
     :recipe(key) => differ_in_recipe(a, b, key)
@@ -130,6 +138,9 @@ pub proof fn no_query_tells(secret: Secret, a: State, b: State, user: User, quer
     :overview(id) => prove reply_alike(a, b, user, :overview(id))
     :bench(id) => prove reply_alike(a, b, user, :bench(id)) by {
       if secret is :recipe(key) { same_last_round(a, b, key, id, a.round_count(id), user.id) }
+      if access.viewer(a, user, id) returns viewer {
+        same_starting_recipe(secret, a, b, viewer, a.round_count(id))
+      }
     }
     :standings(id) => prove reply_alike(a, b, user, :standings(id)) by {
       same_history(secret, a, b, user, id)
@@ -141,6 +152,18 @@ pub proof fn no_query_tells(secret: Secret, a: State, b: State, user: User, quer
     :rounds(id) => prove reply_alike(a, b, user, :rounds(id))
     :preview(id, prices) => prove reply_alike(a, b, user, :preview(id, prices))
   }
+}
+
+// The roster is the one reply about a class that's made from the accounts, which have the
+// addresses.
+pub proof fn no_trainee_gets_the_roster(
+  db: State,
+  user: User,
+  accounts: Frozen<Members>,
+  id: Text,
+) {
+  require db.enrollments.row((id, user.id)) is not none
+  claim if reply_to(user, db, :roster(id, accounts)) returns reply { reply is :refused(_) }
 }
 
 // ## Lemmas
@@ -155,30 +178,58 @@ proof fn same_history(secret: Secret, a: State, b: State, user: User, class_id: 
   require secret.is_all_that_differs(a, b) and secret.is_kept_from(a, user.id, user.role)
   claim if access.viewer(a, user, class_id) returns viewer { have_same_history(a, b, viewer) }
 
+  prove every n: Int {
+    a.rounds.row((class_id, n))?.is_closed == b.rounds.row((class_id, n))?.is_closed
+  }
+
   if access.viewer(a, user, class_id) returns viewer {
-    match secret {
-      :recipe(key) => history_hides_recipe(a, b, key, viewer)
-      :benchmark(key) => history_hides_benchmark(a, b, key, viewer)
+    if History(a, viewer) returns one {
+      if History(b, viewer) returns other {
+        prove a.rounds.row((class_id, one.closed.size + 1))?.is_closed != true
+        prove b.rounds.row((class_id, other.closed.size + 1))?.is_closed != true
+        prove one.closed.size == other.closed.size
+        prove starting_proof.agree_up_to(a, b, class_id, one.closed.size)
+        prove every i in 0..one.closed.size {
+          on_record.starting_mix(a, class_id, i + 1) == on_record.starting_mix(b, class_id, i + 1)
+        } by {
+          starting_proof.same_starting_mix(a, b, class_id, i + 1)
+        }
+
+        prove one.trainee_ids == other.trainee_ids
+        prove every i, round in one.closed { round.handed_in == other.closed[i].handed_in }
+        prove every i, round in one.closed { identical(round, other.closed[i]) }
+      }
     }
   }
 }
 
-proof fn history_hides_recipe(a: State, b: State, key: (Text, Int, Text), viewer: Viewer) {
-  require differ_in_recipe(a, b, key) and is_open(a, key.0, key.1) and viewer.user_id != key.2
-  claim have_same_history(a, b, viewer)
+pub spec fn have_same_starting_recipe(a: State, b: State, viewer: Viewer, next: Int) -> Bool {
+  if starting_recipe.find(a, viewer, next) returns one {
+    if starting_recipe.find(b, viewer, next) returns other { identical(one, other) }
+  }
 }
 
-proof fn history_hides_benchmark(a: State, b: State, key: (Text, Int), viewer: Viewer) {
-  require differ_in_benchmark(a, b, key) and is_open(a, key.0, key.1)
-  claim have_same_history(a, b, viewer)
+// A secret is in an open round, and the starting recipe comes from those that have closed.
+pub proof fn same_starting_recipe(secret: Secret, a: State, b: State, viewer: Viewer, next: Int) {
+  spec class_id = viewer.class_id
 
-  if a.closed_count(viewer.class_id) returns one {
-    if b.closed_count(viewer.class_id) returns other {
-      prove a.rounds.row((viewer.class_id, one + 1))?.is_closed
-        == b.rounds.row((viewer.class_id, one + 1))?.is_closed
-      prove a.rounds.row((viewer.class_id, other + 1))?.is_closed
-        == b.rounds.row((viewer.class_id, other + 1))?.is_closed
-      prove one == other
+  require secret.is_all_that_differs(a, b) and secret.is_in_open_round(a)
+
+  claim have_same_starting_recipe(a, b, viewer, next)
+
+  prove every n: Int {
+    a.rounds.row((class_id, n))?.is_closed == b.rounds.row((class_id, n))?.is_closed
+  }
+
+  if starting_recipe.find(a, viewer, next) returns one {
+    if starting_recipe.find(b, viewer, next) returns other {
+      if one is some(found) {
+        starting_proof.same_starting_mix(a, b, class_id, found.number)
+      }
+
+      if other is some(found) {
+        starting_proof.same_starting_mix(a, b, class_id, found.number)
+      }
     }
   }
 }

@@ -3,10 +3,11 @@
 import calls { Edit, Seen }
 import server/backend { Staff, Tx }
 import ../share/feed { Feed }
+import ./access
 import ./classes
 import ./examples { Example }
 import ./on_record
-import ./privacy { same_last_round, Secret }
+import ./privacy { same_last_round, same_starting_recipe, Secret }
 import ./recipes { Recipe }
 import ./roster
 import ./rounds { Plan }
@@ -157,6 +158,10 @@ pub fn hand_in(
   proof {
     if worlds.secret is :recipe(key) {
       same_last_round(worlds.a, worlds.b, key, id, number, worlds.tx.user_id)
+    }
+
+    if access.trainee(worlds.a, worlds.tx, id) returns viewer {
+      same_starting_recipe(worlds.secret, worlds.a, worlds.b, viewer, number)
     }
   }
 

@@ -13,8 +13,8 @@ import ./state { Remark, State, Terms }
 pub data Recipe { mix: Mix, note: Remark }
 
 // What a trainee works from. `last` is the mix that they began the round with, if they had one.
-// `is_given` says that it's the class's starting recipe. `recipe` is what they've handed in, or else
-// what they start editing.
+// `is_given` says that it's the class's starting recipe. `recipe` is what they've handed in, or
+// else what they start editing.
 pub data Bench { number: Int, last: Mix?, is_given: Bool, recipe: Recipe, is_handed_in: Bool }
 
 // Returns none if the user has nothing to work on.
@@ -27,12 +27,18 @@ export query bench(user: User, db: State, id: Text) -> Bench? {
 
 fn bench_for(db: State, viewer: Viewer, number: Int) -> Bench {
   own = access.last_mix(db, viewer, number, viewer.user_id)
-  last = own else starting_recipe.find(db, viewer)?.mix
+  last = own else starting_recipe.find(db, viewer, number)?.mix
   saved = access.recipe(db, viewer, number, viewer.user_id)
   handed_in = saved.map(it => Recipe { mix: it.mix, note: it.note })
   start = Recipe { mix: last else empty_mix(viewer.class.feed), note: "" }
   is_given = own is none and last is not none
-  Bench { number, last, is_given, is_handed_in: handed_in is not none, recipe: handed_in else start }
+  Bench {
+    number,
+    last,
+    is_given,
+    is_handed_in: handed_in is not none,
+    recipe: handed_in else start,
+  }
 }
 
 fn empty_mix(feed: Feed) -> Mix { List.filled(feed.ingredients.size, Kilograms(0)) }

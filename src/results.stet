@@ -4,7 +4,7 @@ import calls
 import server/backend { User }
 import ../share/feed { Money }
 import ../share/mix { swapped_kg, Mix }
-import ./access
+import ./access { Viewer }
 import ./account
 import ./history { History }
 import ./ledger { rank_among, settle_all, Account }
@@ -24,7 +24,7 @@ pub data Standings { trainees: List<Standing>, benchmark: List<Money> }
 export query standings(user: User, db: State, id: Text) -> Standings {
   claim if succeeds { result.are_right(db, id) }
 
-  standings_from(History(db, access.viewer(db, user, id)), db, id, user.id)
+  standings_for(db, access.viewer(db, user, id))
 }
 
 // Everyone who is in the class is listed once, with the right figures, and the best is first. This
@@ -38,10 +38,12 @@ spec fn Standings.are_right(self, db: State, class_id: Str) -> Bool {
     }
 }
 
-fn standings_from(history: History, db: State, id: Str, user_id: Str) -> Standings {
-  proved require history.is_of(db, id)
+fn standings_for(db: State, viewer: Viewer) -> Standings {
+  spec id = viewer.class_id
+
   claim result.are_right(db, id)
 
+  history = History(db, viewer)
   books = Books(history)
   prove every i in 0..books.rounds.size { are_on_record(db, id, i + 1, books.rounds[i]) } by {
     settles_up_to(db, id, history.closed, books.rounds, i)
@@ -56,7 +58,7 @@ fn standings_from(history: History, db: State, id: Str, user_id: Str) -> Standin
     Standing {
       id: trainee_id,
       name: account.name_of(db, trainee_id),
-      is_me: trainee_id == user_id,
+      is_me: trainee_id == viewer.user_id,
       scores: books.rounds.map(accounts => score_in(accounts, position)),
     }
   })

@@ -5,7 +5,6 @@ import server/members { Members }
 import ./access
 import ./account
 import ./class_code
-import ./on_record
 import ./rounds
 import ./state { database, Class, State }
 
@@ -20,8 +19,6 @@ export query get(user: User, id: Text) -> Roster {
 }
 
 pub fn roster_for(user: User, db: State, accounts: Members, id: Str) -> Roster {
-  claim if succeeds { on_record.runs_class(db, id, user.id, user.role) }
-
   viewer = access.viewer(db, user, id)
   viewer.check_runs_class()
   latest = db.round_count(id)

@@ -167,7 +167,7 @@ pub fn recipes_are_acceptable(before: State, after: State, tx: Tx) -> Bool {
       some(earlier) => mix_in(before, class_id, earlier, trainee_id)
       none => {
         author = access.trainee(before, tx, class_id) catch _ { return false }
-        starting_recipe.find(before, author)?.mix
+        starting_recipe.find(before, author, number)?.mix
       }
     }
 

@@ -1,24 +1,74 @@
 // The recipe that a class gives to each trainee who has none of their own. It's worked out afresh
 // from the rounds that have closed, so it can't change, and can't tell of an open round's recipes.
+import ../share/feed { Money }
 import ../share/mix { cost_of, Mix }
 import ./access { Viewer }
-import ./state { State }
+import ./on_record
+import ./starting_proof
+import ./state { Round, State }
 
 // `number` is the round that it's first given in.
 pub data StartingRecipe { number: Int, mix: Mix }
 
-pub fn find(db: State, viewer: Viewer) -> StartingRecipe? {
-  for number in 1..db.closed_count(viewer.class_id) + 1 {
-    if costliest_in(db, viewer, number) is some(mix) { return StartingRecipe { number, mix } }
+// Returns the starting recipe that the class had when it began round `next`, if it had one.
+pub inline fn find(db: State, viewer: Viewer, next: Int) -> StartingRecipe? {
+  spec class_id = viewer.class_id
+
+  claim if result is some(found) { 1 <= found.number < next }
+  claim every number in 0..next {
+    on_record.starting_mix(db, class_id, number)
+      == if result is some(found) and found.number <= number { some(found.mix) } else { none }
+  }
+
+  // These are all the rounds that it looks at.
+  claim every number in 1..next {
+    number > (result?.number else next) or db.rounds.row((class_id, number))?.is_closed == true
+  }
+
+  for number in 1..next {
+    invariant every earlier in 0..number { on_record.starting_mix(db, class_id, earlier) is none }
+    invariant every earlier in 1..number { db.rounds.row((class_id, earlier))?.is_closed == true }
+
+    round = db.rounds.get((viewer.class_id, number)) else panic("a class's rounds have no gaps")
+    if not round.is_closed { panic("a round opens after the one before has closed") }
+    costliest = costliest_in(db, viewer, number, round)
+    proof starting_proof.is_chosen(db, class_id, number, costliest)
+    mix = costliest else continue
+    prove every later in number..next { on_record.starting_mix(db, class_id, later) == mix } by {
+      starting_proof.stays_chosen(db, class_id, number, later)
+    }
+
+    return StartingRecipe { number, mix }
   }
 
   none
 }
 
 // Of recipes that cost the same, this takes the one with most of the first ingredient, and so on.
-fn costliest_in(db: State, viewer: Viewer, number: Int) -> Mix? {
-  round = db.rounds.get((viewer.class_id, number)) else panic("it was counted as closed")
-  counted = db.authors_up_to(viewer.class_id, number).filter(id => not round.removed_ids.has(id))
-  mixes = counted.filter_map(id => access.last_mix(db, viewer, number + 1, id))
-  mixes.max_by(mix => (cost_of(mix, round.terms.prices), copy mix))
+inline fn costliest_in(db: State, viewer: Viewer, number: Int, round: Round) -> Mix? {
+  spec class_id = viewer.class_id
+
+  proved require number >= 1 and db.rounds.row((class_id, number)) == round
+  claim on_record.is_costliest(db, class_id, number, result)
+
+  (authors, prices) = (db.authors_up_to(viewer.class_id, number), round.terms.prices)
+  var costliest: (Money, Mix)? = none
+  for done, id in authors {
+    invariant if costliest is some((cost, mix)) {
+      cost.units == on_record.cents_for(mix, prices)
+        and any author: Text { on_record.counted_mix(db, class_id, number, author) == mix }
+    }
+
+    invariant every i in 0..done {
+      on_record.is_no_dearer(db, class_id, number, authors[i], costliest?.1)
+    }
+
+    if round.removed_ids.has(id) { continue }
+    mix = access.last_mix(db, viewer, number + 1, id) else continue
+    priced = (cost_of(mix, prices), copy mix)
+    if costliest is some(best) and best >= priced { continue }
+    costliest = priced
+  }
+
+  costliest?.1
 }

@@ -286,8 +286,20 @@ pub fn State.has_recipes_for(self, class_id: Str, number: Int) -> Bool {
 
 // Whoever handed in for any of the rounds from 1 to `number`, once for each recipe.
 pub fn State.authors_up_to(self, class_id: Str, number: Int) -> List<Text> {
+  claim every earlier in 1..number + 1 {
+    every id: Text {
+      @recipes.row((class_id, earlier, id)) is none or result.has(id)
+    }
+  }
+
   var authors = List<Text>()
-  for earlier in 1..number + 1 {
+  for earlier in 1..=number {
+    invariant every done in 1..earlier {
+      every id: Text {
+        @recipes.row((class_id, done, id)) is none or authors.has(id)
+      }
+    }
+
     authors.append(@recipes.keys_in(:under((class_id, earlier))).map(key => key.2))
   }
 
