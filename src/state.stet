@@ -7,6 +7,7 @@ import server/store
 import ../share/feed { Feed, Kilograms, Price }
 import ../share/mix { Mix }
 import ./class_code
+import ./fairness
 import ./on_record
 import ./roles { Role }
 import ./rules
@@ -185,6 +186,12 @@ pub State is saved_state.Stored {
       rules.recipes_are_acceptable(before, after, tx),
     )
     proved require kept_limits
+
+    // These say what those rules add up to, without the code that they share with the mutations.
+    if not tx.skips_proof {
+      proved require fairness.keeps_closed_rounds(before, after)
+      proved require fairness.keeps_to_allowances(before, after)
+    }
   }
 
   // A new release also tests these on the rows that it starts with. A closed round never changes,
