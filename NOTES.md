@@ -50,7 +50,7 @@ Rounds:
 - The benchmark ignores the swap allowance.
 - A removed trainee loses access and leaves the standings, and can't rejoin by the code. Nobody else's costs change. Restoring them brings back their recipes.
 - The roster shows each trainee's email address beside their name, and so does the question that's asked before one is removed.
-- Whoever runs a class can replace its code at any time, after confirming. Those who have joined stay, and those who were removed stay out.
+- Whoever runs a class can replace its code at any time, after confirming. Those who have joined stay, and those who were removed stay out. A finished class shows its roster too.
 - Whoever runs a class can't join it as a trainee. A trainee who is given a role has it as usual outside the classes that they've joined.
 - A class can be deleted until round 1 opens, and finished between rounds.
 - Unsaved work on a recipe, a round or a feed stays on the device until it's saved or discarded, or its author signs out. If its form has gone, as when the round closes, it's listed at the foot of the screen.

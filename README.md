@@ -2,23 +2,28 @@
 
 A web app in which trainee feed nutritionists keep one recipe going through rounds of price changes.
 
-A senior starts a class, lists its ingredients and limits, and gives out its code. Each trainee composes a 100 kg batch, with gauges that follow every kilogram. In each new round the senior changes the prices, and trainees may swap only a set amount. When a round closes, the class sees everyone's recipe and reasoning, and a chart of their running costs against a benchmark: the cheapest batch that the app could find. NOTES.md has the rules.
+A senior starts a class, lists its ingredients and limits, and gives out its code. Each trainee composes a 100 kg batch, with gauges that follow every kilogram. In each new round the senior changes the prices, and trainees may swap only a set amount. Anyone with no recipe is given the costliest of the class's first ones, and swaps from that. When a round closes, the class sees everyone's recipe and reasoning, and a chart of their running costs against a benchmark: the cheapest batch that the app could find. NOTES.md has the rules.
 
 ## Starting it
     ADMIN_EMAIL=you@example.com ADMIN_PASSWORD=… stet run    # then open http://127.0.0.1:8080
     stet prove                                               # proves the claims
     stet test                                                # runs the tests, with Node 22.15 or later
 
-Sign in as that admin, and either press New class or make someone a senior under People. The server also starts with no settings, but then nobody can start a class. Trainees create their own accounts, with a code that's mailed to them, and `stet run` prints that mail. Seniors can invite and disable trainees. Admins give roles, run every class, and can demote or disable each other.
+Sign in as that admin, and either press New class or make someone a senior under People. The server also starts with no settings, but then nobody can start a class. Trainees create their own accounts, with a code that's mailed to them, and `stet run` prints that mail. Seniors can invite and disable trainees. Admins give roles, run every class that they haven't joined, and can demote or disable each other.
 
 ## What's proved
 For every mutation and job, in `State.rules`:
-- A saved recipe totals 100 kg, meets every limit, and is within the round's allowance of the trainee's last one.
+- A saved recipe totals 100 kg, meets every limit, and is within the round's allowance of the batch that the trainee began the round with, whether that was their own or the starting recipe.
 - Only a trainee of the class saves a recipe, only in their own name, and only while the round is open and before its deadline. No recipe is ever removed.
-- A round opens only after the one before has closed, and a closed round never changes. Once its deadline has passed, a round can only close.
+- A round opens only after the one before has closed, and a closed round never changes. It records just those who stood removed when it closed, or when its deadline passed. Once its deadline has passed, a round can only close.
 - The feed doesn't change once round 1 has opened, nor a round's prices and allowance once a recipe is in.
 - Only a class's senior or an admin changes the class or its rounds, except that a round may close at its deadline.
-- People only enroll themselves, and never in a class that they run. A finished class takes no new rounds or trainees.
+- People only enroll themselves, and never in a class that they run. Whoever has joined a class stays on its roster, and can't change the class, its rounds or who is removed, whatever their role.
+- A finished class takes no new rounds or trainees.
+
+From those, in src/fairness.stet:
+- A trainee's batch and cost in a closed round never change, whoever joins, is removed or is restored.
+- Once a class has a starting recipe, every trainee has a batch. It stays as it is unless they hand in, and then it moves by no more than the allowance. That leaves out recipes that were saved before there were starting recipes.
 
 For every saved row, in `State.invariants`. A new release also checks the rows that it finds, and won't start on a bad one:
 - A class's rounds are numbered from 1 with no gaps, and all but the last have closed.
@@ -26,24 +31,24 @@ For every saved row, in `State.invariants`. A new release also checks the rows t
 - Each recipe belongs to its trainee and to a round, weighs 100 kg and meets every limit.
 
 About what people are sent:
-- **A good recipe is saved.** If a trainee opens their bench in the latest round, and hands in an acceptable recipe while the round is open and unchanged, it's saved with no refusal or panic, and no other recipe changes (src/acceptance.stet). That leaves out a trainee who has since come to run the class, as by being made an admin, and who is refused (see NOTES.md). The recipe check accepts exactly what share/acceptable.stet describes. So keeping a recipe always passes it, and all but the allowance of the last batch stays.
-- **Secrets are kept.** While a round is open, no reply or refusal about classes depends on what's in someone else's recipe, or on the benchmark unless the caller runs the class. No mutation of theirs copies either one elsewhere (src/privacy.stet and privacy_of_changes.stet). That covers the 19 exports about classes, and a test fails if another is added. It leaves out the exports about accounts, timing and panics. It doesn't hide who has handed in, or stop anyone from working out the cheapest batch from the prices. In any code, only `access.recipe` and the rules can open a saved recipe.
-- **The standings are right.** They list each current trainee once, best first, with the cost, running cost and rank for each closed round that src/on_record.stet defines from the saved recipes and prices. A trainee who hands in nothing keeps their last recipe, at the new prices. One with no recipe pays what the class's costliest batch does in that round, counting those of removed trainees, or the benchmark's cost if there's none. That's all that holds of sitting out, which can pay over several rounds (see NOTES.md).
-- **Joining takes the code.** `roster.join` only adds its caller to the class whose code they sent. Outside state.stet, the only way to add a trainee is `State.enroll`, whose callers have to prove that they hold the class's code. A new caller could look that up, so it needs a claim like `join`'s. How a mistyped code is forgiven is only tested.
+- **A good recipe is saved.** If a trainee opens their bench in the latest round, and hands in an acceptable recipe while the round is open and unchanged, it's saved with no refusal, whatever their role, and no other recipe changes (src/acceptance.stet). Nothing panics either, unless one of the store's own checks does as it lists the class's recipes. The recipe check accepts exactly what share/acceptable.stet describes. So keeping a recipe always passes it, and all but the allowance of the last batch stays.
+- **Secrets are kept.** While a round is open, no reply or refusal about classes depends on what's in someone else's recipe, or on the benchmark unless the caller runs the class, which nobody who has joined it does. Nor is any of them sent the roster. No mutation of theirs copies either one elsewhere (src/privacy.stet and privacy_of_changes.stet). That covers the 20 exports about classes, and a test fails if another is added. For the roster, it covers `roster_for`, which the export just calls. It leaves out the exports about accounts, timing and panics. It doesn't hide who has handed in, or stop anyone from working out the cheapest batch from the prices. In any code, only `access.recipe` and the rules can open a saved recipe.
+- **The standings are right.** They list each current trainee once, best first, with the cost, running cost and rank for each closed round that src/on_record.stet defines from the saved recipes and prices. A trainee who hands in nothing keeps their last recipe, at the new prices. One with none of their own has the starting recipe, or pays the benchmark's cost until there is one. The starting recipe is the costliest that anyone who wasn't removed had, in the first round to close with any, and a tie goes by the ingredients in order.
+- **Joining takes the code.** `roster.join` only adds its caller to the class whose code they sent. Outside state.stet, the only way to add a trainee is `State.enroll`, whose callers have to prove that they hold the class's code. A new caller could look that up, so it needs a claim like `join`'s. Replacing a code changes nobody's place in the class. That it makes a new one, and how a mistyped code is forgiven, are only tested.
 
 The proofs stop at the exports. They trust Stet's store and sign-in, and the ranks in roles.stet. Apart from the one about saving a good recipe, they're about calls that don't panic.
 
 ## What's only tested
 - Everything that the page shows. Tests read back the gauges, tables and chart, and compare them with sums done by hand. Others leave each long form with unsaved work in it, and read the tooltips' figures without a mouse.
 - A past round's list of batches, the benchmark's running cost, and that the standings are sent at all. These are compared with a plain model on drawn classes, with joins, removals, skipped rounds and restarts (src/drawn_classes.tests).
-- That outsiders see nothing of a class. The access test tries the routes as another class's people, with a second test for opening a round. Other tests compare the bytes that are sent for two different recipes, and for two different benchmarks.
-- That a senior's valid requests are accepted, and a trainee's valid code.
+- That outsiders see nothing of a class. The access test tries the routes as another class's people, with a second test for opening a round. Other tests compare the bytes that are sent for two different recipes, benchmarks, and addresses of a classmate.
+- That a senior's valid requests are accepted, and a trainee's valid code. That a replaced code is refused in the same bytes as an unknown one. The new one is a hash of a fresh random id.
 - That the benchmark is the cheapest batch, which is compared with trying every batch on feeds of up to six ingredients, and with a known batch on the example feeds at exact targets. The search has a fixed budget, of about a quarter of a second, so with exact targets it may still settle for a dearer batch, or find none.
-- Deadlines closing rounds, lost replies, stale screens and restarts. src/races.tests hands in as a round is closed, is corrected or reaches its deadline, in about 400 runs.
+- Deadlines closing rounds, lost replies, stale screens and restarts. src/races.tests hands in as a round is closed, is corrected or reaches its deadline, in about 400 runs. It also removes a trainee as a round closes.
 
 ## The code
 - share/ has the feed and the recipe check, which the server and the page both run.
-- src/ is the server. Start at state.stet for the data and its rules, and access.stet for who may see what. on_record.stet, acceptance.stet, ledger_proof.stet and the two privacy files are only for proofs. Its .tests files also drive the page.
+- src/ is the server. Start at state.stet for the data and its rules, and access.stet for who may see what. on_record.stet, acceptance.stet, fairness.stet, the two _proof files and the two privacy files are only for proofs. Its .tests files also drive the page.
 - site/src/ is the page. It uses Stet's look, data tables, dialogs, drafts, tabs, toasts, tooltips and icons. The feed's editor is a plain form and not data_table's grid, since the grid saves cell by cell, and a feed is checked and saved whole. A class's sections are links and not tabs, so that each has an address. Stet has no part for charts, so that's drawn in SVG.
 
 ## Putting it online
