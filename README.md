@@ -32,7 +32,7 @@ For every saved row, in `State.invariants`. A new release also checks the rows t
 
 About what people are sent:
 - **A good recipe is saved.** If a trainee opens their bench in the latest round, and hands in an acceptable recipe while the round is open and unchanged, it's saved with no refusal, whatever their role, and no other recipe changes (src/acceptance.stet). Nothing panics either, unless one of the store's own checks does as it lists the class's recipes. The recipe check accepts exactly what share/acceptable.stet describes. So keeping a recipe always passes it, and all but the allowance of the last batch stays.
-- **Secrets are kept.** While a round is open, no reply or refusal about classes depends on what's in someone else's recipe, or on the benchmark unless the caller runs the class, which nobody who has joined it does. Nor is any of them sent the roster. No mutation of theirs copies either one elsewhere (src/privacy.stet and privacy_of_changes.stet). That covers the 20 exports about classes, and a test fails if another is added. For the roster, it covers `roster_for`, which the export just calls. It leaves out the exports about accounts, timing and panics. It doesn't hide who has handed in, or stop anyone from working out the cheapest batch from the prices. In any code, only `access.recipe` and the rules can open a saved recipe.
+- **Secrets are kept.** While a round is open, no reply or refusal about classes depends on what's in someone else's recipe, or on the benchmark unless the caller runs the class, which nobody who has joined it does. No mutation of theirs copies either one elsewhere (src/privacy.stet and privacy_of_changes.stet). Nobody who has joined is sent the roster, which has the addresses. That covers the 20 exports about classes, and a test fails if another is added. For the roster, it covers `roster_for`, which the export just calls. It leaves out the exports about accounts, timing and panics. It doesn't hide who has handed in, or stop anyone from working out the cheapest batch from the prices. In any code, only `access.recipe` and the rules can open a saved recipe.
 - **The standings are right.** They list each current trainee once, best first, with the cost, running cost and rank for each closed round that src/on_record.stet defines from the saved recipes and prices. A trainee who hands in nothing keeps their last recipe, at the new prices. One with none of their own has the starting recipe, or pays the benchmark's cost until there is one. The starting recipe is the costliest that anyone who wasn't removed had, in the first round to close with any, and a tie goes by the ingredients in order.
 - **Joining takes the code.** `roster.join` only adds its caller to the class whose code they sent. Outside state.stet, the only way to add a trainee is `State.enroll`, whose callers have to prove that they hold the class's code. A new caller could look that up, so it needs a claim like `join`'s. Replacing a code changes nobody's place in the class. That it makes a new one, and how a mistyped code is forgiven, are only tested.
 

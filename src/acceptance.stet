@@ -47,6 +47,7 @@ pub fn a_good_recipe_is_saved(
 
   before = copy db.recipes
   bench = (recipes.bench(user, db, id) catch _ { none }) else return proof_only(false)
+  prove bench.last == on_record.held_mix(db, id, number - 1, user.id)
   round = db.rounds.get((id, bench.number)) else return proof_only(false)
   (terms, change) = (Seen.of(round.terms), Edit.of(bench.recipe, recipe))
   _ = recipes.hand_in(edit db, edit tx, id, bench.number, terms, change) catch _ {
