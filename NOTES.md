@@ -1,7 +1,7 @@
 # Notes
 
 ## Open questions about the spec
-- **Is Di's $86.75 in the ticket's case 2 a slip?** Taken as yes. Her 55/30/15 costs $16.50 + $7.50 + $3.00 = $27.00 in round 3, and with the case's own $26.00 and $33.00 that makes $86.00, which is what the app shows. No rule adds the other $0.75.
+None.
 
 ## Rules that must always hold
 Who may see and do what:
@@ -14,6 +14,7 @@ Who may see and do what:
 - Nobody hands in a recipe for someone else, or for a class that they aren't a trainee in.
 - Nobody but its author can see a recipe, or learn anything of what's in it, until its round closes. The senior sees who has handed in, and not what.
 - The app tells a trainee nothing of a round's benchmark until that round closes.
+- No trainee is told anything of a round's best moves until it closes, or is ever sent a forecast for their class.
 
 Recipes:
 - A recipe that keeps these rules is accepted.
@@ -24,6 +25,10 @@ Recipes:
 - No recipe is added or changed once its round has closed or its deadline has passed.
 - Once a class has a starting recipe, every trainee has a recipe, and in each later round nobody's batch moves by more than the allowance.
 - A trainee's batch and cost in a closed round never change, whoever joins, is removed or is restored.
+
+Best moves:
+- A best move would have been accepted from that trainee in that round, and never costs more than they paid.
+- A best move that has been shown never changes, whoever joins, is removed or is restored, and after any restart.
 
 Rounds:
 - Rounds come one at a time, and a closed round never changes or reopens.
@@ -48,6 +53,12 @@ Rounds:
 - While a trainee has no recipe, their bench warns them what handing in nothing leads to. Once they've been given one, it says so until they hand in their own.
 - A class that was saved before there were starting recipes has one by the same rule. Its closed rounds didn't record who stood removed, so everyone counts in those. A recipe that was accepted then stands, even if it's further than the allowance from the starting recipe.
 - The benchmark ignores the swap allowance.
+- A trainee's best move in a closed round is the cheapest batch, at its prices, that would have been accepted from them, starting from the recipe that they began it with, their own or given. For anyone who began with none, it's the benchmark. If their own batch costs no more, that's their best move. Absentees, latecomers and restored trainees have one too.
+- "Missed" is a trainee's cost less their best move's, and "out of reach" is their best move's cost less the benchmark's. That's below zero if the best move beats a benchmark whose own search didn't finish.
+- If the search for a best move can't finish, the cheapest that it found is shown, and is marked as such, as is any total or forecast that rests on it. It's never dearer than keeping the recipe. A benchmark that stands as a best move is marked unless it's shown to be the cheapest.
+- A past round shows the class each trainee's move, their best move, its cost and both figures. A trainee's first screen has their own for the last closed round, even once the next has opened. The standings have the totals, and the chart the running total missed. Ranks go by running cost.
+- A round that closed before there were best moves has none, and the totals say that they leave it out.
+- While planning or correcting a round, whoever runs the class can ask for a forecast at the prices and allowance that they've typed. Of the current trainees who begin that round with a recipe, it gives how many could reach the benchmark's cost, and the least and most that a best move would save over keeping that recipe. Nothing that's handed in for an open round affects it. It's hidden when the prices or the allowance are changed, until it's asked for again.
 - A removed trainee loses access and leaves the standings, and can't rejoin by the code. Nobody else's costs change. Restoring them brings back their recipes.
 - The roster shows each trainee's email address beside their name, and so does the question that's asked before one is removed.
 - Whoever runs a class can replace its code at any time, after confirming. Those who have joined stay, and those who were removed stay out. A finished class shows its roster too.
