@@ -15,8 +15,16 @@ pub fn cheapest_batch(feed: Feed, prices: [Price], known: Mix? = none) -> Mix? {
   require prices.size == feed.ingredients.size
   claim if result is some(batch) { acceptable.is_batch_of(feed, batch) }
 
+  (cents, constraints) = (cents_of(prices), constraints_of(feed))
+  start = if known is some(batch) and feed_fault(feed, batch) is none { known } else { none }
+  var search = Search(feed, start)
+  for _ in 0..max_blends {
+    amounts = search.next_branch(prices) else break
+    search.follow(feed, prices, amounts, cheapest_blend(cents, amounts, constraints) else continue)
+  }
+
   // The search works in floating point, so it only proposes.
-  proposed = try search(feed, prices, known)
+  proposed = try search.best
   if feed_fault(feed, proposed) is none { proposed } else { none }
 }
 
@@ -27,33 +35,40 @@ fn is_cheaper(one: Branch, other: Branch) -> Bool { one.least_cents < other.leas
 
 // This follows a branch to its end, which soon finds a batch, and then takes up the cheapest that's
 // waiting. Taking the latest instead could spend the whole budget in one that has no batch.
-fn search(feed: Feed, prices: [Price], known: Mix?) -> Mix? {
-  (cents, constraints) = (prices.map(price => F64(price.units)), constraints_of(feed))
-  var best = if known is some(batch) and feed_fault(feed, batch) is none { known } else { none }
-  var followed: List<Bounds>? = feed.ingredients.map(it => bounds(0, it.max_kg))
-  var waiting = Heap<Branch>()
-  for _ in 0..max_blends {
-    amounts = followed.take() else waiting.pop(is_cheaper)?.amounts else break
-    blend = cheapest_blend(cents, amounts, constraints) else continue
-    least_cents = cents_for(blend, cents)
-    if best is some(batch) and not saves_a_cent(least_cents, batch, prices) { continue }
+pub type Search { pub readonly best: Mix?, followed: List<Bounds>?, waiting: Heap<Branch> }
 
-    if most_fractional(blend) is some(position) {
-      (nearer, further) = split(amounts, position, blend[position])
-      followed = nearer
-      waiting.push(Branch { amounts: further, least_cents }, is_cheaper)
-    } else {
-      whole = blend.map(kg => Kilograms(kg.round().to_int_clamped(0, batch_kg)))
-      if feed_fault(feed, whole) is none { best = whole }
-    }
-  }
-
-  best
+pub fn Search.new(feed: Feed, known: Mix?) -> Search {
+  followed = feed.ingredients.map(it => bounds(0, it.max_kg))
+  Search { best: known, followed, waiting: Heap<Branch>() }
 }
 
-fn bounds(low: Int, high: Int) -> Bounds { Bounds { low: F64(low), high: F64(high) } }
+// Returns none once no branch could have a cheaper batch.
+pub fn Search.next_branch(edit self, prices: [Price]) -> List<Bounds>? {
+  if @followed.take() is some(amounts) { return amounts }
+  Branch { amounts, least_cents } = try @waiting.pop(is_cheaper)
+  if @best is some(batch) and not saves_a_cent(least_cents, batch, prices) { none } else { amounts }
+}
 
-fn constraints_of(feed: Feed) -> List<Constraint> {
+// `blend` is the cheapest that's within `amounts`.
+pub fn Search.follow(edit self, feed: Feed, prices: [Price], amounts: [Bounds], blend: [F64]) {
+  least_cents = cents_for(blend, prices)
+  if @best is some(batch) and not saves_a_cent(least_cents, batch, prices) { return }
+
+  if most_fractional(blend) is some(position) {
+    (nearer, further) = split(amounts, position, blend[position])
+    @followed = nearer
+    @waiting.push(Branch { amounts: further, least_cents }, is_cheaper)
+  } else {
+    whole = blend.map(kg => Kilograms(kg.round().to_int_clamped(0, batch_kg)))
+    if feed_fault(feed, whole) is none { @best = whole }
+  }
+}
+
+pub fn cents_of(prices: [Price]) -> List<F64> { prices.map(price => F64(price.units)) }
+
+pub fn bounds(low: Int, high: Int) -> Bounds { Bounds { low: F64(low), high: F64(high) } }
+
+pub fn constraints_of(feed: Feed) -> List<Constraint> {
   weight = Constraint { per_kg: feed.ingredients.map(_ => 1.0), bounds: bounds(batch_kg, batch_kg) }
   [weight] + Nutrient.all.map(nutrient => Constraint {
     per_kg: feed.ingredients.map(it => F64(grams_per_kg(it.percent_of(nutrient)))),
@@ -61,9 +76,9 @@ fn constraints_of(feed: Feed) -> List<Constraint> {
   })
 }
 
-fn cents_for(blend: [F64], cents_per_kg: [F64]) -> F64 {
+fn cents_for(blend: [F64], prices: [Price]) -> F64 {
   var cents = 0.0
-  for i, kg in blend { cents += kg * cents_per_kg[i] }
+  for i, kg in blend { cents += kg * F64(prices[i].units) }
   cents
 }
 

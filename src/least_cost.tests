@@ -3,7 +3,7 @@ import ../share/feed { small_feed, Ingredient, Ingredients, Limit, Money, Percen
 import ../share/mix { grams_of }
 import ./examples { Example }
 
-fn list_prices(feed: Feed) -> List<Price> { feed.ingredients.map(it => it.price) }
+pub fn list_prices(feed: Feed) -> List<Price> { feed.ingredients.map(it => it.price) }
 
 fn least_cost(feed: Feed) -> Money? {
   cheapest_batch(feed, list_prices(feed)).map(batch => cost_of(batch, list_prices(feed)))
@@ -28,7 +28,7 @@ fn percent(tenths: Int) -> Percent { Percent(Tenths.units(tenths)) }
 
 // All but the last two ingredients are limited to under `cap` kilograms, which keeps the slow
 // search short. The limits are up to `slack` tenths of a percent wide.
-fn drawn_feed(seed: Int, size: Int, cap: Int, slack: Int) -> Feed {
+pub fn drawn_feed(seed: Int, size: Int, cap: Int, slack: Int) -> Feed {
   var rng = random.new(seed)
   ingredients = List.filled_by(size, id => Ingredient {
     id,
@@ -98,7 +98,7 @@ test "a feed with an exact protein target has a benchmark, and no trainee can be
 
 // Draws a batch of an example feed, at prices that have moved, and then narrows the limits until
 // that batch only just meets them. Trying every batch of a feed this large would take too long.
-fn feed_around_a_batch(example: Example, seed: Int, fiber_slack: Int) -> (Feed, Mix) {
+pub fn feed_around_a_batch(example: Example, seed: Int, fiber_slack: Int) -> (Feed, Mix) {
   var rng = random.new(seed), feed = example.feed()
   for edit it in feed.ingredients {
     it.price = Price(Money.units(it.price.units * (80 + rng.below(41)) / 100))

@@ -15,30 +15,49 @@ pub data Constraint { per_kg: List<F64>, bounds: Bounds }
 
 // The variables are the ingredients' amounts, and then the constraints' totals. Each is either held
 // at one of its bounds and has a column, or follows from those that are held and has a row.
-type Tableau {
+pub type Tableau {
   bounds: List<Bounds>,
   values: List<F64>,
   column_variables: List<Int>,
   row_variables: List<Int>,
   rows: List<List<F64>>,
   costs: List<F64>,  // What one more of each column's variable would cost.
+  pub readonly steps: Int = 0,  // A measure of the work that has been done on it.
+  pub readonly has_given_up: Bool = false,
 }
 
 // Returns each ingredient's amount, or none if no blend meets the constraints. No price may be
 // negative.
 pub fn cheapest_blend(prices: [F64], amounts: [Bounds], constraints: [Constraint]) -> List<F64>? {
   var tableau = Tableau(prices, amounts, constraints)
-  for _ in 0..max_pivots {
-    tableau.work_out_rows()
-    row = tableau.row_out_of_bounds() else return tableau.values[..prices.size]
-    tableau.pivot(row, try tableau.cheapest_column_to_mend(row))
+  tableau.solve()
+}
+
+// Like `cheapest_blend`, but starts from the last answer, which saves most of the pivots.
+pub fn Tableau.solve_again(edit self, amounts: [Bounds]) -> List<F64>? {
+  for i, amount in amounts { @bounds[i] = amount }
+  for column, held in @column_variables {
+    is_high = @costs[column] < 0.0
+    @values[held] = if is_high { @bounds[held].high } else { @bounds[held].low }
   }
 
+  @solve()
+}
+
+fn Tableau.solve(edit self) -> List<F64>? {
+  for _ in 0..max_pivots {
+    @steps += 1
+    @work_out_rows()
+    row = @row_out_of_bounds() else return @values[..@costs.size]
+    @pivot(row, try @cheapest_column_to_mend(row))
+  }
+
+  @has_given_up = true
   none
 }
 
 // Starts with as little as possible of everything, which is the cheapest that a blend could be.
-fn Tableau.new(prices: [F64], amounts: [Bounds], constraints: [Constraint]) -> Tableau {
+pub fn Tableau.new(prices: [F64], amounts: [Bounds], constraints: [Constraint]) -> Tableau {
   bounds = amounts + constraints.map(it => it.bounds)
   Tableau {
     values: bounds.map(it => it.low),
