@@ -21,8 +21,8 @@ pub type Tableau {
   column_variables: List<Int>,
   row_variables: List<Int>,
   rows: List<List<F64>>,
-  costs: List<F64>,  // What one more of each column's variable would cost.
-  pub readonly steps: Int = 0,  // A measure of the work that has been done on it.
+  costs: List<F64>,             // What one more of each column's variable would cost.
+  pub readonly steps: Int = 0,  // One for each pivot, and one more.
   pub readonly has_given_up: Bool = false,
 }
 
@@ -33,18 +33,8 @@ pub fn cheapest_blend(prices: [F64], amounts: [Bounds], constraints: [Constraint
   tableau.solve()
 }
 
-// Like `cheapest_blend`, but starts from the last answer, which saves most of the pivots.
-pub fn Tableau.solve_again(edit self, amounts: [Bounds]) -> List<F64>? {
-  for i, amount in amounts { @bounds[i] = amount }
-  for column, held in @column_variables {
-    is_high = @costs[column] < 0.0
-    @values[held] = if is_high { @bounds[held].high } else { @bounds[held].low }
-  }
-
-  @solve()
-}
-
-fn Tableau.solve(edit self) -> List<F64>? {
+// Gives what `cheapest_blend` does, for a caller that counts the work.
+pub fn Tableau.solve(edit self) -> List<F64>? {
   for _ in 0..max_pivots {
     @steps += 1
     @work_out_rows()

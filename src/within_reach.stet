@@ -7,9 +7,6 @@ import ./least_cost { bounds, cents_of, constraints_of, Search }
 import ./on_record { cents_for }
 import ./simplex { Bounds, Constraint, Tableau }
 
-// Rounding errors build up in a tableau, so it's replaced after this many steps.
-const steps_per_tableau = 500
-
 // `is_cheapest` is false if the search didn't finish.
 pub data Found { mix: Mix, is_cheapest: Bool }
 
@@ -49,26 +46,18 @@ fn search(
   known: Mix,
   max_steps: Int,
 ) -> Found {
-  var search = Search(feed, known)
-  fresh = Tableau(
-    cents_of(prices) + cents_of(prices),
-    List.filled(2 * from.size, bounds(0, 0)),
-    constraints_on_swaps(feed, allowance),
-  )
-
-  var tableau = copy fresh, earlier_steps = 0, is_cheapest = true
+  (cents, constraints) = (cents_of(prices + prices), constraints_on_swaps(feed, allowance))
+  var search = Search(feed, known), steps = 0, is_cheapest = true
   while search.next_branch(prices) is some(amounts) {
-    if earlier_steps + tableau.steps >= max_steps {
+    if steps >= max_steps {
       is_cheapest = false
       break
     }
 
-    if tableau.steps >= steps_per_tableau {
-      earlier_steps += tableau.steps
-      tableau = copy fresh
-    }
-
-    parts = tableau.solve_again(kept_and_added(amounts, from))
+    // Going on from the last tableau would be quicker, but its rounding errors can lose a batch.
+    var tableau = Tableau(cents, kept_and_added(amounts, from), constraints)
+    parts = tableau.solve()
+    steps += tableau.steps
     if tableau.has_given_up { is_cheapest = false }
     if parts is some(kg) {
       search.follow(

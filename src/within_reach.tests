@@ -1,9 +1,9 @@
 import random
-import ../share/feed { small_feed, Money }
+import ../share/feed { small_feed, Ingredient, Ingredients, Limit, Money, Percent }
 import ./examples { Example }
 import ./least_cost { cheapest_batch, drawn_feed, feed_around_a_batch, list_prices }
 
-const plenty = 1_000_000
+const plenty = 20_000_000
 
 // Tries every way of finishing a mix that puts in and takes out no more than it has left.
 fn least_cost_by_trying_all(
@@ -59,6 +59,21 @@ test "at exact targets, a search that finishes finds what trying every move does
   set_time_limit(120s)
   (feed, batch) = feed_around_a_batch(each(Example.all), each(0..4), fiber_slack: each(0, 5))
   expect_the_cheapest(feed, batch, 4)
+}
+
+test "rounding errors lose no batch when the ingredients are nearly alike" {
+  meals: List<(Percent, Percent, Kilograms, Price)> = [
+    (100.0, 99.8, 40, 934.19), (99.8, 99.9, 100, 845.35), (99.7, 0.2, 16, 790.21),
+    (99.9, 0.0, 100, 972.18), (0.1, 0.0, 4, 4.28), (100.0, 99.7, 4, 773.09), (0.1, 0.3, 4, 519.85),
+  ]
+  ingredients = List.filled_by(meals.size, id => {
+    (protein, fiber, max_kg, price) = meals[id]
+    Ingredient { id, name: "Meal", protein, fiber, price, max_kg }
+  })
+
+  (protein, fiber) = (Limit { min: 93.9, max: 94.0 }, Limit { min: 64.9, max: 65.0 })
+  feed = Feed { name: "Alike", protein, fiber, ingredients: Ingredients(ingredients) }
+  expect_the_cheapest(feed, [40, 21, 16, 13, 4, 4, 2], 5)
 }
 
 test "with no limit on swaps, the best move costs what the benchmark does" {
