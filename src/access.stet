@@ -61,6 +61,13 @@ fn find_viewer(db: State, user_id: Str, rank: Int, class_id: Str) -> Viewer? {
   Viewer { user_id, class_id, class, runs_class }
 }
 
+// For the server's own work on a class, such as closing a round at its deadline. It sees no open
+// round's recipes, and main.stet lists who may ask for one.
+pub fn onlooker(db: State, class_id: Str) -> Viewer {
+  class = db.classes.get(class_id) else panic("a class with rounds is never deleted")
+  Viewer { user_id: "", class_id, class, runs_class: false }
+}
+
 pub fn Viewer.check_runs_class(self) {
   if not @runs_class {
     fail calls.forbidden("Only the senior who runs this class can do that.")

@@ -17,6 +17,7 @@ import ./access
 import ./people
 import ./privacy
 import ./privacy_of_changes
+import ./reaches
 import ./routes
 import ./state { database }
 
@@ -26,6 +27,9 @@ claim never uses private_rows.read_as except [
   state.State.rules,
   state.State.invariants,
 ]
+
+// This skips the test of who is asking, so it's only for functions that return nothing.
+claim never uses access.onlooker except [reaches.record]
 
 fn main() {
   system.private_file_modes()  // so that this machine's other users can't read what it saves

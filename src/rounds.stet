@@ -6,6 +6,7 @@ import ../share/feed { Feed, Price }
 import ../share/mix { Mix }
 import ./access
 import ./least_cost { cheapest_batch }
+import ./reaches
 import ./state { database, Round, State }
 
 pub type Terms = state.Terms
@@ -91,7 +92,7 @@ export mutation correct(
 export mutation close(_: Staff, edit db: State, edit tx: Tx, id: Text, number: Int) {
   _ = access.class_to_run(db, tx, id)
   round = db.rounds.get((id, number)) else fail calls.not_found("There's no such round.")
-  if not round.is_closed { db.rounds.put((id, number), closed(db, id, round)) }
+  if not round.is_closed { close_round(edit db, id, number, round) }
 }
 
 // Runs until the server stops.
@@ -101,13 +102,12 @@ pub fn close_at_deadlines() {
 
 pub fn close_if_due(edit db: State, edit tx: Tx, key: (Text, Int)) {
   round = db.rounds.get(key) else return
-  if not round.is_closed and round.is_overdue(tx.now) {
-    db.rounds.put(key, closed(db, key.0, round))
-  }
+  if not round.is_closed and round.is_overdue(tx.now) { close_round(edit db, key.0, key.1, round) }
 }
 
-fn closed(db: State, id: Str, round: Round) -> Round {
-  Round { ..round, is_closed: true, removed_ids: db.removed_ids(id) }
+fn close_round(edit db: State, id: Str, number: Int, round: Round) {
+  reaches.record(edit db, id, number, round)
+  db.rounds.put((id, number), Round { ..round, is_closed: true, removed_ids: db.removed_ids(id) })
 }
 
 // The job that closes a round may be late, so this looks at the deadline too.

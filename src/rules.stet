@@ -3,7 +3,7 @@
 // it's added and after it's removed.
 import server/private_rows
 import server/saved_state { Tx }
-import ../share/mix { fault_in, feed_fault, Mix }
+import ../share/mix { cost_of, fault_in, feed_fault, Mix }
 import ./access
 import ./roles { Role }
 import ./starting_recipe
@@ -187,4 +187,29 @@ pub fn recipes_are_batches(before: State, after: State) -> Bool {
 fn mix_in(db: State, class_id: Str, number: Int, trainee_id: Str) -> Mix? {
   stored = try db.recipes.get((class_id, number, trainee_id))
   stored.read(private_rows.read_as(stored.owner))?.mix
+}
+
+// ## Best moves
+
+pub fn reaches_come_at_closing(before: State, after: State) -> Bool {
+  after.reaches.all_changes(before.reaches, (key, was, _) => {
+    was is none
+      and before.rounds.get(key)?.is_closed == false
+      and after.rounds.get(key)?.is_closed == true
+  })
+}
+
+pub fn reaches_are_acceptable(before: State, after: State) -> Bool {
+  after.reaches.all_changes(before.reaches, ((class_id, number), _, now) => {
+    reaches = now else return true
+    class = after.classes.get(class_id) else return false
+    round = after.rounds.get((class_id, number)) else return false
+    (prices, allowance) = (round.terms.prices, round.terms.allowance)
+    round.is_closed and reaches.all(reach => {
+      from = reach.from else return reach.to == round.benchmark
+      reach.to == from
+        or (fault_in(class.feed, reach.to, from, allowance) is none
+          and cost_of(reach.to, prices) <= cost_of(from, prices))
+    })
+  })
 }

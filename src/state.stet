@@ -57,6 +57,10 @@ pub RoundIndexes is store.Indexes<(Text, Int), Round> {
 // `note` is the trainee's reasoning, which the class reads once the round has closed.
 pub data Recipe { mix: Mix, note: Remark }
 
+// The cheapest batch that was found for whoever began a round with `from`, which is none for those
+// who had no recipe. `is_cheapest` is false if the search couldn't show that there's none cheaper.
+pub data Reach { from: Mix?, to: Mix, is_cheapest: Bool }
+
 pub type State {
   // By user id. Show these to trainees, and not email addresses.
   pub names: store.Table<Text, UserName> = store.Table(),
@@ -70,6 +74,9 @@ pub type State {
 
   // By class, round and trainee. A trainee who keeps their last recipe has no row for that round.
   pub recipes: store.Table<(Text, Int, Text), Private<Recipe>> = store.Table(),
+
+  // By class and closed round. A round that closed before there were best moves has no row.
+  pub reaches: store.Table<(Text, Int), List<Reach>> = store.Table(),
 }
 
 pub State is store.Tables
@@ -97,7 +104,7 @@ pub State is saved_state.Stored {
   // of them gets as far as breaking a rule.
   fn rules(before: State, after: State, edit tx: saved_state.Tx) {
     // A new table won't compile until it's listed here, so that it isn't left with no rules.
-    State { names: _, classes: _, enrollments: _, rounds: _, recipes: _ } = after
+    State { names: _, classes: _, enrollments: _, rounds: _, recipes: _, reaches: _ } = after
 
     kept_names = tx.keeps_rule(
       "only a senior can set someone else's name",
@@ -187,6 +194,12 @@ pub State is saved_state.Stored {
     )
     proved require kept_limits
 
+    kept_reaches = tx.keeps_rule(
+      "best moves are only saved as their round closes, and never change",
+      rules.reaches_come_at_closing(before, after),
+    )
+    proved require kept_reaches
+
     // These say what those rules add up to, without the code that they share with the mutations.
     if not tx.skips_proof {
       proved require fairness.keeps_closed_rounds(before, after)
@@ -212,6 +225,10 @@ pub State is saved_state.Stored {
     has_batches = rules.recipes_are_batches(before, after)
     kept_batches = checks.keeps_rule("a recipe is its trainee's, and fits its feed", has_batches)
     proved require kept_batches
+
+    has_moves = rules.reaches_are_acceptable(before, after)
+    kept_moves = checks.keeps_rule("a best move is one that its closed round allowed", has_moves)
+    proved require kept_moves
 
     // Those only look at rows that changed, so this proves that the other rows stay sound too.
     all_hold = has_prices and has_benchmarks and has_no_gaps and has_batches

@@ -268,3 +268,40 @@ test "a recipe is its trainee's and fits its feed, even in the rows that a relea
     expect rules.recipes_are_batches(before, found) == is_sound
   }
 }
+
+fn close_with(edit db: State, reach: Reach) {
+  db.rounds.put(("pigs", 2), closed_round())
+  db.reaches.put(("pigs", 2), [reach])
+}
+
+test "best moves are only saved as their round closes, and never change" {
+  reach = Reach { from: [60, 25, 15], to: [60, 20, 20], is_cheapest: true }
+  expect is_allowed("sam", db => close_with(edit db, reach))
+  expect not is_allowed("sam", db => db.reaches.put(("pigs", each(1, 2, 3)), [reach]))
+
+  var closed = sample_state()
+  close_with(edit closed, reach)
+  expect not is_allowed_from(closed, "sam", 0s, db => db.reaches.put(("pigs", 2), []))
+  expect not is_allowed_from(closed, "sam", 0s, db => db.reaches.remove(("pigs", 2)))
+}
+
+test "a best move is one that its closed round allowed" {
+  cases: List<(Mix?, Mix, Bool)> = [
+    (some([60, 25, 15]), [60, 25, 15], true),
+    (some([60, 25, 15]), [60, 19, 21], false),  // It swaps 6 kg.
+    (some([60, 25, 15]), [59, 26, 15], false),  // It's dearer than keeping the recipe.
+    (some([57, 18, 25]), [58, 17, 25], false),  // It has too little protein.
+    (none, [57, 18, 25], true),
+    (none, [60, 25, 15], false),
+  ]
+
+  for (from, to, is_sound) in cases {
+    reach = Reach { from, to, is_cheapest: false }
+    expect is_allowed("sam", db => close_with(edit db, reach)) == is_sound
+  }
+
+  // At a start, nothing else checks that its round has closed.
+  var found = sample_state()
+  found.reaches.put(("pigs", 2), [])
+  expect not rules.reaches_are_acceptable(State {}, found)
+}
