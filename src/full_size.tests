@@ -56,7 +56,9 @@ test "no ingredient or trainee is left off a screen" {
     tab.click("Next page")
     expect tab.texts(css("tbody tr:last-child td")) == ["26", "t26", "$27.00", "$27.00", "$26.00"]
     tab.click("Past rounds")
-    tab.click("Next page")
+    tab.click(css(".batches [aria-label='Next page']"))
     expect tab.texts(css(".amounts")).last() == "Meal 1 74 kg, Meal 20 26 kg"
+    tab.click(css(".best-moves [aria-label='Next page']"))
+    expect tab.texts(css(".best-moves tbody td"))[3..] == ["$1.00", "$26.00", "$0.00"]
   })
 }

@@ -55,5 +55,6 @@ fn closed_round(
     handed_in: trainee_ids.map(trainee_id => access.recipe(db, viewer, number, trainee_id)?.mix),
     starting_mix,
     benchmark_cost: cost_of(round.benchmark, round.terms.prices),
+    reaches: db.reaches.get((viewer.class_id, number)),
   }
 }

@@ -2,6 +2,7 @@
 import ../share/feed { Money, Price }
 import ../share/mix { cost_of, Mix }
 import ./on_record { cents_for }
+import ./state { Reach }
 
 // Where a trainee stands after a round. `mix` is none until they have a recipe.
 pub data Account { mix: Mix? = none, cost: Money = 0, running_cost: Money = 0 }
@@ -13,6 +14,7 @@ pub data ClosedRound {
   handed_in: List<Mix?>,
   starting_mix: Mix?,
   benchmark_cost: Money,
+  reaches: List<Reach>? = none,
 }
 
 // What settling one round has to do.

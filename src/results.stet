@@ -6,8 +6,9 @@ import ../share/feed { Money }
 import ../share/mix { swapped_kg, Mix }
 import ./access { Viewer }
 import ./account
+import ./best_move { BestMove }
 import ./history { History }
-import ./ledger { rank_among, settle_all, Account }
+import ./ledger { rank_among, settle_all, Account, ClosedRound }
 import ./ledger_proof { are_on_record, are_ranked, ranks_agree, settles_up_to }
 import ./on_record
 import ./state { State }
@@ -84,7 +85,16 @@ spec fn are_scores_of(db: State, class_id: Str, trainee_id: Str, scores: [Score]
 // What a trainee did in a round. `given` is for the round in which they got the starting recipe.
 pub type Move = no_recipe | given | first_recipe | kept | swapped(kg: Int)
 
-pub data Batch { name: Text, is_me: Bool, move: Move, mix: Mix?, note: Text, cost: Money }
+// `best` is none if the round closed before there were best moves.
+pub data Batch {
+  name: Text,
+  is_me: Bool,
+  move: Move,
+  mix: Mix?,
+  note: Text,
+  cost: Money,
+  best: BestMove?,
+}
 
 // Everyone's batch in a closed round, with the cheapest first.
 export query debrief(user: User, db: State, id: Text, number: Int) -> List<Batch> {
@@ -94,7 +104,8 @@ export query debrief(user: User, db: State, id: Text, number: Int) -> List<Batch
     fail calls.forbidden("Round {number}'s recipes are private until it closes.")
   }
 
-  books = Books(History(db, viewer))
+  history = History(db, viewer)
+  books = Books(history)
   batches = List.filled_by(books.trainee_ids.size, position => {
     (trainee_id, settled) = (books.trainee_ids[position], books.rounds[number - 1][position])
     handed_in = access.recipe(db, viewer, number, trainee_id)
@@ -106,10 +117,16 @@ export query debrief(user: User, db: State, id: Text, number: Int) -> List<Batch
       mix: settled.mix,
       note: handed_in?.note else "",
       cost: settled.cost,
+      best: best_move_in(history.closed[number - 1], last, settled.mix),
     }
   })
 
   batches.sorted_by(batch => (batch.cost, batch.mix is none, batch.name[..]))
+}
+
+fn best_move_in(round: ClosedRound, from: Mix?, made: Mix?) -> BestMove? {
+  found = try round.reaches
+  BestMove(found, round.prices, round.benchmark_cost, from, made)
 }
 
 fn move_between(last: Mix?, handed_in: Mix?, held: Mix?) -> Move {

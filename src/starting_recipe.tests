@@ -28,8 +28,15 @@ test "a trainee who misses round 1 is given a recipe, and ends behind one who pl
     bo = enrolled(sam, id, "bo")
     submit(ann, id, [57, 18, 25], note: "Bran is cheap.")
     next_round(sam, id)
-    expect batch_in(1, bo, id)
-      == Batch { name: "bo", is_me: true, move: :given, mix: [57, 18, 25], note: "", cost: 22.90 }
+    expect Batch { ..batch_in(1, bo, id), best: none } == Batch {
+      name: "bo",
+      is_me: true,
+      move: :given,
+      mix: [57, 18, 25],
+      note: "",
+      cost: 22.90,
+      best: none,
+    }
 
     expect submit(bo, id, [76, 22, 2]) fails e
       and e.message == "That swaps 23 kg, and this round allows 5 kg."
@@ -40,7 +47,7 @@ test "a trainee who misses round 1 is given a recipe, and ends behind one who pl
   })
 }
 
-// Di's round 3 costs 55 × 0.30 + 30 × 0.25 + 15 × 0.20 = 27.00. NOTES.md asks about her total.
+// Di's round 3 costs 55 × 0.30 + 30 × 0.25 + 15 × 0.20 = 27.00.
 test "a latecomer has the starting recipe, and not what its author has made of it since" {
   play(() => {
     (sam, ann, id) = class_in_round_1()

@@ -7,6 +7,7 @@ import ../../share/wording { dollars, percent_of_batch }
 import ../../src/classes
 import ../../src/results { Batch }
 import ../../src/rounds { ShownRound }
+import ./best_moves { BestMoves }
 import ./class_header { ClassHeader }
 import ./figures { describe, name_for, Legend, MixBar }
 import ./layout { Shell }
@@ -36,6 +37,7 @@ view DebriefScreen(id: Text, number: Int) at "/classes/{id}/rounds/{number}" in 
       <Legend feed={@overview.feed}/>
       <BatchTable feed={@overview.feed} batches={@batches}/>
     </div>
+    <BestMoves feed={@overview.feed} number={number} batches={@batches}/>
     <MarketTable
       feed={@overview.feed}
       round={round}

@@ -1,0 +1,93 @@
+// The best moves that trainees had in a closed round, beside the moves that they made.
+import fields
+import extra/data_table
+import ../../share/feed { Feed, Money }
+import ../../share/wording { dollars, spell_move }
+import ../../src/best_move { BestMove }
+import ../../src/results { Batch }
+import ./figures { describe, name_for }
+
+data MoveRow { position: Int, name: Text, cost: Money, missed: Money, out_of_reach: Money }
+MoveRow is fields.Fields
+
+pub view BestMoves(feed: Feed, number: Int, batches: List<Batch>) {
+  <div class="card stack best-moves">
+    <hgroup>
+      <h2>"Best moves in round {number}"</h2>
+      <p><Definitions/></p>
+    </hgroup>
+    if batches.any(batch => batch.best is none) {
+      <p class="empty">"This round closed before the app worked out best moves."</p>
+    } else {
+      <MoveTable feed={feed} batches={batches}/>
+    }
+  </div>
+}
+
+pub view Definitions() {
+  "A best move is the cheapest batch that the round would have accepted from a trainee. Missed is "
+  "what they paid beyond it, and out of reach is what it costs beyond the benchmark."
+}
+
+view MoveTable(feed: Feed, batches: List<Batch>) {
+  live moves = batches.filter_map(batch => batch.best)
+  live rows = List.filled_by(@moves.size, i => MoveRow {
+    position: i,
+    name: name_for(batches[i].name, batches[i].is_me),
+    cost: @moves[i].cost,
+    missed: @moves[i].shortfall.missed,
+    out_of_reach: @moves[i].shortfall.out_of_reach,
+  })
+
+  live columns = [
+    data_table.column("name", "Trainee", cell_class: "wrap"),
+    data_table.column("made", "Move made", cell_class: "wrap", has_data: false),
+    data_table.column("best", "Best move", cell_class: "wrap", has_data: false),
+    data_table.column("cost", "Its cost"),
+    data_table.column("missed", "Missed"),
+    data_table.column("out_of_reach", "Out of reach"),
+  ]
+  live table = data_table.table(@rows, row => "{row.position}", @columns)
+
+  <data_table.Table table={@table} label="Best moves" empty="Nobody is in this class.">
+    view cell(row, field) {
+      best = @moves.get(row.position) else return
+      match field {
+        "name" => <span class.is-me={batches[row.position].is_me}>{row.name}</span>
+        "made" => <span class="spelled">{made_text(feed, best)}</span>
+        "best" => <BestText feed={feed} best={best}/>
+        "cost" => "{dollars(row.cost)}"
+        "missed" => <strong>{dollars(row.missed)}</strong>
+        else => "{dollars(row.out_of_reach)}"
+      }
+    }
+  </data_table.Table>
+  if @table.page_count > 1 { <data_table.Footer table={@table}/> }
+}
+
+fn made_text(feed: Feed, best: BestMove) -> Text {
+  made = best.made else return "No recipe"
+  if best.from is some(from) {
+    spell_move(feed, from, made)
+  } else {
+    "Began with {describe(feed, made)}"
+  }
+}
+
+view BestText(feed: Feed, best: BestMove) {
+  <div class="spelled">
+    if best.made == best.mix {
+      <span class="success">
+        if best.shortfall.is_cheapest { "Found the best move" } else { "No better move was found" }
+      </span>
+    } else if best.from is some(from) {
+      <span>{spell_move(feed, from, best.mix)}</span>
+    } else {
+      <span>"The benchmark batch"</span>
+    }
+    <small class="muted">{describe(feed, best.mix)}</small>
+    if not best.shortfall.is_cheapest {
+      <small class="warning">"Cheapest found. There may be a cheaper one."</small>
+    }
+  </div>
+}
