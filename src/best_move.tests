@@ -1,13 +1,13 @@
 // The best move that each trainee had. rounds.tests has the prices, and a round allows 5 kg.
 import calls { Seen }
 import test_tabs { BrowserTab, css }
-import server/scenarios { TestClient, kill, start }
+import server/scenarios { TestClient, becomes_true, kill, start }
 import ../share/feed { small_feed }
 import ./main { play }
 import ./recipes { class_in_round_1, close_latest, next_round, submit }
 import ./results
 import ./roster { enrolled, trainee_id }
-import ./rounds { plan_for, prices_in }
+import ./rounds { open_next, plan_for, prices_in }
 
 with scenarios, test_tabs
 
@@ -164,5 +164,46 @@ test "a past round spells out each trainee's move and their best one" {
     tab.click("Round 1")
     expect table_rows(tab)[2]
       == "cy (you) | Began with Corn 60 kg, Soy 25 kg, Bran 15 kg | The benchmark batch Corn 57 kg, Soy 18 kg, Bran 25 kg | $22.90 | $3.10 | $0.00"
+  })
+}
+
+test "a trainee's first screen has their best move in the last closed round, and not the open one" {
+  play(() => {
+    Group { id, sam, cy, .. } = group_after(1)
+    tab = cy.open_tab("/classes/{id}")
+    in_round_1: List<Text> = [
+      "Began with Corn 60 kg, Soy 25 kg, Bran 15 kg",
+      "The benchmark batch Corn 57 kg, Soy 18 kg, Bran 25 kg",
+      "$22.90",
+      "$3.10",
+      "$0.00",
+    ]
+    expect tab.texts(css(".own-best dd")) == in_round_1
+
+    open_next(sam, id)
+    submit(cy, id, [65, 23, 12])
+    expect becomes_true(15s, () => tab.is_visible("Round 2 is open"))
+    expect tab.is_visible("Your best move in round 1")
+      and tab.texts(css(".own-best dd")) == in_round_1
+    expect cy.send(Server.results.last_best_move(id))?.number == 1
+    expect cy.send(Server.results.debrief(id, 2)) fails e and e.kind is :forbidden
+
+    close_latest(sam, id)
+    expect becomes_true(15s, () => tab.is_visible("Your best move in round 2"))
+    expect tab.texts(css(".own-best dd")) == [
+      "2 kg less Soy, 3 kg less Bran, 5 kg more Corn",
+      "5 kg less Soy, 5 kg more Corn Corn 65 kg, Soy 20 kg, Bran 15 kg",
+      "$31.00",
+      "$0.60",
+      "$1.80",
+    ]
+    expect sam.open_tab("/classes/{id}").count(css(".own-best")) == 0
+  })
+}
+
+test "there's no best move on the first screen until a round has closed" {
+  play(() => {
+    (_, ann, id) = class_in_round_1()
+    expect ann.open_tab("/classes/{id}").count(css(".own-best")) == 0
   })
 }

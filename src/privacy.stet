@@ -25,6 +25,7 @@ pub type Query =
   | bench(id: Text)
   | standings(id: Text)
   | debrief(id: Text, number: Int)
+  | last_best_move(id: Text)
   | roster(id: Text, accounts: Frozen<Members>)
   | rounds(id: Text)
   | preview(id: Text, prices: List<Price>)
@@ -35,6 +36,7 @@ type Reply =
   | bench(recipes.Bench?)
   | standings(results.Standings)
   | debrief(List<results.Batch>)
+  | last_best_move(results.NumberedMove?)
   | roster(roster.Roster)
   | rounds(List<rounds.ShownRound>)
   | preview(Mix?)
@@ -57,6 +59,7 @@ fn answer(user: User, db: State, query: Query) -> Reply {
     :bench(id) => :bench(recipes.bench(user, db, id))
     :standings(id) => :standings(results.standings(user, db, id))
     :debrief(id, number) => :debrief(results.debrief(user, db, id, number))
+    :last_best_move(id) => :last_best_move(results.last_best_move(user, db, id))
     :roster(id, accounts) => :roster(roster.roster_for(user, db, accounts, id))
     :rounds(id) => :rounds(rounds.list(user, db, id))
     :preview(id, prices) => :preview(rounds.preview(user, db, id, prices))
@@ -148,6 +151,7 @@ pub proof fn no_query_tells(secret: Secret, a: State, b: State, user: User, quer
     :debrief(id, number) => prove reply_alike(a, b, user, :debrief(id, number)) by {
       same_history(secret, a, b, user, id)
     }
+    :last_best_move(id) => prove reply_alike(a, b, user, :last_best_move(id))
     :roster(id, accounts) => prove reply_alike(a, b, user, :roster(id, accounts))
     :rounds(id) => prove reply_alike(a, b, user, :rounds(id))
     :preview(id, prices) => prove reply_alike(a, b, user, :preview(id, prices))

@@ -3,7 +3,7 @@
 import calls
 import server/backend { User }
 import ../share/feed { Money }
-import ../share/mix { swapped_kg, Mix }
+import ../share/mix { cost_of, swapped_kg, Mix }
 import ./access { Viewer }
 import ./account
 import ./best_move { BestMove }
@@ -11,6 +11,7 @@ import ./history { History }
 import ./ledger { rank_among, settle_all, Account, ClosedRound }
 import ./ledger_proof { are_on_record, are_ranked, ranks_agree, settles_up_to }
 import ./on_record
+import ./starting_recipe
 import ./state { State }
 
 // How a trainee did in one round, and where that left them.
@@ -122,6 +123,25 @@ export query debrief(user: User, db: State, id: Text, number: Int) -> List<Batch
   })
 
   batches.sorted_by(batch => (batch.cost, batch.mix is none, batch.name[..]))
+}
+
+pub data NumberedMove { number: Int, best: BestMove }
+
+// Returns the user's own best move in the last round to close. Every trainee's first screen follows
+// this, so it doesn't settle the whole class.
+export query last_best_move(user: User, db: State, id: Text) -> NumberedMove? {
+  viewer = access.viewer(db, user, id)
+  if viewer.runs_class { return none }
+  number = db.closed_count(id)
+  (round, found) = (try db.rounds.get((id, number)), try db.reaches.get((id, number)))
+  prices = round.terms.prices
+  (from, made) = (began_with(db, viewer, number), began_with(db, viewer, number + 1))
+  NumberedMove { number, best: BestMove(found, prices, cost_of(round.benchmark, prices), from, made) }
+}
+
+fn began_with(db: State, viewer: Viewer, number: Int) -> Mix? {
+  access.last_mix(db, viewer, number, viewer.user_id)
+    else starting_recipe.find(db, viewer, number)?.mix
 }
 
 fn best_move_in(round: ClosedRound, from: Mix?, made: Mix?) -> BestMove? {

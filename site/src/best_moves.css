@@ -1,1 +1,6 @@
-.spelled { display: grid; gap: 0.125rem; padding-block: 0.25rem; overflow-wrap: anywhere }
+.spelled { display: grid; gap: 0.125rem; overflow-wrap: anywhere }
+
+dl { display: flex; flex-wrap: wrap; gap: 0.75rem 2rem; margin: 0 }
+dt { color: var(--muted-foreground); font-size: 0.8125rem }
+dd { margin: 0; overflow-wrap: anywhere }
+.words { flex: 1 1 16rem }

@@ -4,7 +4,7 @@ import extra/data_table
 import ../../share/feed { Feed, Money }
 import ../../share/wording { dollars, spell_move }
 import ../../src/best_move { BestMove }
-import ../../src/results { Batch }
+import ../../src/results { Batch, NumberedMove }
 import ./figures { describe, name_for }
 
 data MoveRow { position: Int, name: Text, cost: Money, missed: Money, out_of_reach: Money }
@@ -21,6 +21,23 @@ pub view BestMoves(feed: Feed, number: Int, batches: List<Batch>) {
     } else {
       <MoveTable feed={feed} batches={batches}/>
     }
+  </div>
+}
+
+// A trainee's own, for the class's first screen.
+pub view OwnBestMove(feed: Feed, last: NumberedMove) {
+  live best = last.best
+
+  <div class="card stack own-best">
+    <h2>"Your best move in round {last.number}"</h2>
+    <dl>
+      <div class="words"><dt>"Your move"</dt><dd>{made_text(feed, @best)}</dd></div>
+      <div class="words"><dt>"Best move"</dt><dd><BestText feed={feed} best={@best}/></dd></div>
+      <div><dt>"Its cost"</dt><dd>{dollars(@best.cost)}</dd></div>
+      <div><dt>"Missed"</dt><dd><strong>{dollars(@best.shortfall.missed)}</strong></dd></div>
+      <div><dt>"Out of reach"</dt><dd>{dollars(@best.shortfall.out_of_reach)}</dd></div>
+    </dl>
+    <small class="muted"><Definitions/></small>
   </div>
 }
 

@@ -1,7 +1,9 @@
 // A class's first screen, which has whatever there is to do now.
 import ../../src/classes
 import ../../src/recipes
+import ../../src/results
 import ../../src/rounds
+import ./best_moves { OwnBestMove }
 import ./class_header { ClassHeader }
 import ./desk { Desk }
 import ./layout { Shell }
@@ -14,8 +16,10 @@ view ClassScreen(id: Text) at "/classes/{id}" in Shell {
   live overview = await Server.classes.overview(id)
   live all_rounds = await Server.rounds.list(id)
   live open_bench = await Server.recipes.bench(id)
+  live last_best = await Server.results.last_best_move(id)
 
   <ClassHeader overview={@overview} section={:round}/>
+  if @last_best is some(last) { <OwnBestMove feed={@overview.feed} last={last}/> }
   if @overview.stage is :between_rounds | :finished { <Recap overview={@overview}/> }
   if @overview.runs_class {
     <Desk overview={@overview} rounds={@all_rounds}/>
