@@ -46,6 +46,12 @@ fn best_moves(viewer: TestClient, id: Str, number: Int) -> List<Text> {
     .sorted()
 }
 
+// Each trainee's rank, name, running cost, total missed and total out of reach.
+fn standings(viewer: TestClient, id: Str) -> List<Text> {
+  cells = viewer.open_tab("/classes/{id}/standings").texts(css("tbody td"))
+  cells.chunks(7).map(row => "{row[0]} {row[1].cut(' ').0} {row[3]} {row[5]} {row[6]}")
+}
+
 pub fn table_rows(tab: BrowserTab) -> List<Text> {
   tab.texts(css(".best-moves tbody td")).chunks(6).map(row => row.join(" | "))
 }
@@ -84,6 +90,13 @@ test "a latecomer has an absentee's best moves, and no removal or restart change
     for i, before in shown {
       expect best_moves(di, id, i + 1) == before + [before[1].replace("bo", "di")]
     }
+
+    expect standings(sam, id) == [
+      "1 ann $81.30 $0.45 $2.50",
+      "2 cy $84.75 $3.70 $2.70",
+      "3 bo $86.25 $5.60 $2.30",
+      "3 di $86.25 $5.60 $2.30",
+    ]
   })
 }
 
@@ -96,6 +109,20 @@ test "a trainee who stood removed when a round closed has a best move in it once
     close_latest(sam, id)
     sam.send(Server.roster.set_removed(id, anns, false))
     expect best_moves(ann, id, 2)[0] == "ann 61/18/21 31.40 0.80 2.20"
+  })
+}
+
+test "ranks go by running cost, so a trainee who has missed more can still be ahead" {
+  play(() => {
+    (sam, ann, id) = class_in_round_1()
+    di = enrolled(sam, id, "di")
+    submit(ann, id, [57, 18, 25])
+    submit(di, id, [61, 18, 21])
+    next_round(sam, id)
+    submit(ann, id, [61, 18, 21])
+    submit(di, id, [65, 19, 16])
+    close_latest(sam, id)
+    expect standings(sam, id) == ["1 di $54.10 $0.40 $1.60", "2 ann $54.30 $0.00 $2.20"]
   })
 }
 

@@ -54,7 +54,8 @@ test "no ingredient or trainee is left off a screen" {
     tab = sam.open_tab("/classes/{id}/standings")
     expect tab.count(css(".names li")) == class_size + 1
     tab.click("Next page")
-    expect tab.texts(css("tbody tr:last-child td")) == ["26", "t26", "$27.00", "$27.00", "$26.00"]
+    expect tab.texts(css("tbody tr:last-child td"))
+      == ["26", "t26", "$27.00", "$27.00", "$26.00", "$26.00", "$0.00"]
     tab.click("Past rounds")
     tab.click(css(".batches [aria-label='Next page']"))
     expect tab.texts(css(".amounts")).last() == "Meal 1 74 kg, Meal 20 26 kg"

@@ -6,7 +6,7 @@ import ../share/feed { Money }
 import ../share/mix { cost_of, swapped_kg, Mix }
 import ./access { Viewer }
 import ./account
-import ./best_move { BestMove }
+import ./best_move { BestMove, Shortfall }
 import ./history { History }
 import ./ledger { rank_among, settle_all, Account, ClosedRound }
 import ./ledger_proof { are_on_record, are_ranked, ranks_agree, settles_up_to }
@@ -14,8 +14,9 @@ import ./on_record
 import ./starting_recipe
 import ./state { State }
 
-// How a trainee did in one round, and where that left them.
-pub data Score { cost: Money, running_cost: Money, rank: Int }
+// How a trainee did in one round, and where that left them. `shortfall` is none if the round closed
+// before there were best moves.
+pub data Score { cost: Money, running_cost: Money, rank: Int, shortfall: Shortfall? }
 
 // `scores` has one for each closed round.
 pub data Standing { key id: Text, name: Text, is_me: Bool, scores: List<Score> }
@@ -61,7 +62,9 @@ fn standings_for(db: State, viewer: Viewer) -> Standings {
       id: trainee_id,
       name: account.name_of(db, trainee_id),
       is_me: trainee_id == viewer.user_id,
-      scores: books.rounds.map(accounts => score_in(accounts, position)),
+      scores: List.filled_by(books.rounds.size, i => {
+        score_in(books.rounds[i], position, books.best_move(i + 1, position)?.shortfall)
+      }),
     }
   })
 
@@ -105,20 +108,18 @@ export query debrief(user: User, db: State, id: Text, number: Int) -> List<Batch
     fail calls.forbidden("Round {number}'s recipes are private until it closes.")
   }
 
-  history = History(db, viewer)
-  books = Books(history)
+  books = Books(History(db, viewer))
   batches = List.filled_by(books.trainee_ids.size, position => {
     (trainee_id, settled) = (books.trainee_ids[position], books.rounds[number - 1][position])
     handed_in = access.recipe(db, viewer, number, trainee_id)
-    last = if number > 1 { books.rounds[number - 2][position].mix } else { none }
     Batch {
       name: account.name_of(db, trainee_id),
       is_me: trainee_id == user.id,
-      move: move_between(last, handed_in?.mix, settled.mix),
+      move: move_between(books.began_with(number, position), handed_in?.mix, settled.mix),
       mix: settled.mix,
       note: handed_in?.note else "",
       cost: settled.cost,
-      best: best_move_in(history.closed[number - 1], last, settled.mix),
+      best: books.best_move(number, position),
     }
   })
 
@@ -136,17 +137,15 @@ export query last_best_move(user: User, db: State, id: Text) -> NumberedMove? {
   (round, found) = (try db.rounds.get((id, number)), try db.reaches.get((id, number)))
   prices = round.terms.prices
   (from, made) = (began_with(db, viewer, number), began_with(db, viewer, number + 1))
-  NumberedMove { number, best: BestMove(found, prices, cost_of(round.benchmark, prices), from, made) }
+  NumberedMove {
+    number,
+    best: BestMove(found, prices, cost_of(round.benchmark, prices), from, made),
+  }
 }
 
 fn began_with(db: State, viewer: Viewer, number: Int) -> Mix? {
   access.last_mix(db, viewer, number, viewer.user_id)
     else starting_recipe.find(db, viewer, number)?.mix
-}
-
-fn best_move_in(round: ClosedRound, from: Mix?, made: Mix?) -> BestMove? {
-  found = try round.reaches
-  BestMove(found, round.prices, round.benchmark_cost, from, made)
 }
 
 fn move_between(last: Mix?, handed_in: Mix?, held: Mix?) -> Move {
@@ -159,7 +158,12 @@ fn move_between(last: Mix?, handed_in: Mix?, held: Mix?) -> Move {
 }
 
 // Every closed round of a class, settled.
-data Books { trainee_ids: List<Text>, rounds: List<List<Account>>, benchmark: List<Money> }
+data Books {
+  trainee_ids: List<Text>,
+  closed: List<ClosedRound>,
+  rounds: List<List<Account>>,
+  benchmark: List<Money>,
+}
 
 fn Books.new(history: History) -> Books {
   var benchmark = List<Money>()
@@ -169,17 +173,29 @@ fn Books.new(history: History) -> Books {
 
   Books {
     trainee_ids: history.trainee_ids,
+    closed: history.closed,
     rounds: settle_all(history.closed, history.trainee_ids.size),
     benchmark,
   }
 }
 
-fn score_in(accounts: [Account], position: Int) -> Score {
+fn Books.began_with(self, number: Int, position: Int) -> Mix? {
+  if number > 1 { @rounds[number - 2][position].mix } else { none }
+}
+
+fn Books.best_move(self, number: Int, position: Int) -> BestMove? {
+  round = @closed[number - 1]
+  found = try round.reaches
+  (from, made) = (@began_with(number, position), @rounds[number - 1][position].mix)
+  BestMove(found, round.prices, round.benchmark_cost, from, made)
+}
+
+fn score_in(accounts: [Account], position: Int, shortfall: Shortfall?) -> Score {
   claim result.cost == accounts[position].cost
     and result.running_cost == accounts[position].running_cost
   claim result.rank == 1 + accounts.count(other => other.running_cost < result.running_cost)
 
   Account { cost, running_cost, .. } = accounts[position]
   rank = rank_among(accounts.map(other => other.running_cost), running_cost)
-  Score { cost, running_cost, rank }
+  Score { cost, running_cost, rank, shortfall }
 }

@@ -17,19 +17,19 @@ test "the table ranks the class, and follows the next round's close" {
   play(() => {
     (sam, ann, id) = class_after_three_rounds()
     tab = ann.open_tab("/classes/{id}/standings")
-    expect tab.texts(css("tbody td")).chunks(5).map(row => row.join(" | ")) == [
-      "1 | bo | $26.35 | $81.45 | $3.10",
-      "2 | cy | $28.70 | $83.90 | $5.55",
-      "3 | ann (you) | $27.60 | $85.00 | $6.65",
+    expect tab.texts(css("tbody td")).chunks(7).map(row => row.join(" | ")) == [
+      "1 | bo | $26.35 | $81.45 | $3.10 | $2.00 | $1.10",
+      "2 | cy | $28.70 | $83.90 | $5.55 | $3.60 | $1.95",
+      "3 | ann (you) | $27.60 | $85.00 | $6.65 | $5.80 | $0.85",
     ]
 
     // Round 4 has round 3's prices, and Ann's 60/27/13 costs $27.35.
     close_latest(sam, id)
     expect becomes_true(15s, () => tab.is_visible("Running cost after round 4"))
-    expect tab.texts(css("tbody td")).chunks(5).map(row => row.join(" | ")) == [
-      "1 | bo | $26.35 | $107.80 | $3.20",
-      "2 | ann (you) up 1 | $27.35 | $112.35 | $7.75",
-      "3 | cy down 1 | $28.70 | $112.60 | $8.00",
+    expect tab.texts(css("tbody td")).chunks(7).map(row => row.join(" | ")) == [
+      "1 | bo | $26.35 | $107.80 | $3.20 | $2.10 | $1.10",
+      "2 | ann (you) up 1 | $27.35 | $112.35 | $7.75 | $6.05 | $1.70",
+      "3 | cy down 1 | $28.70 | $112.60 | $8.00 | $4.10 | $3.90",
     ]
   })
 }
@@ -55,6 +55,20 @@ test "the chart puts each point where its cost is, by either measure" {
     expect own_point(tab, 4) == "100% 25.1%"
     expect tab.attribute(css("g.mine circle:nth-of-type(2)"), "data-tip")
       == "ann (you), $57.40 after round 2"
+  })
+}
+
+test "the chart has the running total missed, and says that a best move looks at one round alone" {
+  play(() => {
+    (_, ann, id) = class_after_three_rounds()
+    tab = ann.open_tab("/classes/{id}/standings")
+    expect tab.has_text(css(".caveats"), "A best move looks at one round alone")
+    tab.click(css("[role=tab]", text: "Missed"))
+    expect tab.has_text(css("[role=tabpanel]"), "A best move looks at one round alone")
+    expect tab.texts(css(".names li")) == ["ann (you)", "cy", "bo"]
+    expect tab.attribute(css(".names .mine"), "data-tip")
+      == "ann (you): R1 $3.10, R2 $5.30, R3 $5.80"
+    expect tab.texts(css(".amount-tick")) == ["$0.00", "$2.00", "$4.00", "$6.00"]
   })
 }
 

@@ -1,14 +1,16 @@
-// The chart of a class's running costs, by either of two measures.
+// The chart of a class's running costs, by any of three measures.
 import widgets/tabs
 import ../../share/feed { Money }
-import ../../src/results { Standings }
+import ../../src/results { Standing, Standings }
 import ./cost_chart { CostChart, Series }
 import ./figures { name_for }
+import ./shortfalls { mark_for, running_missed, Caveats }
 
 // Running costs climb almost together, so it's the gap above the benchmark that tells them apart.
 table Measure | label: Str           | explanation: Str {
   gap         | "Over the benchmark" | "What each trainee has paid beyond the cheapest batches found. Lower is better."
   total       | "Total"              | "What one batch in every round has cost so far. Lower is better."
+  missed      | "Missed"             | "What each trainee has paid beyond their own best moves so far."
 }
 
 // At least one round has to have closed.
@@ -30,7 +32,10 @@ pub view RunningCosts(standings: Standings) {
       </tabs.Tabs>
     </div>
     <tabs.Panel id="measure" class="stack">
-      <p class="muted">{@measure.explanation}</p>
+      <p class="muted">
+        {@measure.explanation}
+        if @measure is :missed { " "<Caveats standings={standings}/> }
+      </p>
       <CostChart
         label="Running costs by round. The standings table has the latest."
         series={series_for(standings, @measure)}
@@ -46,19 +51,26 @@ fn series_for(standings: Standings, measure: Measure) -> List<Series> {
   for hue, trainee in standings.trainees.sorted_by(it => it.id[..]) {
     series.push(Series {
       id: trainee.id,
-      name: name_for(trainee.name, trainee.is_me),
+      name: name_for(trainee.name, trainee.is_me)
+        + (if measure is :missed { mark_for(trainee) } else { "" }),
       tone: if trainee.is_me { :mine } else { :classmate(hue) },
-      values: measured(trainee.scores.map(it => it.running_cost), standings.benchmark, measure),
+      values: measured(trainee, standings.benchmark, measure),
     })
   }
 
-  values = measured(standings.benchmark, standings.benchmark, measure)
+  values = match measure {
+    :total => copy standings.benchmark
+    :gap => standings.benchmark.map(_ => Money.units(0))
+    :missed => return series
+  }
+
   series + [Series { id: "benchmark", name: "Benchmark", tone: :benchmark, values }]
 }
 
-fn measured(running_costs: [Money], benchmark: [Money], measure: Measure) -> List<Money> {
+fn measured(trainee: Standing, benchmark: [Money], measure: Measure) -> List<Money> {
   match measure {
-    :total => running_costs
-    :gap => List.filled_by(running_costs.size, i => running_costs[i] - benchmark[i])
+    :total => trainee.scores.map(it => it.running_cost)
+    :gap => List.filled_by(benchmark.size, i => trainee.scores[i].running_cost - benchmark[i])
+    :missed => running_missed(trainee)
   }
 }

@@ -5,10 +5,12 @@ import ../../share/feed { Money }
 import ../../share/wording { dollars }
 import ../../src/classes
 import ../../src/results { Standing, Standings }
+import ./best_moves { Definitions }
 import ./class_header { ClassHeader }
 import ./figures { name_for }
 import ./layout { Shell }
 import ./running_costs { RunningCosts }
+import ./shortfalls { mark_for, totals_of, Caveats }
 
 view StandingsScreen(id: Text) at "/classes/{id}/standings" in Shell {
   live overview = await Server.classes.overview(id)
@@ -20,6 +22,7 @@ view StandingsScreen(id: Text) at "/classes/{id}/standings" in Shell {
   } else {
     <RunningCosts standings={@standings}/>
     <StandingsTable standings={@standings}/>
+    <p class="muted caveats"><Definitions/>" "<Caveats standings={@standings}/></p>
   }
 }
 
@@ -32,6 +35,9 @@ data StandingRow {
   cost: Money,
   running_cost: Money,
   gap: Money,
+  missed: Money?,
+  out_of_reach: Money?,
+  mark: Text,
 }
 
 StandingRow is fields.Fields
@@ -39,6 +45,7 @@ StandingRow is fields.Fields
 fn row_for(trainee: Standing, benchmark: [Money]) -> StandingRow {
   last = benchmark.size - 1
   score = trainee.scores[last]
+  totals = totals_of(trainee)
   StandingRow {
     id: trainee.id,
     name: name_for(trainee.name, trainee.is_me),
@@ -48,6 +55,9 @@ fn row_for(trainee: Standing, benchmark: [Money]) -> StandingRow {
     cost: score.cost,
     running_cost: score.running_cost,
     gap: score.running_cost - benchmark[last],
+    missed: totals?.missed,
+    out_of_reach: totals?.out_of_reach,
+    mark: mark_for(trainee),
   }
 }
 
@@ -59,6 +69,8 @@ view StandingsTable(standings: Standings) {
     data_table.column("cost", "Round {standings.benchmark.size}"),
     data_table.column("running_cost", "Running cost"),
     data_table.column("gap", "Over benchmark"),
+    data_table.column("missed", "Missed"),
+    data_table.column("out_of_reach", "Out of reach"),
   ]
   live table = data_table.table(@rows, row => row.id, @columns)
 
@@ -75,7 +87,9 @@ view StandingsTable(standings: Standings) {
         "name" => <TraineeCell row={row}/>
         "cost" => "{dollars(row.cost)}"
         "running_cost" => <strong>{dollars(row.running_cost)}</strong>
-        else => "{dollars(row.gap)}"
+        "gap" => "{dollars(row.gap)}"
+        "missed" => "{row.missed.map(dollars) else "–"}{row.mark}"
+        else => "{row.out_of_reach.map(dollars) else "–"}{row.mark}"
       }
     }
   </data_table.Table>
