@@ -239,6 +239,7 @@ fn run_rounds(senior: TestClient, trainee: TestClient, id: Str, name: Str) {
   open_next(senior, id)
   submit(trainee, id, [60, 25, 15], note: remark_for(name))
   next_round(senior, id)
+  _ = senior.send(Server.rounds.forecast(id, prices_in(2), 5))
   _ = senior.send(Server.rounds.correct(id, 2, Edit.of(plan_for(2), plan_with_news(2, name))))
 }
 

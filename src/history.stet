@@ -18,8 +18,7 @@ pub fn History.new(db: State, viewer: Viewer) -> History {
 
   claim db.rounds.row((viewer.class_id, result.closed.size + 1))?.is_closed != true
 
-  joined = db.enrollments.keys_in(:under(viewer.class_id)).map(key => key.1)
-  trainee_ids = joined.filter(id => db.is_trainee(viewer.class_id, id))
+  trainee_ids = db.current_ids(viewer.class_id)
   numbers = List.filled_by(db.closed_count(viewer.class_id), i => i + 1)
   starting = starting_recipe.find(db, viewer, numbers.size + 1)
   History {

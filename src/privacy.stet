@@ -4,10 +4,11 @@ import calls { CallError }
 import error
 import server/backend { User }
 import server/members { Members }
-import ../share/feed { Price }
+import ../share/feed { Kilograms, Price }
 import ../share/mix { Mix }
 import ./access { Viewer }
 import ./classes
+import ./forecast { Forecast }
 import ./history { History }
 import ./on_record
 import ./recipes
@@ -29,6 +30,7 @@ pub type Query =
   | roster(id: Text, accounts: Frozen<Members>)
   | rounds(id: Text)
   | preview(id: Text, prices: List<Price>)
+  | forecast(id: Text, prices: List<Price>, allowance: Kilograms)
 
 type Reply =
   | mine(List<classes.Overview>)
@@ -40,6 +42,7 @@ type Reply =
   | roster(roster.Roster)
   | rounds(List<rounds.ShownRound>)
   | preview(Mix?)
+  | forecast(Forecast?)
   | refused(CallError)
   | failed(error.Error)
 
@@ -63,6 +66,7 @@ fn answer(user: User, db: State, query: Query) -> Reply {
     :roster(id, accounts) => :roster(roster.roster_for(user, db, accounts, id))
     :rounds(id) => :rounds(rounds.list(user, db, id))
     :preview(id, prices) => :preview(rounds.preview(user, db, id, prices))
+    :forecast(id, prices, kg) => :forecast(rounds.forecast(user, db, id, prices, kg))
   }
 }
 
@@ -155,6 +159,7 @@ pub proof fn no_query_tells(secret: Secret, a: State, b: State, user: User, quer
     :roster(id, accounts) => prove reply_alike(a, b, user, :roster(id, accounts))
     :rounds(id) => prove reply_alike(a, b, user, :rounds(id))
     :preview(id, prices) => prove reply_alike(a, b, user, :preview(id, prices))
+    :forecast(id, prices, kg) => prove reply_alike(a, b, user, :forecast(id, prices, kg))
   }
 }
 

@@ -16,8 +16,12 @@ const further_steps = 2_000_000
 pub fn record(edit db: State, class_id: Str, number: Int, round: Round) {
   viewer = access.onlooker(db, class_id)
   (prices, allowance) = (round.terms.prices, round.terms.allowance)
+
+  // Those who are removed may come back, and whoever joins later has the starting recipe.
+  joined = db.enrollments.keys_in(:under(class_id)).map(key => key.1)
+  given = starting_recipe.find(db, viewer, number)?.mix
   found = search_from(
-    starts_of(db, viewer, number),
+    [given] + starts_of(db, viewer, number, joined),
     viewer.class.feed,
     prices,
     allowance,
@@ -26,11 +30,10 @@ pub fn record(edit db: State, class_id: Str, number: Int, round: Round) {
   db.reaches.insert((class_id, number), found)
 }
 
-// The first is for whoever joins later. The rest include those who are removed, and may come back.
-pub fn starts_of(db: State, viewer: Viewer, number: Int) -> List<Mix?> {
+// The recipe that each of these trainees begins a round with, if they have one.
+pub fn starts_of(db: State, viewer: Viewer, number: Int, trainee_ids: [Text]) -> List<Mix?> {
   given = starting_recipe.find(db, viewer, number)?.mix
-  joined = db.enrollments.keys_in(:under(viewer.class_id)).map(key => key.1)
-  [copy given] + joined.map(id => access.last_mix(db, viewer, number, id) else given)
+  trainee_ids.map(id => access.last_mix(db, viewer, number, id) else given)
 }
 
 pub fn search_from(

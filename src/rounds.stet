@@ -2,9 +2,10 @@
 import calls { Edit, Seen }
 import server/backend { Staff, Tx, User }
 import server/jobs
-import ../share/feed { Feed, Price }
+import ../share/feed { Feed, Kilograms, Price }
 import ../share/mix { Mix }
 import ./access
+import ./forecast { Forecast }
 import ./least_cost { cheapest_batch }
 import ./reaches
 import ./state { database, Round, State }
@@ -33,6 +34,24 @@ export query preview(user: User, db: State, id: Text, prices: List<Price>) -> Mi
   viewer = access.viewer(db, user, id)
   viewer.check_runs_class()
   find_benchmark(db, id, viewer.class.feed, prices)
+}
+
+// Is about the round that's open, or else the next. Returns none if no current trainee begins that
+// with a recipe.
+export query forecast(
+  user: User,
+  db: State,
+  id: Text,
+  prices: List<Price>,
+  allowance: Kilograms,
+) -> Forecast? {
+  viewer = access.viewer(db, user, id)
+  viewer.check_runs_class()
+  starts = reaches.starts_of(db, viewer, db.closed_count(id) + 1, db.current_ids(id))
+  recipes = starts.filter_map(start => start)
+  if recipes.is_empty() { return none }
+  feed = viewer.class.feed
+  Forecast(recipes, feed, prices, allowance, benchmark_for(db, id, feed, prices))
 }
 
 // `number` and `feed` are what the senior saw, so a screen that's out of date can't open a second

@@ -268,6 +268,13 @@ pub fn State.is_trainee(self, class_id: Str, user_id: Str) -> Bool {
   @enrollments.get((class_id, user_id)) is some(enrollment) and not enrollment.is_removed
 }
 
+pub fn State.current_ids(self, class_id: Str) -> List<Text> {
+  claim result == on_record.current(self, class_id)
+
+  joined = @enrollments.keys_in(:under(class_id)).map(key => key.1)
+  joined.filter(id => @is_trainee(class_id, id))
+}
+
 pub fn State.removed_ids(self, class_id: Str) -> List<Text> {
   claim every id: Text {
     result.has(id) == (@enrollments.row((class_id, id))?.is_removed == true)

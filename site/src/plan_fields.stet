@@ -9,6 +9,7 @@ import ../../share/mix { cost_of }
 import ../../share/wording { dollars }
 import ../../src/rounds { Plan }
 import ./figures { describe, IngredientName, MixBar, PriceChange }
+import ./forecast_panel { ForecastPanel }
 import ./layout { Field }
 
 data PriceRow { position: Int, name: Text, before: Price }
@@ -85,6 +86,11 @@ pub view PlanFields(
     }
     <Field label="Deadline, if any" type="datetime-local" value={edit @plan.deadline}/>
   </div>
+  <ForecastPanel
+    class_id={class_id}
+    prices={@plan.terms.prices.value()}
+    allowance={@plan.terms.allowance.value()}
+  />
 }
 
 // Moves a price by up to a fifth, either way.
