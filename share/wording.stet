@@ -16,15 +16,15 @@ pub fn percent_of_batch(grams: Int) -> Text {
   "{whole}.{thousandths.zero_pad(3)}%"
 }
 
-// Says what was taken out of a batch, and then what was put in.
-pub fn spell_move(feed: Feed, from: [Kilograms], to: [Kilograms]) -> Text {
+// Lists what was taken out of a batch, and then what was put in.
+pub fn spell_move(feed: Feed, from: [Kilograms], to: [Kilograms]) -> List<Text> {
   var less = List<Text>(), more = List<Text>()
   for i, ingredient in feed.ingredients {
     if to[i] < from[i] { less.push("{from[i] - to[i]} kg less {ingredient.name}") }
     if to[i] > from[i] { more.push("{to[i] - from[i]} kg more {ingredient.name}") }
   }
 
-  if from == to { "No change" } else { (less + more).join(", ") }
+  if from == to { ["No change"] } else { less + more }
 }
 
 pub fn explain(fault: Fault, feed: Feed, mix: [Kilograms], allowance: Kilograms) -> Text {

@@ -9,11 +9,11 @@ expect percent_of_batch(16_000) == "16.0%"
 expect percent_of_batch(16_050) == "16.05%"
 expect percent_of_batch(15_996) == "15.996%"
 
-expect spell_move(small_feed(), [60, 25, 15], [65, 20, 15]) == "5 kg less Soy, 5 kg more Corn"
-expect spell_move(small_feed(), [60, 25, 15], [60, 25, 15]) == "No change"
+expect spell_move(small_feed(), [60, 25, 15], [65, 20, 15]) == ["5 kg less Soy", "5 kg more Corn"]
+expect spell_move(small_feed(), [60, 25, 15], [60, 25, 15]) == ["No change"]
 
 expect spell_move(small_feed(), [60, 25, 15], [65, 23, 12])
-  == "2 kg less Soy, 3 kg less Bran, 5 kg more Corn"
+  == ["2 kg less Soy", "3 kg less Bran", "5 kg more Corn"]
 
 fn refusal_of(kilograms: [Kilograms]) -> Text {
   fault = fault_in(small_feed(), kilograms, some([60, 25, 15]), 4) else panic("it's accepted")

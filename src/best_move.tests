@@ -190,7 +190,7 @@ test "a past round spells out each trainee's move and their best one" {
 
     tab.click("Round 1")
     expect table_rows(tab)[2]
-      == "cy (you) | Began with Corn 60 kg, Soy 25 kg, Bran 15 kg | The benchmark batch Corn 57 kg, Soy 18 kg, Bran 25 kg | $22.90 | $3.10 | $0.00"
+      == "cy (you) | First batch: Corn 60 kg, Soy 25 kg, Bran 15 kg | The benchmark batch Corn 57 kg, Soy 18 kg, Bran 25 kg | $22.90 | $3.10 | $0.00"
   })
 }
 
@@ -199,7 +199,7 @@ test "a trainee's first screen has their best move in the last closed round, and
     Group { id, sam, cy, .. } = group_after(1)
     tab = cy.open_tab("/classes/{id}")
     in_round_1: List<Text> = [
-      "Began with Corn 60 kg, Soy 25 kg, Bran 15 kg",
+      "First batch: Corn 60 kg, Soy 25 kg, Bran 15 kg",
       "The benchmark batch Corn 57 kg, Soy 18 kg, Bran 25 kg",
       "$22.90",
       "$3.10",

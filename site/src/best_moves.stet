@@ -31,7 +31,7 @@ pub view OwnBestMove(feed: Feed, last: NumberedMove) {
   <div class="card stack own-best">
     <h2>"Your best move in round {last.number}"</h2>
     <dl>
-      <div class="words"><dt>"Your move"</dt><dd>{made_text(feed, @best)}</dd></div>
+      <div class="words"><dt>"Your move"</dt><dd><MadeText feed={feed} best={@best}/></dd></div>
       <div class="words"><dt>"Best move"</dt><dd><BestText feed={feed} best={@best}/></dd></div>
       <div><dt>"Its cost"</dt><dd>{dollars(@best.cost)}</dd></div>
       <div><dt>"Missed"</dt><dd><strong>{dollars(@best.shortfall.missed)}</strong></dd></div>
@@ -71,7 +71,7 @@ view MoveTable(feed: Feed, batches: List<Batch>) {
       best = @moves.get(row.position) else return
       match field {
         "name" => <span class.is-me={batches[row.position].is_me}>{row.name}</span>
-        "made" => <span class="spelled">{made_text(feed, best)}</span>
+        "made" => <MadeText feed={feed} best={best}/>
         "best" => <BestText feed={feed} best={best}/>
         "cost" => "{dollars(row.cost)}"
         "missed" => <strong>{dollars(row.missed)}</strong>
@@ -82,13 +82,26 @@ view MoveTable(feed: Feed, batches: List<Batch>) {
   if @table.page_count > 1 { <data_table.Footer table={@table}/> }
 }
 
-fn made_text(feed: Feed, best: BestMove) -> Text {
-  made = best.made else return "No recipe"
-  if best.from is some(from) {
-    spell_move(feed, from, made)
-  } else {
-    "Began with {describe(feed, made)}"
-  }
+view MadeText(feed: Feed, best: BestMove) {
+  <div class="spelled">
+    match (best.from, best.made) {
+      (_, none) => "No recipe"
+      (none, some(made)) => "First batch: {describe(feed, made)}"
+      (some(from), some(made)) => <Changes changes={spell_move(feed, from, made)}/>
+    }
+  </div>
+}
+
+// A long move only wraps between its changes.
+view Changes(changes: List<Text>) {
+  <span>
+    for i, change in changes key i {
+      <span class="change">
+        {change} if i + 1 < changes.size { "," }
+      </span>
+      " "
+    }
+  </span>
 }
 
 view BestText(feed: Feed, best: BestMove) {
@@ -98,7 +111,7 @@ view BestText(feed: Feed, best: BestMove) {
         if best.shortfall.is_cheapest { "Found the best move" } else { "No better move was found" }
       </span>
     } else if best.from is some(from) {
-      <span>{spell_move(feed, from, best.mix)}</span>
+      <Changes changes={spell_move(feed, from, best.mix)}/>
     } else {
       <span>"The benchmark batch"</span>
     }

@@ -6,4 +6,5 @@ q { font-family: var(--font-heading); font-size: 1rem; font-style: italic; overf
 
 @media (width <= 44rem) {
   .batches :global(td.recipe) { width: 100% }
+  .recipe-cell :global(.mix-bar) { min-width: 0 }
 }

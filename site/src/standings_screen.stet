@@ -64,7 +64,7 @@ fn row_for(trainee: Standing, benchmark: [Money]) -> StandingRow {
 view StandingsTable(standings: Standings) {
   live rows = standings.trainees.map(trainee => row_for(trainee, standings.benchmark))
   live columns = [
-    data_table.column("rank", "Rank", width: 64),
+    data_table.column("rank", "Rank", width: 48),
     data_table.column("name", "Trainee", cell_class: "wrap"),
     data_table.column("cost", "Round {standings.benchmark.size}"),
     data_table.column("running_cost", "Running cost"),
