@@ -3,6 +3,7 @@
 import calls { Edit, Seen }
 import server/scenarios { TestClient, kill, start, wait }
 import ../share/feed { small_feed, Kilograms, Money, Price }
+import ./best_move { BestMove, Shortfall }
 import ./main { play }
 import ./people { invited }
 import ./recipes { Recipe }
@@ -41,7 +42,9 @@ const good_blends: List<Blend> = List
 
 type Who = ann | bo | cy | di
 type Place = outside | in_class | removed
-data Turn { move: Move, blend: Blend?, cents: Int }
+
+// Any of `best_blends` may be shown as the best move.
+data Turn { move: Move, blend: Blend?, cents: Int, best_blends: List<Blend>, best_cents: Int }
 
 // `turns` has one for each closed round, even those from before the trainee joined.
 data Trainee {
@@ -56,12 +59,17 @@ fn Trainee.can_move_to(self, blend: Blend, allowance: Int) -> Bool {
   blend.meets_limits() and (@held.map(last => blend.swaps_from(last)) else 0) <= allowance
 }
 
+fn Trainee.best_cents(self, prices: [Int], allowance: Int) -> Int {
+  legal = good_blends.filter(blend => @can_move_to(blend, allowance))
+  legal.map(blend => blend.cents_at(prices)).min() else panic("there's always a legal move")
+}
+
 fn Trainee.running_cents(self, rounds: Int) -> Int { @turns[..rounds].sum(turn => turn.cents) }
 
 // `benchmarks` has what each closed round's cheapest batch cost.
 data Model { trainees: List<Trainee>, benchmarks: List<Int> = [] }
 
-fn Model.close_round(edit self, prices: [Int]) {
+fn Model.close_round(edit self, prices: [Int], allowance: Int) {
   cheapest = good_blends.map(blend => blend.cents_at(prices)).min() else panic("there are some")
 
   // This is only given out once, since everyone has a recipe after that, even those yet to join.
@@ -77,11 +85,17 @@ fn Model.close_round(edit self, prices: [Int]) {
     }
 
     blend = trainee.handed_in else trainee.held else starting
-    trainee.turns.push(Turn {
-      move,
-      blend,
-      cents: blend.map(it => it.cents_at(prices)) else cheapest,
-    })
+    cents = blend.map(it => it.cents_at(prices)) else cheapest
+    best_cents = trainee.best_cents(prices, allowance)
+    best_blends: List<Blend> = if blend is some(own) and cents <= best_cents {
+      [own]
+    } else {
+      good_blends.filter(
+        it => trainee.can_move_to(it, allowance) and it.cents_at(prices) == best_cents
+      )
+    }
+
+    trainee.turns.push(Turn { move, blend, cents, best_blends, best_cents })
 
     trainee.held = blend
     trainee.handed_in = none
@@ -89,6 +103,30 @@ fn Model.close_round(edit self, prices: [Int]) {
 }
 
 fn Model.current(self) -> List<Trainee> { @trainees.filter(trainee => trainee.place is :in_class) }
+
+// Of those with a recipe: how many there are, how many could reach the benchmark's cost, and the
+// least and the most that any could save.
+fn Model.forecast(self, prices: [Int], allowance: Int) -> (Int, Int, Int, Int)? {
+  cheapest = Trainee { name: "" }.best_cents(prices, allowance)
+  var reaching = 0, savings = List<Int>()
+  for trainee in @current() {
+    kept = trainee.held else continue
+    if trainee.best_cents(prices, allowance) == cheapest { reaching += 1 }
+    savings.push(kept.cents_at(prices) - trainee.best_cents(prices, allowance))
+  }
+
+  (savings.size, reaching, try savings.min(), try savings.max())
+}
+
+// What a trainee missed in a closed round, and what was out of their reach.
+fn Model.shortfall(self, trainee: Trainee, number: Int) -> Shortfall {
+  Turn { cents, best_cents, .. } = trainee.turns[number - 1]
+  Shortfall {
+    missed: Money.units(cents - best_cents),
+    out_of_reach: Money.units(best_cents - @benchmarks[number - 1]),
+    is_cheapest: true,
+  }
+}
 
 // Each trainee's name, with their cost, running cost and rank in each round. The best is first.
 fn Model.standings(self) -> List<(Text, List<(Int, Int, Int)>)> {
@@ -142,6 +180,7 @@ data Course {
   code: Text,
   clients: List<(TestClient, Text)>,
   model: Model,
+  first_shown: Map<(Text, Int), BestMove> = Map(),  // by trainee and round
 }
 
 fn Course.new() -> Course {
@@ -209,19 +248,22 @@ fn Course.play_round(edit self, number: Int, round: DrawnRound) {
   @senior.send(Server.rounds.open(@id, number, Seen.of(small_feed()), plan))
   for action in round.during { @act(action, terms) }
   @compare_standings()
+  expect @senior.send(Server.rounds.forecast(@id, prices, round.allowance)).map(it => {
+    (it.trainee_count, it.reaching_count, it.least_saving.units, it.most_saving.units)
+  }) == @model.forecast(cents, round.allowance)
 
   if round.ending is :server_down_at_deadline { kill() }
   if round.ending is :by_senior { @senior.send(Server.rounds.close(@id, number)) } else { wait(1m) }
   if round.ending is :server_down_at_deadline { start([]) }
   wait(2s)
-  @model.close_round(cents)
+  @model.close_round(cents, round.allowance)
   @act(round.after, none)
   @compare_standings()
 }
 
 // Everyone in the class is shown the same figures.
-fn Course.compare_standings(self) {
-  for i, trainee in @model.trainees {
+fn Course.compare_standings(edit self) {
+  for i, trainee in copy @model.trainees {
     if trainee.place is not :in_class { continue }
     shown = @clients[i].0.send(Server.results.standings(@id))
     expect shown.trainees.filter(it => it.is_me).map(it => it.name) == [trainee.name]
@@ -234,10 +276,28 @@ fn Course.compare_standings(self) {
 
     expect shown.benchmark.map(cost => cost.units)
       == List.filled_by(@model.benchmarks.size, n => @model.benchmarks[..n + 1].sum())
+
+    closed = @model.benchmarks.size
+    expect shown.trainees.first_where(it => it.is_me)?.scores.map(score => score.shortfall)
+      == List.filled_by(closed, n => some(@model.shortfall(trainee, n + 1)))
+
+    last = @clients[i].0.send(Server.results.last_best_move(@id))
+    expect (last?.number else 0) == closed
+    if last is some(it) { @compare_best_move(trainee, closed, it.best) }
   }
 }
 
-fn Course.compare_debrief(self, number: Int) {
+fn Course.compare_best_move(edit self, trainee: Trainee, number: Int, shown: BestMove) {
+  turn = trainee.turns[number - 1]
+  expect shown.from == trainee.turns.get(number - 2)?.blend.map(it => recipe_of(it).mix)
+  expect shown.made == turn.blend.map(it => recipe_of(it).mix)
+  expect turn.best_blends.any(blend => recipe_of(blend).mix == shown.mix)
+  expect shown.cost.units == turn.best_cents
+  expect shown.shortfall == @model.shortfall(trainee, number)
+  expect @first_shown.get_or_insert((copy trainee.name, number), shown) == shown
+}
+
+fn Course.compare_debrief(edit self, number: Int) {
   shown = @senior.send(Server.results.debrief(@id, number))
   expected = @model.current().sorted_by(it => {
     (it.turns[number - 1].cents, it.turns[number - 1].blend is none, it.name[..])
@@ -245,13 +305,16 @@ fn Course.compare_debrief(self, number: Int) {
 
   expect shown.map(batch => batch.name) == expected.map(trainee => trainee.name)
   for i, batch in shown {
-    Turn { move, blend, cents } = expected[i].turns[number - 1]
+    Turn { move, blend, cents, .. } = expected[i].turns[number - 1]
     expect batch.move == move and batch.cost.units == cents
     expect batch.mix == blend.map(it => recipe_of(it).mix)
+    @compare_best_move(expected[i], number, batch.best else panic("every trainee has one"))
   }
 }
 
-test "a class's costs, ranks and refusals agree with a plain model" (drawn: DrawnRounds) {
+test "a class's costs, ranks, best moves, forecasts and refusals agree with a plain model" (
+  drawn: DrawnRounds,
+) {
   set_time_limit(2m)
   play(() => {
     var course = Course()

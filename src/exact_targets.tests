@@ -1,0 +1,62 @@
+// On the largest feed with exact targets, the searches run out of steps.
+import calls { Edit, Seen }
+import test_tabs { css }
+import server/scenarios { kill, start }
+import ../share/feed { small_feed, Feed, Ingredients, Name }
+import ../share/mix { cost_of, fault_in }
+import ./classes
+import ./least_cost { drawn_feed, list_prices }
+import ./main { play }
+import ./recipes { close_latest, submit }
+import ./results
+import ./roster { enrolled }
+import ./rounds { sams_class, Plan, Terms }
+
+with scenarios, test_tabs
+
+fn exact_feed() -> Feed {
+  var feed = drawn_feed(4, 20, 100, 1)
+  for edit it in feed.ingredients { it.name = Name("Meal {it.id + 1}") }
+  feed
+}
+
+test "a best move whose search didn't finish is legal, stays as it is, and is marked everywhere" {
+  set_time_limit(5m)
+  play(() => {
+    ((sam, id), feed) = (sams_class(), exact_feed())
+    _ = sam.send(Server.classes.set_feed(id, Edit.of(small_feed(), feed)))
+    ann = enrolled(sam, id, "ann")
+    terms = Terms { prices: list_prices(feed).map(_ => 0.20), allowance: 12, news: "" }
+    sam.send(Server.rounds.open(id, 1, Seen.of(feed), Plan { terms, deadline: none }))
+    first = copy sam.send(Server.rounds.list(id))[0].benchmark else panic("Sam runs the class")
+    submit(ann, id, first)
+    close_latest(sam, id)
+
+    prices = list_prices(feed)
+    plan = Plan { terms: Terms { ..terms, prices }, deadline: none }
+    sam.send(Server.rounds.open(id, 2, Seen.of(feed), plan))
+    desk = sam.open_tab("/classes/{id}")
+    desk.click("Edit round")
+    desk.click("Forecast best moves")
+    expect desk.has_text(css(".forecast"), "A search didn't finish")
+    desk.close()
+    close_latest(sam, id)
+
+    best = ann.send(Server.results.last_best_move(id))?.best else panic("round 2 has closed")
+    expect fault_in(feed, best.mix, first, 12) is none and best.cost <= cost_of(first, prices)
+    kill()
+    start([])
+    expect sam.send(Server.results.debrief(id, 2))[0].best == best
+
+    tab = ann.open_tab("/classes/{id}")
+    expect tab.has_text(css(".own-best"), "Cheapest found.")
+    tab.click("Past rounds")
+    expect tab.has_text(css(".best-moves"), "Cheapest found.")
+    expect not tab.is_visible("Found the best move")
+    tab.click("Standings")
+    expect tab.texts(css("tbody td")).map(cell => cell.ends_with("*"))[4..] == [false, true, true]
+    expect tab.has_text(css(".caveats"), "A * means that a search didn't finish")
+    tab.click(css("[role=tab]", text: "Missed"))
+    expect tab.texts(css(".names li")) == ["ann (you)*"]
+  })
+}
