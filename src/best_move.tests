@@ -52,7 +52,7 @@ fn standings(viewer: TestClient, id: Str) -> List<Text> {
   cells.chunks(7).map(row => "{row[0]} {row[1].cut(' ').0} {row[3]} {row[5]} {row[6]}")
 }
 
-pub fn table_rows(tab: BrowserTab) -> List<Text> {
+fn table_rows(tab: BrowserTab) -> List<Text> {
   tab.texts(css(".best-moves tbody td")).chunks(6).map(row => row.join(" | "))
 }
 

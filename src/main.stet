@@ -19,6 +19,7 @@ import ./privacy
 import ./privacy_of_changes
 import ./reaches
 import ./routes
+import ./starting_recipe
 import ./state { database }
 
 // Only these can look inside a saved recipe, and the rules send nothing to anyone.
@@ -29,7 +30,7 @@ claim never uses private_rows.read_as except [
 ]
 
 // This skips the test of who is asking, so it's only for functions that return nothing.
-claim never uses access.onlooker except [reaches.record]
+claim never uses access.onlooker except [reaches.record, starting_recipe.record, state.State.rules]
 
 fn main() {
   system.private_file_modes()  // so that this machine's other users can't read what it saves
@@ -41,6 +42,7 @@ fn main() {
     // After a deploy, a returning visitor then downloads only what has changed in the scripts.
     earlier_pages.remember(edit page, database.upload_folder().path)
     people.add_first_admin()
+    starting_recipe.record_missing()
 
     // Up to four cores serve requests. They share what's provided above, and each has its own
     // copy of anything that's created inside this call (stet doc SERVICE.cores).

@@ -7,7 +7,6 @@ import ../share/mix { fault_in, Mix }
 import ../share/wording { explain }
 import ./access { Viewer }
 import ./rounds
-import ./starting_recipe
 import ./state { Remark, State, Terms }
 
 pub data Recipe { mix: Mix, note: Remark }
@@ -27,7 +26,7 @@ export query bench(user: User, db: State, id: Text) -> Bench? {
 
 fn bench_for(db: State, viewer: Viewer, number: Int) -> Bench {
   own = access.last_mix(db, viewer, number, viewer.user_id)
-  last = own else starting_recipe.find(db, viewer, number)?.mix
+  last = own else db.given_in(viewer.class_id, number)
   saved = access.recipe(db, viewer, number, viewer.user_id)
   handed_in = saved.map(it => Recipe { mix: it.mix, note: it.note })
   start = Recipe { mix: last else empty_mix(viewer.class.feed), note: "" }

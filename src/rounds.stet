@@ -8,6 +8,7 @@ import ./access
 import ./forecast { Forecast }
 import ./least_cost { cheapest_batch }
 import ./reaches
+import ./starting_recipe
 import ./state { database, Round, State }
 
 pub type Terms = state.Terms
@@ -78,6 +79,7 @@ export mutation open(
   feed.check_unchanged(class.feed, message: "The feed has changed. Check the prices again.")
   check_deadline(plan.deadline, tx.now)
   benchmark = benchmark_for(db, id, class.feed, plan.terms.prices)
+  starting_recipe.record(edit db, id, number)
   db.rounds.insert((id, number), Round { terms: plan.terms, deadline: plan.deadline, benchmark })
 }
 

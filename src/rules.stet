@@ -73,6 +73,15 @@ fn only_closes(was: Round, now: Round?) -> Bool {
   now is some(round) and round == Round { ..was, is_closed: true, removed_ids: round.removed_ids }
 }
 
+pub fn openings_are_right(before: State, after: State) -> Bool {
+  after.openings.all_changes(before.openings, ((class_id, number), was, now) => {
+    was is none
+      and after.rounds.get((class_id, number))?.is_closed == false
+      and now?.starting_mix
+        == starting_recipe.find(before, access.onlooker(before, class_id), number)?.mix
+  })
+}
+
 // The job may close a round late, so nobody is removed or restored between its deadline and then.
 pub fn closing_records_removals(before: State, after: State, tx: Tx) -> Bool {
   are_recorded = after.rounds.all_changes(before.rounds, ((class_id, _), _, now) => {
@@ -158,17 +167,14 @@ pub fn recipes_are_in_time(before: State, after: State, tx: Tx) -> Bool {
   })
 }
 
-pub fn recipes_are_acceptable(before: State, after: State, tx: Tx) -> Bool {
+pub fn recipes_are_acceptable(before: State, after: State) -> Bool {
   after.recipes.all_changes(before.recipes, ((class_id, number, trainee_id), _, _) => {
     class = after.classes.get(class_id) else return false
     round = after.rounds.get((class_id, number)) else return false
     mix = mix_in(after, class_id, number, trainee_id) else return false
     last = match before.last_handed_in(class_id, number, trainee_id) {
       some(earlier) => mix_in(before, class_id, earlier, trainee_id)
-      none => {
-        author = access.trainee(before, tx, class_id) catch _ { return false }
-        starting_recipe.find(before, author, number)?.mix
-      }
+      none => (before.openings.get((class_id, number)) else return false).starting_mix
     }
 
     fault_in(class.feed, mix, last, round.terms.allowance) is none

@@ -1,14 +1,34 @@
 // The recipe that a class gives to each trainee who has none of their own. It's worked out afresh
 // from the rounds that have closed, so it can't change, and can't tell of an open round's recipes.
+import server/rules
 import ../share/feed { Money }
 import ../share/mix { cost_of, Mix }
 import ./access { Viewer }
 import ./on_record
 import ./starting_proof
-import ./state { Round, State }
+import ./state { database, Opening, Round, State }
 
 // `number` is the round that it's first given in.
 pub data StartingRecipe { number: Int, mix: Mix }
+
+// Finding it walks a table, and no proof rules out a panic in a walk. So each round saves it as it
+// opens, and handing in only has to look it up.
+pub fn record(edit db: State, class_id: Str, number: Int) {
+  starting_mix = find(db, access.onlooker(db, class_id), number)?.mix
+  db.openings.insert((class_id, number), Opening { starting_mix })
+}
+
+// For the rounds that an earlier release left open.
+pub fn record_missing() {
+  for class_id in database.state().classes.all().keys() {
+    database.change(rules.no_caller(), (db, _) => {
+      key = (copy class_id, db.round_count(class_id))
+      if db.rounds.get(key)?.is_closed == false and not db.openings.has(key) {
+        record(edit db, class_id, key.1)
+      }
+    })
+  }
+}
 
 // Returns the starting recipe that the class had when it began round `next`, if it had one.
 pub inline fn find(db: State, viewer: Viewer, next: Int) -> StartingRecipe? {

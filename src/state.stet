@@ -54,6 +54,9 @@ pub RoundIndexes is store.Indexes<(Text, Int), Round> {
   }
 }
 
+// `starting_mix` is the class's starting recipe, if it had one when a round opened.
+pub data Opening { starting_mix: Mix? }
+
 // `note` is the trainee's reasoning, which the class reads once the round has closed.
 pub data Recipe { mix: Mix, note: Remark }
 
@@ -71,6 +74,9 @@ pub type State {
 
   // By class and number. A class's rounds are numbered from 1, with no gaps.
   pub rounds: store.Table<(Text, Int), Round, store.InMemory, RoundIndexes> = store.Table(),
+
+  // By class and round. A round that closed before these were saved has no row.
+  pub openings: store.Table<(Text, Int), Opening> = store.Table(),
 
   // By class, round and trainee. A trainee who keeps their last recipe has no row for that round.
   pub recipes: store.Table<(Text, Int, Text), Private<Recipe>> = store.Table(),
@@ -104,7 +110,8 @@ pub State is saved_state.Stored {
   // of them gets as far as breaking a rule.
   fn rules(before: State, after: State, edit tx: saved_state.Tx) {
     // A new table won't compile until it's listed here, so that it isn't left with no rules.
-    State { names: _, classes: _, enrollments: _, rounds: _, recipes: _, reaches: _ } = after
+    State { names: _, classes: _, enrollments: _, rounds: _, openings: _, recipes: _, reaches: _ } =
+      after
 
     kept_names = tx.keeps_rule(
       "only a senior can set someone else's name",
@@ -152,6 +159,12 @@ pub State is saved_state.Stored {
     )
     proved require kept_overdue
 
+    kept_openings = tx.keeps_rule(
+      "a round keeps the starting recipe that it opened with",
+      rules.openings_are_right(before, after),
+    )
+    proved require kept_openings
+
     kept_removals = tx.keeps_rule(
       "a round records who stood removed when it closed, or when its deadline passed",
       rules.closing_records_removals(before, after, tx),
@@ -190,7 +203,7 @@ pub State is saved_state.Stored {
 
     kept_limits = tx.keeps_rule(
       "a recipe weighs 100 kg, meets every limit and is within the allowance",
-      rules.recipes_are_acceptable(before, after, tx),
+      rules.recipes_are_acceptable(before, after),
     )
     proved require kept_limits
 
@@ -302,6 +315,13 @@ pub fn State.closed_count(self, class_id: Str) -> Size {
   var count: Size = 0
   while @rounds.get((class_id, count + 1))?.is_closed == true { count += 1 }
   count
+}
+
+// The starting recipe that an open round gives to whoever has no recipe of their own.
+pub fn State.given_in(self, class_id: Str, number: Int) -> Mix? {
+  opening =
+    @openings.get((class_id, number)) else panic("it's saved as a round opens, or at a start")
+  opening.starting_mix
 }
 
 pub fn State.has_begun(self, class_id: Str) -> Bool { @rounds.has((class_id, 1)) }

@@ -14,6 +14,7 @@ fn sample_state() -> State {
 
   sample.rounds.insert(("pigs", 1), Round { ..new_round(), is_closed: true })
   sample.rounds.insert(("pigs", 2), new_round())
+  sample.openings.insert(("pigs", 2), Opening { starting_mix: [60, 25, 15] })
   put_recipe(edit sample, 1, "ann", [60, 25, 15])
   sample
 }
@@ -141,6 +142,18 @@ test "once its deadline has passed, a round can only close" {
   expect is_allowed("sam", after_wait: 1h, db => db.rounds.put(("pigs", 2), closed_round()))
 }
 
+test "a round keeps the starting recipe that it opened with" {
+  (right, wrong) = (Opening { starting_mix: [60, 25, 15] }, Opening { starting_mix: none })
+  expect not is_allowed("sam", db => db.openings.put(("pigs", 2), wrong))
+  expect not is_allowed("sam", db => db.openings.remove(("pigs", 2)))
+
+  var older = sample_state()
+  older.openings.remove(("pigs", 2))
+  expect is_allowed_from(older, "", 0s, db => db.openings.put(("pigs", 2), right))
+  expect not is_allowed_from(older, "", 0s, db => db.openings.put(("pigs", 2), wrong))
+  expect not is_allowed_from(older, "", 0s, db => db.openings.put(("pigs", 1), wrong))
+}
+
 test "a round records who stood removed when it closed, or when its deadline passed" {
   wrong: List<List<Text>> = [[], ["ann"], ["ann", "cy"]]
   misrecorded = Round { ..closed_round(), removed_ids: wrong[each(0..wrong.size)] }
@@ -215,6 +228,7 @@ test "a trainee with no recipe of their own swaps from the starting recipe, if t
 
   var uncounted = sample_state()
   edit_round(edit uncounted, 1, it => it.removed_ids = ["ann"])
+  uncounted.openings.put(("pigs", 2), Opening { starting_mix: none })
   expect is_allowed_from(uncounted, "bo", 0s, db => put_recipe(edit db, 2, "bo", [76, 22, 2]))
 }
 

@@ -1,0 +1,2 @@
+
+3875899025 16071 30 2 4857
