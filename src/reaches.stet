@@ -9,8 +9,8 @@ import ./within_reach { cheapest_move }
 
 // A round's searches share the first of these equally, and those that don't finish then share the
 // second. So a round takes about as long to close however large its class is.
-const first_steps = 500_000
-const further_steps = 2_000_000
+const first_steps = 400_000
+const further_steps = 1_600_000
 
 // Searching is slow, so it's done once, as a round closes.
 pub fn record(edit db: State, class_id: Str, number: Int, round: Round) {
