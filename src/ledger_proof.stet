@@ -10,6 +10,7 @@ pub spec fn is_on_record(db: State, class_id: Str, number: Int, round: ClosedRou
     and round.prices == saved.terms.prices
     and round.benchmark_cost.units == on_record.cents_for(saved.benchmark, saved.terms.prices)
     and round.starting_mix == on_record.starting_mix(db, class_id, number)
+    and round.reaches == db.reaches.row((class_id, number))
     and round.handed_in.size == trainee_ids.size
     and every i, trainee_id in trainee_ids {
       round.handed_in[i] == on_record.recipe(db, class_id, number, trainee_id)?.mix

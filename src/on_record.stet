@@ -1,11 +1,11 @@
 // What the saved rows say, with nothing hidden. Claims are stated in these terms, and nothing here
 // runs.
 import server/private_rows
-import ../share/acceptable { is_batch_of }
-import ../share/feed { Kilograms, Price }
+import ../share/acceptable { is_acceptable, is_batch_of }
+import ../share/feed { Feed, Kilograms, Price }
 import ../share/mix { Mix }
 import ./roles { Role }
-import ./state { Recipe, State }
+import ./state { Reach, Recipe, Round, State }
 
 // What's true of every saved row. `State.invariants` proves that each change keeps it so.
 pub spec fn is_sound(db: State) -> Bool { has_sound_rounds(db) and has_sound_recipes(db) }
@@ -36,6 +36,56 @@ spec fn has_sound_recipes(db: State) -> Bool {
             and recipe(db, class_id, number, trainee_id) is some(saved)
             and is_batch_of(class.feed, saved.mix)
         }
+      }
+    }
+  }
+}
+
+// Best moves are only saved for a closed round, which would have accepted each of them.
+// That's true of a new server and of older data, which have none, and `State.rules` keeps it so.
+pub spec fn has_sound_reaches(db: State) -> Bool {
+  every class_id: Text {
+    every number: Int {
+      if db.reaches.row((class_id, number)) is some(found) {
+        db.classes.row(class_id) is some(class)
+          and db.rounds.row((class_id, number)) is some(round)
+          and round.is_closed
+          and are_within_reach(class.feed, round, found)
+      }
+    }
+  }
+}
+
+pub spec fn are_within_reach(feed: Feed, round: Round, found: [Reach]) -> Bool {
+  opaque
+
+  every reach in found {
+    is_within_reach(feed, round.terms.prices, round.terms.allowance, round.benchmark, reach)
+  }
+}
+
+pub spec fn is_within_reach(
+  feed: Feed,
+  prices: [Price],
+  allowance: Kilograms,
+  benchmark: Mix,
+  reach: Reach,
+) -> Bool {
+  from = reach.from else return reach.to == benchmark
+  reach.to == from
+    or (is_acceptable(feed, reach.to, some(from), allowance)
+      and cents_for(reach.to, prices) <= cents_for(from, prices))
+}
+
+// What a round saved as it opened is the starting recipe that the class had then. That's true of a
+// new server and of older data, which have no such rows, and fairness.stet shows that it stays so.
+pub spec fn has_right_openings(db: State) -> Bool {
+  every class_id: Text {
+    every number: Int {
+      if db.openings.row((class_id, number)) is some(opening) {
+        number >= 1
+          and db.rounds.row((class_id, number)) is not none
+          and opening.starting_mix == starting_mix(db, class_id, number - 1)
       }
     }
   }
@@ -152,4 +202,34 @@ pub spec fn rank(db: State, class_id: Str, number: Int, trainee_id: Str) -> Int 
 
 pub spec fn current(db: State, class_id: Str) -> List<Text> {
   joined(db, class_id).filter(id => db.enrollments.row((class_id, id))?.is_removed == false)
+}
+
+// ## Best moves
+
+// What the search found from the batch that a trainee began a round with.
+pub spec fn reach_for(db: State, class_id: Str, number: Int, trainee_id: Str) -> Reach? {
+  if number < 1 { return none }
+  found = try db.reaches.row((class_id, number))
+  found.first_where(reach => reach.from == held_mix(db, class_id, number - 1, trainee_id))
+}
+
+// That's their best move, unless their own batch costs no more.
+pub spec fn best_mix(db: State, class_id: Str, number: Int, trainee_id: Str) -> Mix? {
+  round = try db.rounds.row((class_id, number))
+  reach = try reach_for(db, class_id, number, trainee_id)
+  own = held_mix(db, class_id, number, trainee_id) else return reach.to
+  if cents_for(own, round.terms.prices) <= cents_for(reach.to, round.terms.prices) {
+    own
+  } else {
+    reach.to
+  }
+}
+
+// Anyone who hasn't joined yet has no recipe of their own.
+pub spec fn covers_everyone(db: State, class_id: Str, number: Int, found: [Reach]) -> Bool {
+  number >= 1
+    and found.any(reach => reach.from == starting_mix(db, class_id, number - 1))
+    and every id in joined(db, class_id) {
+      found.any(reach => reach.from == held_mix(db, class_id, number - 1, id))
+    }
 }

@@ -11,6 +11,7 @@ import ./classes
 import ./forecast { Forecast }
 import ./history { History }
 import ./on_record
+import ./reaches
 import ./recipes
 import ./results
 import ./roster
@@ -32,7 +33,7 @@ pub type Query =
   | preview(id: Text, prices: List<Price>)
   | forecast(id: Text, prices: List<Price>, allowance: Kilograms)
 
-type Reply =
+pub type Reply =
   | mine(List<classes.Overview>)
   | overview(classes.Overview)
   | bench(recipes.Bench?)
@@ -100,7 +101,7 @@ pub spec fn Secret.is_all_that_differs(self, a: State, b: State) -> Bool {
 
 // Whether two states are the same, but for what's in one trainee's recipe.
 spec fn differ_in_recipe(a: State, b: State, key: (Text, Int, Text)) -> Bool {
-  have_same_people(a, b)
+  have_same_other_tables(a, b)
     and identical(a.rounds, b.rounds)
     and b.recipes.differs_only_at(a.recipes, key)
     and a.recipes.row(key)?.owner == key.2
@@ -109,7 +110,7 @@ spec fn differ_in_recipe(a: State, b: State, key: (Text, Int, Text)) -> Bool {
 
 // Whether two states are the same, but for one round's benchmark.
 spec fn differ_in_benchmark(a: State, b: State, key: (Text, Int)) -> Bool {
-  have_same_people(a, b)
+  have_same_other_tables(a, b)
     and identical(a.recipes, b.recipes)
     and b.rounds.differs_only_at(a.rounds, key)
     and a.rounds.row(key) is some(one)
@@ -117,10 +118,12 @@ spec fn differ_in_benchmark(a: State, b: State, key: (Text, Int)) -> Bool {
     and identical(other, Round { ..one, benchmark: other.benchmark })
 }
 
-spec fn have_same_people(a: State, b: State) -> Bool {
+spec fn have_same_other_tables(a: State, b: State) -> Bool {
   identical(a.names, b.names)
     and identical(a.classes, b.classes)
     and identical(a.enrollments, b.enrollments)
+    and identical(a.openings, b.openings)
+    and identical(a.reaches, b.reaches)
 }
 
 spec fn is_open(db: State, class_id: Str, number: Int) -> Bool {
@@ -145,22 +148,48 @@ pub proof fn no_query_tells(secret: Secret, a: State, b: State, user: User, quer
     :overview(id) => prove reply_alike(a, b, user, :overview(id))
     :bench(id) => prove reply_alike(a, b, user, :bench(id)) by {
       if secret is :recipe(key) { same_last_round(a, b, key, id, a.round_count(id), user.id) }
-      if access.viewer(a, user, id) returns viewer {
-        same_starting_recipe(secret, a, b, viewer, a.round_count(id))
-      }
     }
     :standings(id) => prove reply_alike(a, b, user, :standings(id)) by {
       same_history(secret, a, b, user, id)
     }
     :debrief(id, number) => prove reply_alike(a, b, user, :debrief(id, number)) by {
       same_history(secret, a, b, user, id)
+      if access.viewer(a, user, id) returns viewer {
+        if History(a, viewer) returns history {
+          same_recipes(secret, a, b, viewer, number, history.trainee_ids)
+        }
+      }
     }
-    :last_best_move(id) => prove reply_alike(a, b, user, :last_best_move(id))
+    :last_best_move(id) => prove reply_alike(a, b, user, :last_best_move(id)) by {
+      same_closed_count(secret, a, b, id)
+      if a.closed_count(id) returns last {
+        same_batches(secret, a, b, id, last)
+        same_batches(secret, a, b, id, last - 1)
+      }
+    }
     :roster(id, accounts) => prove reply_alike(a, b, user, :roster(id, accounts))
     :rounds(id) => prove reply_alike(a, b, user, :rounds(id))
     :preview(id, prices) => prove reply_alike(a, b, user, :preview(id, prices))
-    :forecast(id, prices, kg) => prove reply_alike(a, b, user, :forecast(id, prices, kg))
+    :forecast(id, prices, kg) => prove reply_alike(a, b, user, :forecast(id, prices, kg)) by {
+      same_closed_count(secret, a, b, id)
+      if access.viewer(a, user, id) returns viewer {
+        if a.closed_count(id) returns last {
+          if a.current_ids(id) returns ids { same_starts(secret, a, b, viewer, last + 1, ids) }
+        }
+      }
+    }
   }
+}
+
+// `roster.get` claims this of whatever it sends.
+pub spec fn is_roster_reply(
+  user: User,
+  db: State,
+  accounts: Frozen<Members>,
+  id: Text,
+  sent: Reply,
+) -> Bool {
+  if reply_to(user, db, :roster(id, accounts)) returns reply { identical(reply, sent) }
 }
 
 // The roster is the one reply about a class that's made from the accounts, which have the
@@ -173,6 +202,20 @@ pub proof fn no_trainee_gets_the_roster(
 ) {
   require db.enrollments.row((id, user.id)) is not none
   claim if reply_to(user, db, :roster(id, accounts)) returns reply { reply is :refused(_) }
+}
+
+// Whoever has joined a class is refused its forecast, whatever their role.
+pub proof fn no_trainee_gets_a_forecast(
+  db: State,
+  user: User,
+  id: Text,
+  prices: List<Price>,
+  allowance: Kilograms,
+) {
+  require db.enrollments.row((id, user.id)) is not none
+  claim if reply_to(user, db, :forecast(id, prices, allowance)) returns reply {
+    reply is :refused(_)
+  }
 }
 
 // ## Lemmas
@@ -210,6 +253,81 @@ proof fn same_history(secret: Secret, a: State, b: State, user: User, class_id: 
       }
     }
   }
+}
+
+proof fn same_recipes(
+  secret: Secret,
+  a: State,
+  b: State,
+  viewer: Viewer,
+  number: Int,
+  ids: List<Text>,
+) {
+  require secret.is_all_that_differs(a, b) and secret.is_in_open_round(a)
+  claim if a.rounds.row((viewer.class_id, number))?.is_closed == true {
+    if results.recipes_of(a, viewer, number, ids) returns one {
+      if results.recipes_of(b, viewer, number, ids) returns other { identical(one, other) }
+    }
+  }
+}
+
+// A secret is in an open round, so it has no bearing on anyone's batch in the rounds before that.
+proof fn same_batches(secret: Secret, a: State, b: State, class_id: Text, last: Int) {
+  require secret.is_all_that_differs(a, b) and secret.is_in_open_round(a)
+  require every n in 1..last + 1 { a.rounds.row((class_id, n))?.is_closed == true }
+  claim every id: Text {
+    on_record.held_mix(a, class_id, last, id) == on_record.held_mix(b, class_id, last, id)
+  }
+
+  starting_proof.same_own_mixes(a, b, class_id, last)
+  starting_proof.same_starting_mix(a, b, class_id, last)
+}
+
+proof fn same_closed_count(secret: Secret, a: State, b: State, class_id: Text) {
+  require secret.is_all_that_differs(a, b)
+  claim if a.closed_count(class_id) returns one {
+    if b.closed_count(class_id) returns other { one == other }
+  }
+
+  prove every n: Int {
+    a.rounds.row((class_id, n))?.is_closed == b.rounds.row((class_id, n))?.is_closed
+  }
+}
+
+proof fn same_starts(
+  secret: Secret,
+  a: State,
+  b: State,
+  viewer: Viewer,
+  number: Int,
+  ids: List<Text>,
+) {
+  require secret.is_all_that_differs(a, b) and secret.is_in_open_round(a)
+  claim if reaches.starts_of(a, viewer, number, ids) returns one {
+    if reaches.starts_of(b, viewer, number, ids) returns other { identical(one, other) }
+  }
+
+  if reaches.starts_of(a, viewer, number, ids) returns one {
+    prove one.size == ids.size and number >= 1
+    same_batches(secret, a, b, viewer.class_id, number - 1)
+  }
+}
+
+pub proof fn same_reaches(
+  secret: Secret,
+  a: State,
+  b: State,
+  viewer: Viewer,
+  number: Int,
+  round: Round,
+) {
+  require secret.is_all_that_differs(a, b) and secret.is_in_open_round(a)
+  claim if reaches.find(a, viewer, number, round) returns one {
+    if reaches.find(b, viewer, number, round) returns other { identical(one, other) }
+  }
+
+  same_starting_recipe(secret, a, b, viewer, number)
+  if a.joined_ids(viewer.class_id) returns ids { same_starts(secret, a, b, viewer, number, ids) }
 }
 
 pub spec fn have_same_starting_recipe(a: State, b: State, viewer: Viewer, next: Int) -> Bool {

@@ -7,10 +7,12 @@ import ./access
 import ./classes
 import ./examples { Example }
 import ./on_record
-import ./privacy { same_last_round, same_starting_recipe, Secret }
+import ./privacy { same_last_round, same_reaches, same_starting_recipe, Secret }
+import ./reaches
 import ./recipes { Recipe }
 import ./roster
 import ./rounds { Plan }
+import ./starting_recipe
 import ./state { State, Terms, Title }
 
 // Two states that differ in a secret, and a caller who may not know it.
@@ -38,6 +40,37 @@ inline fn outcome<T, E>(
 ) -> Outcome<T, E> {
   // allow(lost-edit): it's a dry run
   :replied(change(edit db, edit tx) catch failure { return :refused(failure) })
+}
+
+proof fn opens_alike(worlds: Worlds, id: Text, number: Int) {
+  claim if access.onlooker(worlds.a, id) returns viewer {
+    if starting_recipe.opening_for(worlds.a, viewer, number) returns one {
+      if starting_recipe.opening_for(worlds.b, viewer, number) returns other {
+        identical(one, other)
+      }
+    }
+  }
+
+  if access.onlooker(worlds.a, id) returns viewer {
+    same_starting_recipe(worlds.secret, worlds.a, worlds.b, viewer, number)
+  }
+}
+
+// Closing a round finds the same best moves in both.
+proof fn closes_alike(worlds: Worlds, id: Text, number: Int) {
+  claim if access.onlooker(worlds.a, id) returns viewer {
+    if worlds.a.rounds.row((id, number)) is some(round) {
+      if reaches.find(worlds.a, viewer, number, round) returns one {
+        if reaches.find(worlds.b, viewer, number, round) returns other { identical(one, other) }
+      }
+    }
+  }
+
+  if access.onlooker(worlds.a, id) returns viewer {
+    if worlds.a.rounds.row((id, number)) is some(round) {
+      same_reaches(worlds.secret, worlds.a, worlds.b, viewer, number, round)
+    }
+  }
 }
 
 // ## Every mutation about classes
@@ -100,6 +133,20 @@ pub fn set_removed(
 ) -> ProofOnly<Bool> fails nothing {
   claim result
 
+  prove worlds.a.rounds.count_in(:under(id)) == worlds.b.rounds.count_in(:under(id)) by {
+    cases worlds.secret
+  }
+
+  prove if on_record.runs_class(worlds.a, id, worlds.tx.user_id, worlds.tx.role) {
+    every n: Int {
+      identical(worlds.a.rounds.row((id, n)), worlds.b.rounds.row((id, n)))
+    }
+  }
+
+  proof {
+    if worlds.a.round_count(id) returns latest { closes_alike(worlds, id, latest) }
+  }
+
   worlds.agree_on(
     (db, tx) => roster.set_removed(staff, edit db, edit tx, id, trainee_id, is_removed)
   )
@@ -125,6 +172,8 @@ pub fn open(
     }
   }
 
+  proof opens_alike(worlds, id, number)
+
   worlds.agree_on((db, tx) => rounds.open(staff, edit db, edit tx, id, number, feed, plan))
 }
 
@@ -143,6 +192,7 @@ pub fn correct(
 pub fn close(worlds: Worlds, staff: Staff, id: Text, number: Int) -> ProofOnly<Bool> fails nothing {
   claim result
 
+  proof closes_alike(worlds, id, number)
   worlds.agree_on((db, tx) => rounds.close(staff, edit db, edit tx, id, number))
 }
 
@@ -158,10 +208,6 @@ pub fn hand_in(
   proof {
     if worlds.secret is :recipe(key) {
       same_last_round(worlds.a, worlds.b, key, id, number, worlds.tx.user_id)
-    }
-
-    if access.trainee(worlds.a, worlds.tx, id) returns viewer {
-      same_starting_recipe(worlds.secret, worlds.a, worlds.b, viewer, number)
     }
   }
 

@@ -6,13 +6,13 @@ import ../share/feed { Money }
 import ../share/mix { cost_of, swapped_kg, Mix }
 import ./access { Viewer }
 import ./account
-import ./best_move { BestMove, Shortfall }
+import ./best_move { is_best_move, is_shortfall, BestMove, Shortfall }
 import ./history { History }
 import ./ledger { rank_among, settle_all, Account, ClosedRound }
 import ./ledger_proof { are_on_record, are_ranked, ranks_agree, settles_up_to }
 import ./on_record
 import ./starting_recipe
-import ./state { State }
+import ./state { Recipe, State }
 
 // How a trainee did in one round, and where that left them. `shortfall` is none if the round closed
 // before there were best moves.
@@ -83,6 +83,7 @@ spec fn are_scores_of(db: State, class_id: Str, trainee_id: Str, scores: [Score]
     score.cost.units == on_record.cost(db, class_id, i + 1, trainee_id)
       and score.running_cost.units == on_record.running_cost(db, class_id, i + 1, trainee_id)
       and score.rank == on_record.rank(db, class_id, i + 1, trainee_id)
+      and is_shortfall(db, class_id, i + 1, trainee_id, score.shortfall)
   }
 }
 
@@ -102,28 +103,61 @@ pub data Batch {
 
 // Everyone's batch in a closed round, with the cheapest first.
 export query debrief(user: User, db: State, id: Text, number: Int) -> List<Batch> {
+  claim if succeeds {
+    every batch in result {
+      any trainee_id in on_record.current(db, id) {
+        batch.name == account.name_of(db, trainee_id)
+          and is_best_move(db, id, number, trainee_id, batch.best)
+      }
+    }
+  }
+
   viewer = access.viewer(db, user, id)
   round = db.rounds.get((id, number)) else fail calls.not_found("There's no such round.")
   if not round.is_closed {
     fail calls.forbidden("Round {number}'s recipes are private until it closes.")
   }
 
-  books = Books(History(db, viewer))
-  batches = List.filled_by(books.trainee_ids.size, position => {
-    (trainee_id, settled) = (books.trainee_ids[position], books.rounds[number - 1][position])
-    handed_in = access.recipe(db, viewer, number, trainee_id)
-    Batch {
-      name: account.name_of(db, trainee_id),
-      is_me: trainee_id == user.id,
-      move: move_between(books.began_with(number, position), handed_in?.mix, settled.mix),
-      mix: settled.mix,
-      note: handed_in?.note else "",
-      cost: settled.cost,
-      best: books.best_move(number, position),
-    }
-  })
+  history = History(db, viewer)
+  books = Books(history)
+  prove every i in 0..books.rounds.size { are_on_record(db, id, i + 1, books.rounds[i]) } by {
+    settles_up_to(db, id, history.closed, books.rounds, i)
+  }
+
+  names = books.trainee_ids.map(trainee_id => account.name_of(db, trainee_id))
+  batches = books.batches(number, user.id, names, recipes_of(db, viewer, number, books.trainee_ids))
+  prove every i, batch in batches {
+    batch.name == account.name_of(db, books.trainee_ids[i])
+      and is_best_move(db, id, number, books.trainee_ids[i], batch.best)
+  }
 
   batches.sorted_by(batch => (batch.cost, batch.mix is none, batch.name[..]))
+}
+
+pub fn recipes_of(db: State, viewer: Viewer, number: Int, trainee_ids: [Text]) -> List<Recipe?> {
+  trainee_ids.map(trainee_id => access.recipe(db, viewer, number, trainee_id))
+}
+
+// `names` and `handed_in` have an item for each trainee.
+fn Books.batches(
+  self,
+  number: Int,
+  user_id: Str,
+  names: [Text],
+  handed_in: [Recipe?],
+) -> List<Batch> {
+  List.filled_by(@trainee_ids.size, position => {
+    (settled, recipe) = (@rounds[number - 1][position], handed_in[position])
+    Batch {
+      name: names[position],
+      is_me: @trainee_ids[position] == user_id,
+      move: move_between(@began_with(number, position), recipe?.mix, settled.mix),
+      mix: settled.mix,
+      note: recipe?.note else "",
+      cost: settled.cost,
+      best: @best_move(number, position),
+    }
+  })
 }
 
 pub data NumberedMove { number: Int, best: BestMove }
@@ -131,9 +165,13 @@ pub data NumberedMove { number: Int, best: BestMove }
 // Returns the user's own best move in the last round to close. Every trainee's first screen follows
 // this, so it doesn't settle the whole class.
 export query last_best_move(user: User, db: State, id: Text) -> NumberedMove? {
+  claim if succeeds and result is some(last) {
+    last.number == db.closed_count(id) and is_best_move(db, id, last.number, user.id, last.best)
+  }
+
   viewer = access.viewer(db, user, id)
-  if viewer.runs_class { return none }
   number = db.closed_count(id)
+  if viewer.runs_class or number == 0 { return none }
   (round, found) = (try db.rounds.get((id, number)), try db.reaches.get((id, number)))
   prices = round.terms.prices
   (from, made) = (began_with(db, viewer, number), began_with(db, viewer, number + 1))
@@ -144,6 +182,10 @@ export query last_best_move(user: User, db: State, id: Text) -> NumberedMove? {
 }
 
 fn began_with(db: State, viewer: Viewer, number: Int) -> Mix? {
+  claim if number >= 1 {
+    result == on_record.held_mix(db, viewer.class_id, number - 1, viewer.user_id)
+  }
+
   access.last_mix(db, viewer, number, viewer.user_id)
     else starting_recipe.find(db, viewer, number)?.mix
 }

@@ -1,10 +1,13 @@
 // Who is in a class.
 import calls { Seen }
+import error
 import server/backend { Staff, Tx, User }
 import server/members { Members }
+import server/saved_state
 import ./access
 import ./account
 import ./class_code
+import ./privacy
 import ./rounds
 import ./state { database, Class, State }
 
@@ -15,6 +18,27 @@ pub data Roster { code: Text, trainees: List<Trainee> }
 // The addresses are kept with the accounts, which a query that takes `db` can't read. They're
 // read after the state, so that nobody who has just joined is missing from them.
 export query get(user: User, id: Text) -> Roster {
+  // No proof can call a function that reads the store itself. So these say that the reply or the
+  // refusal is just what privacy.stet proves things about, for this user and the state that's read.
+  claim if succeeds {
+    any saved_state.Database<State>.state() returned db {
+      any saved_state.Database<State>.members() returned accounts {
+        privacy.is_roster_reply(user, db, accounts, id, :roster(result))
+      }
+    }
+  }
+
+  claim if fails failure {
+    any saved_state.Database<State>.state() returned db {
+      any saved_state.Database<State>.members() returned accounts {
+        privacy.is_roster_reply(user, db, accounts, id, match failure {
+          calls.CallError(refusal) => :refused(refusal)
+          error.Error(fault) => :failed(fault)
+        })
+      }
+    }
+  }
+
   roster_for(user, database.state(), database.members(), id)
 }
 

@@ -3,11 +3,13 @@
 // it's added and after it's removed.
 import server/private_rows
 import server/saved_state { Tx }
+import ../share/feed { Feed }
 import ../share/mix { cost_of, fault_in, feed_fault, Mix }
 import ./access
+import ./on_record
 import ./roles { Role }
 import ./starting_recipe
-import ./state { Round, State }
+import ./state { Reach, Round, State }
 
 // ## People
 
@@ -210,12 +212,18 @@ pub fn reaches_are_acceptable(before: State, after: State) -> Bool {
     reaches = now else return true
     class = after.classes.get(class_id) else return false
     round = after.rounds.get((class_id, number)) else return false
-    (prices, allowance) = (round.terms.prices, round.terms.allowance)
-    round.is_closed and reaches.all(reach => {
-      from = reach.from else return reach.to == round.benchmark
-      reach.to == from
-        or (fault_in(class.feed, reach.to, from, allowance) is none
-          and cost_of(reach.to, prices) <= cost_of(from, prices))
-    })
+    are_within_reach(class.feed, round, reaches)
+  })
+}
+
+fn are_within_reach(feed: Feed, round: Round, reaches: [Reach]) -> Bool {
+  claim result == on_record.are_within_reach(feed, round, reaches)
+
+  (prices, allowance) = (round.terms.prices, round.terms.allowance)
+  reaches.all(reach => {
+    from = reach.from else return reach.to == round.benchmark
+    reach.to == from
+      or (fault_in(feed, reach.to, from, allowance) is none
+        and cost_of(reach.to, prices) <= cost_of(from, prices))
   })
 }

@@ -1,4 +1,5 @@
 // Lemmas about the starting recipe that on_record.stet defines.
+import ../share/acceptable { is_batch_of }
 import ../share/mix { Mix }
 import ./on_record {
   authors, costliest, counted_mix, is_costliest, is_sound, own_mix, recipe, starting_mix,
@@ -88,13 +89,21 @@ pub proof fn earlier_rounds_are_closed(db: State, class_id: Str, number: Int) {
   if number > 1 { earlier_rounds_are_closed(db, class_id, number - 1) }
 }
 
-pub proof fn own_mixes_fit(db: State, class_id: Str, number: Int) {
+pub proof fn held_mixes_fit(db: State, class_id: Str, number: Int) {
   require is_sound(db)
   claim every id: Text {
-    if own_mix(db, class_id, number, id) is some(mix) {
-      db.classes.row(class_id)?.feed.ingredients.size == mix.size
-    }
+    is_batch_or_none(db, class_id, own_mix(db, class_id, number, id))
   }
 
-  if number > 0 { own_mixes_fit(db, class_id, number - 1) }
+  claim is_batch_or_none(db, class_id, starting_mix(db, class_id, number))
+
+  if number > 0 { held_mixes_fit(db, class_id, number - 1) }
+}
+
+pub spec fn is_batch_or_none(db: State, class_id: Str, held: Mix?) -> Bool {
+  if held is some(mix) {
+    db.classes.row(class_id) is some(class) and is_batch_of(class.feed, mix)
+  } else {
+    true
+  }
 }

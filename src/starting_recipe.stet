@@ -14,8 +14,12 @@ pub data StartingRecipe { number: Int, mix: Mix }
 // Finding it walks a table, and no proof rules out a panic in a walk. So each round saves it as it
 // opens, and handing in only has to look it up.
 pub fn record(edit db: State, class_id: Str, number: Int) {
-  starting_mix = find(db, access.onlooker(db, class_id), number)?.mix
-  db.openings.insert((class_id, number), Opening { starting_mix })
+  opening = opening_for(db, access.onlooker(db, class_id), number)
+  db.openings.insert((class_id, number), opening)
+}
+
+pub fn opening_for(db: State, viewer: Viewer, number: Int) -> Opening {
+  Opening { starting_mix: find(db, viewer, number)?.mix }
 }
 
 // For the rounds that an earlier release left open.

@@ -213,10 +213,24 @@ pub State is saved_state.Stored {
     )
     proved require kept_reaches
 
+    kept_moves = tx.keeps_rule(
+      "a best move is one that its round allowed",
+      rules.reaches_are_acceptable(before, after),
+    )
+    proved require kept_moves
+
     // These say what those rules add up to, without the code that they share with the mutations.
     if not tx.skips_proof {
       proved require fairness.keeps_closed_rounds(before, after)
-      proved require fairness.keeps_to_allowances(before, after)
+      proved require fairness.finds_best_moves(before, after)
+      proved require if on_record.has_sound_reaches(before) and on_record.is_sound(before) {
+        on_record.has_sound_reaches(after)
+      }
+
+      proved require fairness.saves_openings(before, after)
+      proved require if on_record.has_right_openings(before) {
+        fairness.keeps_to_allowances(before, after)
+      }
     }
   }
 
@@ -239,10 +253,6 @@ pub State is saved_state.Stored {
     kept_batches = checks.keeps_rule("a recipe is its trainee's, and fits its feed", has_batches)
     proved require kept_batches
 
-    has_moves = rules.reaches_are_acceptable(before, after)
-    kept_moves = checks.keeps_rule("a best move is one that its closed round allowed", has_moves)
-    proved require kept_moves
-
     // Those only look at rows that changed, so this proves that the other rows stay sound too.
     all_hold = has_prices and has_benchmarks and has_no_gaps and has_batches
     proved require if on_record.is_sound(before) and all_hold and checks.have_passed() {
@@ -251,7 +261,11 @@ pub State is saved_state.Stored {
   }
 }
 
-pub proof fn a_new_server_is_sound() { claim on_record.is_sound(State {}) }
+pub proof fn a_new_server_is_sound() {
+  claim on_record.is_sound(State {})
+    and on_record.has_right_openings(State {})
+    and on_record.has_sound_reaches(State {})
+}
 
 // Admins may run every class, so that one isn't stranded when its senior leaves. This only goes by
 // the role, and `State.is_run_by` has the whole answer.
@@ -281,11 +295,15 @@ pub fn State.is_trainee(self, class_id: Str, user_id: Str) -> Bool {
   @enrollments.get((class_id, user_id)) is some(enrollment) and not enrollment.is_removed
 }
 
+// This includes those who were then removed.
+pub fn State.joined_ids(self, class_id: Str) -> List<Text> {
+  @enrollments.keys_in(:under(class_id)).map(key => key.1)
+}
+
 pub fn State.current_ids(self, class_id: Str) -> List<Text> {
   claim result == on_record.current(self, class_id)
 
-  joined = @enrollments.keys_in(:under(class_id)).map(key => key.1)
-  joined.filter(id => @is_trainee(class_id, id))
+  @joined_ids(class_id).filter(id => @is_trainee(class_id, id))
 }
 
 pub fn State.removed_ids(self, class_id: Str) -> List<Text> {
@@ -293,8 +311,7 @@ pub fn State.removed_ids(self, class_id: Str) -> List<Text> {
     result.has(id) == (@enrollments.row((class_id, id))?.is_removed == true)
   }
 
-  joined = @enrollments.keys_in(:under(class_id)).map(key => key.1)
-  joined.filter(id => @enrollments.get((class_id, id))?.is_removed == true)
+  @joined_ids(class_id).filter(id => @enrollments.get((class_id, id))?.is_removed == true)
 }
 
 // A change's time is rounded down to a millisecond, so the deadline has to be too.

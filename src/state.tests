@@ -299,7 +299,7 @@ test "best moves are only saved as their round closes, and never change" {
   expect not is_allowed_from(closed, "sam", 0s, db => db.reaches.remove(("pigs", 2)))
 }
 
-test "a best move is one that its closed round allowed" {
+test "a best move is one that its round allowed" {
   cases: List<(Mix?, Mix, Bool)> = [
     (some([60, 25, 15]), [60, 25, 15], true),
     (some([60, 25, 15]), [60, 19, 21], false),  // It swaps 6 kg.
@@ -313,9 +313,4 @@ test "a best move is one that its closed round allowed" {
     reach = Reach { from, to, is_cheapest: false }
     expect is_allowed("sam", db => close_with(edit db, reach)) == is_sound
   }
-
-  // At a start, nothing else checks that its round has closed.
-  var found = sample_state()
-  found.reaches.put(("pigs", 2), [])
-  expect not rules.reaches_are_acceptable(State {}, found)
 }
