@@ -38,10 +38,13 @@ pub fn a_good_recipe_is_saved(
 
   proof starting_proof.earlier_rounds_are_closed(db, id, number)
   proof starting_proof.held_mixes_fit(db, id, number - 1)
+  prove every earlier in 1..number { db.rounds.row((id, earlier))?.is_closed == true }
+  prove db.openings.row((id, number))?.starting_mix == on_record.starting_mix(db, id, number - 1)
   before = copy db.recipes
   bench = (recipes.bench(user, db, id) catch _ { none }) else return proof_only(false)
   prove bench.last == on_record.held_mix(db, id, number - 1, user.id)
   round = db.rounds.get((id, bench.number)) else return proof_only(false)
+  prove bench.number == number
   (terms, change) = (Seen.of(round.terms), Edit.of(bench.recipe, recipe))
   _ = recipes.hand_in(edit db, edit tx, id, bench.number, terms, change) catch _ {
     return proof_only(false)
