@@ -2,7 +2,7 @@
 
 A web app in which trainee feed nutritionists keep one recipe going through rounds of price changes.
 
-A senior starts a class, lists its ingredients and limits, and gives out its code. Each trainee composes a 100 kg batch, with gauges that follow every kilogram. In each new round the senior changes the prices, and trainees may swap only a set amount. Anyone with no recipe is given the costliest of the class's first ones, and swaps from that. When a round closes, the class sees everyone's recipe and reasoning, and a chart of their running costs against a benchmark: the cheapest batch that the app could find. NOTES.md has the rules.
+A senior starts a class, lists its ingredients and limits, and gives out its code. Each trainee composes a 100 kg batch, with gauges that follow every kilogram. In each new round the senior changes the prices, and trainees may swap only a set amount. Anyone with no recipe is given the costliest of the class's first ones, and swaps from that. When a round closes, the class sees everyone's recipe and reasoning, and a chart of their running costs against a benchmark: the cheapest batch that the app could find. Each trainee is also shown the best move that they had within the allowance, and a senior can ask for a forecast of those while planning a round. NOTES.md has the rules.
 
 ## Starting it
     ADMIN_EMAIL=you@example.com ADMIN_PASSWORD=… stet run    # then open http://127.0.0.1:8080
@@ -10,6 +10,11 @@ A senior starts a class, lists its ingredients and limits, and gives out its cod
     stet test                                                # runs the tests, with Node 22.15 or later
 
 Sign in as that admin, and either press New class or make someone a senior under People. The server also starts with no settings, but then nobody can start a class. Trainees create their own accounts, with a code that's mailed to them, and `stet run` prints that mail. Seniors can invite and disable trainees. Admins give roles, run every class that they haven't joined, and can demote or disable each other.
+
+## The limit on the search for best moves
+A round's searches get 2,000,000 steps of the simplex method between them, which takes under a second with 20 ingredients, however large the class is. There's one search for each different recipe that the round began with. They share 400,000 steps equally, and those that don't finish then share the rest. So each of 100 gets at least 16,000, and far more if the others finish. A forecast has the same limit, after finding the benchmark.
+
+With limits that are a percent or two wide, a search takes a small part of its share. With exact targets for both nutrients and 20 ingredients, most don't finish, and in a large class many find nothing better than keeping the recipe. The cheapest found is then shown, and marked as such. What's found is saved as the round closes, and is never searched for again.
 
 ## What's proved
 For every mutation and job, in `State.rules`:
@@ -20,10 +25,13 @@ For every mutation and job, in `State.rules`:
 - Only a class's senior or an admin changes the class or its rounds, except that a round may close at its deadline.
 - People only enroll themselves, and never in a class that they run. Whoever has joined a class stays on its roster, and can't change the class, its rounds or who is removed, whatever their role.
 - A finished class takes no new rounds or trainees.
+- A round saves the class's starting recipe as it opens, and that never changes.
+- Best moves are saved only as their round closes, so there are none to tell while it's open, and they never change. They're saved for everyone who has joined, and for the starting recipe, which is what a latecomer has.
 
 From those, in src/fairness.stet:
-- A trainee's batch and cost in a closed round never change, whoever joins, is removed or is restored.
+- A trainee's batch, cost and best move in a closed round never change, whoever joins, is removed or is restored.
 - Once a class has a starting recipe, every trainee has a batch. It stays as it is unless they hand in, and then it moves by no more than the allowance. That leaves out recipes that were saved before there were starting recipes.
+- A best move is the recipe that was accepted from the trainee in that round, or one that would have been. It never costs more than they paid, or than keeping their recipe. That holds because the search's answer is checked on every call. That it's the cheapest is only tested.
 
 For every saved row, in `State.invariants`. A new release also checks the rows that it finds, and won't start on a bad one:
 - A class's rounds are numbered from 1 with no gaps, and all but the last have closed.
@@ -31,9 +39,10 @@ For every saved row, in `State.invariants`. A new release also checks the rows t
 - Each recipe belongs to its trainee and to a round, weighs 100 kg and meets every limit.
 
 About what people are sent:
-- **A good recipe is saved.** If a trainee opens their bench in the latest round, and hands in an acceptable recipe while the round is open and unchanged, it's saved with no refusal, whatever their role, and no other recipe changes (src/acceptance.stet). Nothing panics either, unless one of the store's own checks does as it lists the class's recipes. The recipe check accepts exactly what share/acceptable.stet describes. So keeping a recipe always passes it, and all but the allowance of the last batch stays.
-- **Secrets are kept.** While a round is open, no reply or refusal about classes depends on what's in someone else's recipe, or on the benchmark unless the caller runs the class, which nobody who has joined it does. No mutation of theirs copies either one elsewhere (src/privacy.stet and privacy_of_changes.stet). Nobody who has joined is sent the roster, which has the addresses. That covers the 20 exports about classes, and a test fails if another is added. For the roster, it covers `roster_for`, which the export just calls. It leaves out the exports about accounts, timing and panics. It doesn't hide who has handed in, or stop anyone from working out the cheapest batch from the prices. In any code, only `access.recipe` and the rules can open a saved recipe.
+- **A good recipe is saved.** If a trainee opens their bench in the latest round, and hands in an acceptable recipe while the round is open and unchanged, it's saved with no refusal or panic, whatever their role, and no other recipe changes (src/acceptance.stet). That needs the round to have saved its starting recipe, as each does when it opens. The recipe check accepts exactly what share/acceptable.stet describes. So keeping a recipe always passes it, and all but the allowance of the last batch stays.
+- **Secrets are kept.** While a round is open, no reply or refusal about classes depends on what's in someone else's recipe, or on the benchmark unless the caller runs the class, which nobody who has joined it does. No mutation of theirs copies either one elsewhere (src/privacy.stet and privacy_of_changes.stet). Nobody who has joined is sent a forecast, or the roster, which has the addresses. That covers the 22 exports about classes, and a test fails if another is added. The roster's export reads the store itself, so it's proved to send just the reply or refusal that those proofs are about, for its caller and the rows that it read. It leaves out the exports about accounts, timing and panics. It doesn't hide who has handed in, or stop anyone from working out the cheapest batch from the prices. In any code, only `access.recipe` and the rules can open a saved recipe.
 - **The standings are right.** They list each current trainee once, best first, with the cost, running cost and rank for each closed round that src/on_record.stet defines from the saved recipes and prices. A trainee who hands in nothing keeps their last recipe, at the new prices. One with none of their own has the starting recipe, or pays the benchmark's cost until there is one. The starting recipe is the costliest that anyone who wasn't removed had, in the first round to close with any, and a tie goes by the ingredients in order.
+- **The best moves that are sent are those.** In a past round, the standings and a trainee's first screen, each has the batch, cost and figures that src/on_record.stet and best_move.stet define from what was saved, and is marked if its search was.
 - **Joining takes the code.** `roster.join` only adds its caller to the class whose code they sent. Outside state.stet, the only way to add a trainee is `State.enroll`, whose callers have to prove that they hold the class's code. A new caller could look that up, so it needs a claim like `join`'s. Replacing a code changes nobody's place in the class. That it makes a new one, and how a mistyped code is forgiven, are only tested.
 
 The proofs stop at the exports. They trust Stet's store and sign-in, and the ranks in roles.stet. Apart from the one about saving a good recipe, they're about calls that don't panic.
@@ -41,6 +50,11 @@ The proofs stop at the exports. They trust Stet's store and sign-in, and the ran
 ## What's only tested
 - Everything that the page shows. Tests read back the gauges, tables and chart, and compare them with sums done by hand. Others leave each long form with unsaved work in it, and read the tooltips' figures without a mouse.
 - A past round's list of batches, the benchmark's running cost, and that the standings are sent at all. These are compared with a plain model on drawn classes, with joins, removals, skipped rounds and restarts (src/drawn_classes.tests).
+- That a best move is the cheapest, unless it's marked. src/within_reach.tests compares the search with trying every move, on feeds of up to 20 ingredients, and src/exact_targets.tests follows one that doesn't finish onto each screen. The plain model also checks each trainee's best move and figures, and that they stay as they were first shown, through restarts too. The standings' totals are added up in the page, and read back in src/standings.tests.
+- A forecast's figures, and that it doesn't depend on who has handed in (src/forecast.tests and the plain model).
+- What the proof about saving a good recipe can't reach. A round that an earlier release left open gets its starting recipe at the next start, and src/upgrade.tests hands in for one, on data that the last release saved (test/older_data). The store and its rules run around the export, and "no request breaks a rule, panics or gets a 500" in src/access.tests goes through those.
+- What the proof about the roster can't reach, which is the route and the store around the export. The tests in src/access.tests that compare bytes call it, as do the refusals in src/roster.tests.
+- Speed. test/large_class.py runs the built server with 100 trainees who all differ, 20 ingredients and exact targets. It fails if a forecast or closing a round takes two seconds of the server's time, or the standings or a past round a fifth of a second after 52 rounds. They take about 1, 0.7 and 0.01 seconds.
 - That outsiders see nothing of a class. The access test tries the routes as another class's people, with a second test for opening a round. Other tests compare the bytes that are sent for two different recipes, benchmarks, and addresses of a classmate.
 - That a senior's valid requests are accepted, and a trainee's valid code. That a replaced code is refused in the same bytes as an unknown one. The new one is a hash of a fresh random id.
 - That the benchmark is the cheapest batch, which is compared with trying every batch on feeds of up to six ingredients, and with a known batch on the example feeds at exact targets. The search has a fixed budget, of about a quarter of a second, so with exact targets it may still settle for a dearer batch, or find none.
