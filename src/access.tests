@@ -105,6 +105,7 @@ test "nobody else can tell what's in a recipe while its round is open" with scen
         () => ann.post_call(other),
       )
 
+      _ = sam.send(Server.rounds.forecast(id, prices_in(2), 5))
       submit(bo, id, [65, 25, 10])
     },
     except: ["POST /_calls/rounds/close"],
@@ -129,6 +130,7 @@ test "nobody else can tell what's in a first recipe, which differs in all that i
         () => ann.post_call(dearest),
       )
 
+      _ = sam.send(Server.rounds.forecast(id, prices_in(1), 5))
       submit(bo, id, [57, 18, 25])
     },
     except: ["POST /_calls/rounds/close"],

@@ -3,6 +3,7 @@ import calls { Seen }
 import test_tabs { BrowserTab, css }
 import server/scenarios { TestClient, becomes_true, kill, start }
 import ../share/feed { small_feed }
+import ./account { joined }
 import ./main { play }
 import ./recipes { class_in_round_1, close_latest, next_round, submit }
 import ./results
@@ -232,5 +233,15 @@ test "there's no best move on the first screen until a round has closed" {
   play(() => {
     (_, ann, id) = class_in_round_1()
     expect ann.open_tab("/classes/{id}").count(css(".own-best")) == 0
+  })
+}
+
+test "a stranger or a removed trainee is sent no best move" {
+  play(() => {
+    Group { id, sam, cy, .. } = group_after(1)
+    sam.send(Server.roster.set_removed(id, trainee_id(sam, id, "cy"), true))
+    for outsider in [cy, joined("mal")] {
+      expect outsider.send(Server.results.last_best_move(id)) fails e and e.kind is :not_found
+    }
   })
 }
