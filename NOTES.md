@@ -1,7 +1,8 @@
 # Notes
 
 ## Open questions about the spec
-None.
+- The ticket gives everyone in a class the same download, but two rules that must always hold keep some of it back. So a trainee's file has no address but their own, and an open round's rows have no recipe but the reader's own. Is that what's wanted?
+- The download tells trainees who has handed in for an open round, as the ticket asks and no rule forbids. On the screens, only whoever runs the class sees that. Should the file hide it from trainees too?
 
 ## Rules that must always hold
 Who may see and do what:
@@ -30,6 +31,10 @@ Best moves:
 - A best move would have been accepted from that trainee in that round, and never costs more than they paid.
 - A best move that has been shown never changes, whoever joins, is removed or is restored, and after any restart.
 
+The download:
+- Every figure in a class's file agrees with the class's screens.
+- Nothing that anyone typed runs as a formula when the file is opened.
+
 Rounds:
 - Rounds come one at a time, and a closed round never changes or reopens.
 - A round has one price for each ingredient, and its benchmark meets every limit.
@@ -56,9 +61,13 @@ Rounds:
 - A trainee's best move in a closed round is the cheapest batch, at its prices, that would have been accepted from them, starting from the recipe that they began it with, their own or given. For anyone who began with none, it's the benchmark. If their own batch costs no more, that's their best move. Absentees, latecomers and restored trainees have one too.
 - "Missed" is a trainee's cost less their best move's, and "out of reach" is their best move's cost less the benchmark's. That's below zero if the best move beats a benchmark whose own search didn't finish.
 - If the search for a best move can't finish, the cheapest that it found is shown, and is marked as such, as is any total or forecast that rests on it. It's never dearer than keeping the recipe. A benchmark that stands as a best move is marked unless it's shown to be the cheapest.
-- A past round shows the class each trainee's move, their best move, its cost and both figures. A trainee's first screen has their own for the last closed round, even once the next has opened. The standings have the totals, and the chart the running total missed. Ranks go by running cost.
+- A past round shows the class each trainee's move, their best move, its cost and both figures. A trainee's first screen has their own for the last closed round, which moves below the bench while the next is open. The standings have the totals, and the chart the running total missed. Ranks go by running cost.
 - A round that closed before there were best moves has none, and the totals say that they leave it out.
 - While planning or correcting a round, whoever runs the class can ask for a forecast at the prices and allowance that they've typed. Of the current trainees who begin that round with a recipe, it gives how many could reach the benchmark's cost, and the least and most that a best move would save over keeping that recipe. Nothing that's handed in for an open round affects it. It's hidden when the prices or the allowance are changed, until it's asked for again.
+- Anyone who can see a class can download its record from the standings, at any time, as a CSV file. It has a header, and a row for each current trainee in each round that has opened, by round and then by name. Names are ordered without regard to capitals or accents, with "Jo 2" before "Jo 10".
+- The file's columns are Round, Trainee, Email, Handed in, each ingredient's kilograms, Cost, Running cost, Rank, Missed, Search finished and Note. Money has two decimal places and no other marks. Text may gain an apostrophe, so that a spreadsheet doesn't read it as a formula or a number.
+- In the file, a kept or given batch is written out with no note, and "Handed in" is no. A trainee with no recipe has a cost and no kilograms. "Missed" is for that round alone, and "Search finished" is no where the best move is marked. Both are empty for a round that closed before there were best moves.
+- An open round's rows say who has handed in. A trainee who has done so also gets their own kilograms, cost and note, and every other figure is empty until the round closes. Whoever runs the class gets every address, and a trainee only their own.
 - A removed trainee loses access and leaves the standings, and can't rejoin by the code. Nobody else's costs change. Restoring them brings back their recipes.
 - The roster shows each trainee's email address beside their name, and so does the question that's asked before one is removed.
 - Whoever runs a class can replace its code at any time, after confirming. Those who have joined stay, and those who were removed stay out. A finished class shows its roster too.
