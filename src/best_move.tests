@@ -245,3 +245,25 @@ test "a stranger or a removed trainee is sent no best move" {
     }
   })
 }
+
+test "a phone shows the open round and its first ingredient, with the last best move below" {
+  play(() => {
+    Group { id, sam, cy, .. } = group_after(1)
+    tab = cy.open_tab("/classes/{id}")
+    tab.resize(390, 800)
+    expect tab.bounding_box(css(".own-best")).y < tab.bounding_box(css(".recap")).y
+
+    open_next(sam, id)
+    expect becomes_true(15s, () => tab.is_visible("Round 2 is open"))
+
+    // The main menu covers the foot of a phone's screen.
+    menu = tab.bounding_box(css("nav[aria-label=Main]"))
+    for box in [tab.bounding_box(css(".round-banner h2")), tab.bounding_box("Kilograms of Corn")] {
+      expect box.y >= 0 and box.y + box.height <= menu.y and menu.y <= 800
+    }
+
+    bench = tab.bounding_box(css(".workbench"))
+    expect tab.bounding_box(css(".own-best")).y >= bench.y + bench.height
+    expect tab.texts(css(".own-best strong")) == ["$3.10"]
+  })
+}

@@ -19,7 +19,7 @@ view ClassScreen(id: Text) at "/classes/{id}" in Shell {
   live last_best = await Server.results.last_best_move(id)
 
   <ClassHeader overview={@overview} section={:round}/>
-  if @last_best is some(last) { <OwnBestMove feed={@overview.feed} last={last}/> }
+  if @open_bench is none and @last_best is some(last) { <OwnBestMove feed={@overview.feed} last={last}/> }
   if @overview.stage is :between_rounds | :finished { <Recap overview={@overview}/> }
   if @overview.runs_class {
     <Desk overview={@overview} rounds={@all_rounds}/>
@@ -33,6 +33,9 @@ view ClassScreen(id: Text) at "/classes/{id}" in Shell {
       before={prices_before(bench.number, @overview.feed, @all_rounds)}
       bench={bench}
     />
+
+    // Above the bench, this would leave a phone no room for an ingredient.
+    if @last_best is some(last) { <OwnBestMove feed={@overview.feed} last={last}/> }
   } else if @overview.stage is :setting_up {
     <p class="empty">"You're in. Round 1 will appear here when {@overview.senior} opens it."</p>
   }
