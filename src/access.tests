@@ -1,14 +1,15 @@
 import calls { CallError, Edit, Seen }
 import server/access_test { Customer }
 import server/request_search
-import server/scenarios { Reply, TestClient, anonymous }
+import server/scenarios { Reply, TestClient, anonymous, checkpoint, kill, main_host, start }
 import server/two_worlds
 import ../share/feed { small_feed }
-import ./account { joined, signed_in }
+import ./account { joined, mailed_code, signed_in }
 import ./classes { started_class }
 import ./main { play }
 import ./people { invited }
 import ./recipes { class_in_round_1, handing_in, next_round, submit }
+import ./reset
 import ./roles { Role }
 import ./roster { enrolled, trainee_id }
 import ./rounds { open_next, plan_for, prices_in, sams_class, Plan }
@@ -199,8 +200,24 @@ fn set_up_for_search(name: Str) -> Customer {
 
     admin.send(Server.people.withdraw(late.id))
     run_rounds(senior, trainee, id, name)
+    spare = senior.send(Server.classes.start("Spare", :pig_grower))
+    senior.send(Server.classes.delete(spare, Seen.of("Spare")))
     _ = senior.send(Server.account.set_name(Edit.of(senior.send(Server.account.my_name()), "Sam")))
+    leave_working_link("old-{name}")
   })
+}
+
+// The search copies the set-up's requests, but a link only works once, and it can't follow a new
+// one from the mail. So this uses a link, and then restores the data from just before that.
+fn leave_working_link(name: Str) {
+  since = checkpoint()
+  _ = anonymous().send(Server.reset.send_link("{name}@example.com"))
+  code = mailed_code(name, since)
+  backup = main_host().edit_disk(disk => copy disk.files)
+  anonymous().send(Server.reset.set_password(code, "another-password"))
+  kill()
+  main_host().edit_disk(disk => { disk.files = backup })
+  start([])
 }
 
 fn set_up_first_round(name: Str) -> Customer {
