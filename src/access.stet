@@ -2,6 +2,7 @@
 // test the user themselves.
 import calls
 import server/backend { Tx, User }
+import server/members { Members }
 import server/private_rows
 import ../share/mix { Mix }
 import ./class_code
@@ -77,6 +78,13 @@ pub fn Viewer.check_runs_class(self) {
 // An open round's benchmark would give the trainees the answer.
 pub fn Viewer.benchmark_of(self, round: Round) -> Mix? {
   if @runs_class or round.is_closed { round.benchmark } else { none }
+}
+
+// Trainees aren't shown one another's addresses.
+pub fn Viewer.email_of(self, accounts: Members, trainee_id: Str) -> Text? {
+  if not @runs_class and trainee_id != @user_id { return none }
+  member = accounts.get(trainee_id) else panic("every trainee has an account")
+  member.name
 }
 
 // Returns a class that's about to be changed, if the caller runs it.

@@ -7,6 +7,7 @@ import server/members { Members }
 import ../share/feed { Kilograms, Price }
 import ../share/mix { Mix }
 import ./access { Viewer }
+import ./class_record
 import ./classes
 import ./forecast { Forecast }
 import ./history { History }
@@ -29,6 +30,7 @@ pub type Query =
   | debrief(id: Text, number: Int)
   | last_best_move(id: Text)
   | roster(id: Text, accounts: Frozen<Members>)
+  | download(id: Text, accounts: Frozen<Members>)
   | rounds(id: Text)
   | preview(id: Text, prices: List<Price>)
   | forecast(id: Text, prices: List<Price>, allowance: Kilograms)
@@ -41,6 +43,7 @@ pub type Reply =
   | debrief(List<results.Batch>)
   | last_best_move(results.NumberedMove?)
   | roster(roster.Roster)
+  | download(Text)
   | rounds(List<rounds.ShownRound>)
   | preview(Mix?)
   | forecast(Forecast?)
@@ -65,6 +68,7 @@ fn answer(user: User, db: State, query: Query) -> Reply {
     :debrief(id, number) => :debrief(results.debrief(user, db, id, number))
     :last_best_move(id) => :last_best_move(results.last_best_move(user, db, id))
     :roster(id, accounts) => :roster(roster.roster_for(user, db, accounts, id))
+    :download(id, accounts) => :download(class_record.file_for(user, db, accounts, id))
     :rounds(id) => :rounds(rounds.list(user, db, id))
     :preview(id, prices) => :preview(rounds.preview(user, db, id, prices))
     :forecast(id, prices, kg) => :forecast(rounds.forecast(user, db, id, prices, kg))
@@ -168,6 +172,7 @@ pub proof fn no_query_tells(secret: Secret, a: State, b: State, user: User, quer
       }
     }
     :roster(id, accounts) => prove reply_alike(a, b, user, :roster(id, accounts))
+    :download(id, accounts) => prove reply_alike(a, b, user, :download(id, accounts))
     :rounds(id) => prove reply_alike(a, b, user, :rounds(id))
     :preview(id, prices) => prove reply_alike(a, b, user, :preview(id, prices))
     :forecast(id, prices, kg) => prove reply_alike(a, b, user, :forecast(id, prices, kg)) by {

@@ -5,7 +5,7 @@ import ./main { play }
 // privacy.stet has the queries, and privacy_of_changes.stet has the mutations.
 const proved_exports = """
   classes/mine classes/overview recipes/bench results/standings results/debrief roster/get
-  results/last_best_move rounds/list rounds/preview rounds/forecast
+  results/last_best_move rounds/list rounds/preview rounds/forecast class_record/download
   classes/start classes/set_feed classes/rename classes/set_finished classes/delete roster/join
   roster/replace_code roster/set_removed rounds/open rounds/correct rounds/close recipes/hand_in
   """

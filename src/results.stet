@@ -62,9 +62,7 @@ fn standings_for(db: State, viewer: Viewer) -> Standings {
       id: trainee_id,
       name: account.name_of(db, trainee_id),
       is_me: trainee_id == viewer.user_id,
-      scores: List.filled_by(books.rounds.size, i => {
-        score_in(books.rounds[i], position, books.best_move(i + 1, position)?.shortfall)
-      }),
+      scores: List.filled_by(books.rounds.size, i => books.score(i + 1, position)),
     }
   })
 
@@ -200,14 +198,14 @@ fn move_between(last: Mix?, handed_in: Mix?, held: Mix?) -> Move {
 }
 
 // Every closed round of a class, settled.
-data Books {
+pub data Books {
   trainee_ids: List<Text>,
   closed: List<ClosedRound>,
   rounds: List<List<Account>>,
   benchmark: List<Money>,
 }
 
-fn Books.new(history: History) -> Books {
+pub fn Books.new(history: History) -> Books {
   var benchmark = List<Money>()
   for round in history.closed {
     benchmark.push((benchmark.last() else 0) + round.benchmark_cost)
@@ -230,6 +228,10 @@ fn Books.best_move(self, number: Int, position: Int) -> BestMove? {
   found = try round.reaches
   (from, made) = (@began_with(number, position), @rounds[number - 1][position].mix)
   BestMove(found, round.prices, round.benchmark_cost, from, made)
+}
+
+pub fn Books.score(self, number: Int, position: Int) -> Score {
+  score_in(@rounds[number - 1], position, @best_move(number, position)?.shortfall)
 }
 
 fn score_in(accounts: [Account], position: Int, shortfall: Shortfall?) -> Score {

@@ -1,0 +1,113 @@
+// How each trainee did in each round, as a file for a spreadsheet.
+import csv
+import extra/text_order
+import server/backend { User }
+import server/members { Members }
+import ../share/feed { Feed, Money }
+import ../share/mix { cost_of, Mix }
+import ./access { Viewer }
+import ./account
+import ./history { History }
+import ./results { Books, Score }
+import ./state { database, State }
+
+// As for the roster, the addresses are read after the state.
+export query download(user: User, id: Text) -> Text {
+  file_for(user, database.state(), database.members(), id)
+}
+
+pub fn file_for(user: User, db: State, accounts: Members, id: Str) -> Text {
+  viewer = access.viewer(db, user, id)
+  to_csv(viewer.class.feed, db.round_count(id), trainees_for(db, accounts, viewer))
+}
+
+// ## What the viewer is told
+
+// `turns` has one for each round that has opened.
+data Trainee { id: Text, name: Text, email: Text?, turns: List<Turn> }
+
+// While a round is open there's no score, and only a recipe's author has its mix, cost and note.
+data Turn { is_handed_in: Bool, mix: Mix?, cost: Money?, score: Score?, note: Text }
+
+fn trainees_for(db: State, accounts: Members, viewer: Viewer) -> List<Trainee> {
+  books = Books(History(db, viewer))
+  round_count = db.round_count(viewer.class_id)
+  List.filled_by(books.trainee_ids.size, position => {
+    id = books.trainee_ids[position]
+    Trainee {
+      id,
+      name: account.name_of(db, id),
+      email: viewer.email_of(accounts, id),
+      turns: List.filled_by(round_count, i => turn_in(db, viewer, books, i + 1, position)),
+    }
+  })
+}
+
+fn turn_in(db: State, viewer: Viewer, books: Books, number: Int, position: Int) -> Turn {
+  trainee_id = books.trainee_ids[position]
+  is_handed_in = db.recipes.has((viewer.class_id, number, trainee_id))
+  recipe = access.recipe(db, viewer, number, trainee_id)
+  note = recipe?.note else ""
+  if number <= books.rounds.size {
+    (mix, score) = (books.rounds[number - 1][position].mix, books.score(number, position))
+    return Turn { is_handed_in, mix, cost: score.cost, score, note }
+  }
+
+  round = db.rounds.get((viewer.class_id, number)) else panic("a class's rounds have no gaps")
+  cost = recipe.map(own => cost_of(own.mix, round.terms.prices))
+  Turn { is_handed_in, mix: recipe?.mix, cost, score: none, note }
+}
+
+// ## The file
+
+fn to_csv(feed: Feed, round_count: Int, trainees: [Trainee]) -> Text {
+  columns = columns_for(feed)
+  var sheet = csv.Writer.for_people(',', columns.map(column => column.format))
+  sheet.write_row(columns.map(column => column.heading))
+  by_name = trainees.sorted_by(trainee => text_order.sort_key(trainee.name))
+  for number in 1..=round_count {
+    for trainee in by_name { sheet.write_row(cells_for(feed, number, trainee)) }
+  }
+
+  sheet.take_text()
+}
+
+data Column { heading: Text, format: csv.ColumnFormat }
+
+// In a column of words, text such as 007 isn't read as a number. That protects an ingredient's
+// name, and leaves the whole kilograms under it as they are.
+fn columns_for(feed: Feed) -> List<Column> {
+  figures(["Round"])
+    + words(["Trainee", "Email", "Handed in"])
+    + words(feed.ingredients.map(ingredient => Text(ingredient.name)))
+    + figures(["Cost", "Running cost", "Rank", "Missed"])
+    + words(["Search finished", "Note"])
+}
+
+fn figures(headings: [Text]) -> List<Column> {
+  headings.map(heading => Column { heading, format: :general })
+}
+
+fn words(headings: [Text]) -> List<Column> {
+  headings.map(heading => Column { heading, format: :words })
+}
+
+fn cells_for(feed: Feed, number: Int, trainee: Trainee) -> List<Text> {
+  Turn { is_handed_in, mix, cost, score, note } = trainee.turns[number - 1]
+  var cells: List<Text> = ["{number}", trainee.name, trainee.email else "", yes_or_no(is_handed_in)]
+  for i in 0..feed.ingredients.size { cells.push(mix.map(amounts => "{amounts[i]}") else "") }
+  cells + [
+    money_cell(cost),
+    money_cell(score?.running_cost),
+    score.map(it => "{it.rank}") else "",
+    money_cell(score?.shortfall?.missed),
+    score?.shortfall.map(it => yes_or_no(it.is_cheapest)) else "",
+    note,
+  ]
+}
+
+fn money_cell(amount: Money?) -> Text { amount.map(it => "{it}") else "" }
+
+fn yes_or_no(answer: Bool) -> Text {
+  if answer { "yes" } else { "no" }
+}
