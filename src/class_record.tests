@@ -1,5 +1,6 @@
 // The download, read back as a spreadsheet would. rounds.tests has the prices.
 import calls { Edit, Seen }
+import test_tabs
 import server/scenarios { TestClient, anonymous }
 import ../share/feed { small_feed }
 import ./account { joined, signed_in, UserName }
@@ -153,5 +154,23 @@ test "an open round's rows say who has handed in, and have no recipe but the rea
       "2,Bo,,no,,,,,,,,,",
       "2,Cy,cy@example.com,yes,65,23,12,31.60,,,,,Less bran",
     ]
+  })
+}
+
+test "the standings' button saves the file as it is at that moment" with test_tabs {
+  play(() => {
+    Group { id, sam, ann, .. } = Group()
+    tab = ann.open_tab("/classes/{id}/standings")
+    tab.click("Download CSV")
+    open_next(sam, id)
+    submit(ann, id, [57, 18, 25], note: "Más salvado")
+    close_latest(sam, id)
+    sam.send(Server.classes.set_finished(id, true))
+    tab.click("Download CSV")
+
+    [first, second] = tab.downloads() else panic("it was pressed twice")
+    expect first.name == "Spring intake.csv" and first.body == "\u{feff}{header}\r\n".bytes
+    expect second.body == "\u{feff}{ann.send(Server.class_record.download(id))}".bytes
+    expect second.text().contains("Más salvado")
   })
 }

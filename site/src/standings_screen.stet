@@ -1,8 +1,11 @@
 // The class's running costs, as a chart and a table.
+import browser
 import fields
+import icons { Icon }
 import extra/data_table
 import ../../share/feed { Money }
 import ../../share/wording { dollars }
+import ../../src/class_record
 import ../../src/classes
 import ../../src/results { Standing, Standings }
 import ./best_moves { Definitions }
@@ -17,6 +20,12 @@ view StandingsScreen(id: Text) at "/classes/{id}/standings" in Shell {
   live standings = await Server.results.standings(id)
 
   <ClassHeader overview={@overview} section={:standings}/>
+  <div class="row">
+    <button class="end" on.click={await download(id, @overview.title)}>
+      <Icon name={icons.download}/>
+      "Download CSV"
+    </button>
+  </div>
   if @standings.benchmark.is_empty() {
     <p class="empty">"The standings appear when round 1 closes."</p>
   } else {
@@ -24,6 +33,12 @@ view StandingsScreen(id: Text) at "/classes/{id}/standings" in Shell {
     <StandingsTable standings={@standings}/>
     <p class="muted caveats"><Definitions/>" "<Caveats standings={@standings}/></p>
   }
+}
+
+// Excel shows accents wrongly in a file that doesn't begin with a byte-order mark.
+fn download(id: Text, title: Text) {
+  sheet = await Server.class_record.download(id)
+  Files.download(File(["\u{feff}", sheet], "{title}.csv", type: "text/csv"))
 }
 
 data StandingRow {
