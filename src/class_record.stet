@@ -1,5 +1,6 @@
 // How each trainee did in each round, as a file for a spreadsheet.
 import csv
+import unicode
 import extra/text_order
 import server/backend { User }
 import server/members { Members }
@@ -79,7 +80,7 @@ data Column { heading: Text, format: csv.ColumnFormat }
 fn columns_for(feed: Feed) -> List<Column> {
   figures(["Round"])
     + words(["Trainee", "Email", "Handed in"])
-    + words(feed.ingredients.map(ingredient => Text(ingredient.name)))
+    + words(feed.ingredients.map(ingredient => typed_cell(ingredient.name)))
     + figures(["Cost", "Running cost", "Rank", "Missed"])
     + words(["Search finished", "Note"])
 }
@@ -94,7 +95,8 @@ fn words(headings: [Text]) -> List<Column> {
 
 fn cells_for(feed: Feed, number: Int, trainee: Trainee) -> List<Text> {
   Turn { is_handed_in, mix, cost, score, note } = trainee.turns[number - 1]
-  var cells: List<Text> = ["{number}", trainee.name, trainee.email else "", yes_or_no(is_handed_in)]
+  (name, email) = (typed_cell(trainee.name), typed_cell(trainee.email else ""))
+  var cells: List<Text> = ["{number}", name, email, yes_or_no(is_handed_in)]
   for i in 0..feed.ingredients.size { cells.push(mix.map(amounts => "{amounts[i]}") else "") }
   cells + [
     money_cell(cost),
@@ -102,8 +104,23 @@ fn cells_for(feed: Feed, number: Int, trainee: Trainee) -> List<Text> {
     score.map(it => "{it.rank}") else "",
     money_cell(score?.shortfall?.missed),
     score?.shortfall.map(it => yes_or_no(it.is_cheapest)) else "",
-    note,
+    typed_cell(note),
   ]
+}
+
+// The writer marks a formula that starts a cell. Some spreadsheets drop blanks and control
+// characters first, so this marks one that follows those.
+fn typed_cell(text: Str) -> Text {
+  var is_after_blank = false
+  for c in text.chars {
+    if c != ' ' and unicode.is_printable(c) {
+      return if is_after_blank and "=+-@＝＋－＠".chars.has(c) { "'{text}" } else { text }
+    }
+
+    is_after_blank = true
+  }
+
+  text
 }
 
 fn money_cell(amount: Money?) -> Text { amount.map(it => "{it}") else "" }

@@ -2,7 +2,7 @@
 import calls { Edit, Seen }
 import test_tabs
 import server/scenarios { TestClient, anonymous }
-import ../share/feed { small_feed }
+import ../share/feed { small_feed, Name }
 import ./account { joined, signed_in, UserName }
 import ./classes { started_class }
 import ./main { play }
@@ -173,4 +173,86 @@ test "the standings' button saves the file as it is at that moment" with test_ta
     expect second.body == "\u{feff}{ann.send(Server.class_record.download(id))}".bytes
     expect second.text().contains("Más salvado")
   })
+}
+
+// ## What people type
+
+test "commas, quotes, line breaks and accents survive, and formulas get an apostrophe" {
+  play(() => {
+    (sam, id) = sams_class()
+    var feed = small_feed()
+    feed.ingredients[2].name = "@Bran"
+    _ = sam.send(Server.classes.set_feed(id, Edit.of(small_feed(), feed)))
+    zoe = enrolled_as(sam, id, "zoe", `Zoë "Z", Jr`)
+    _ = enrolled_as(sam, id, "sum", "=1+1")
+    sam.send(Server.rounds.open(id, 1, Seen.of(feed), plan_for(1)))
+    submit(zoe, id, [57, 18, 25], note: "-5 kg soy, as it rose\nMore corn")
+    close_latest(sam, id)
+
+    rows = downloaded(sam, id)
+    expect rows.map(cells => cells.size) == [13, 13, 13]
+    expect rows[0].join(",") == header.replace("Bran", "'@Bran")
+    expect rows[1][1] == "'=1+1" and rows[2][1] == `Zoë "Z", Jr`
+    expect rows[2][12] == "'-5 kg soy, as it rose\nMore corn"
+  })
+}
+
+// A file whose first ingredient, and whose trainee's name, address and note, are all this text.
+fn cells_with(typed: Name) -> List<Text> {
+  var feed = small_feed()
+  feed.ingredients[0].name = typed
+  turn = Turn { is_handed_in: true, mix: [57, 18, 25], cost: 22.90, score: none, note: typed }
+  trainee = Trainee { id: "", name: typed, email: Text(typed), turns: [turn] }
+  [headings, row] = (csv.rows(to_csv(feed, 1, [trainee]), ',') catch e { panic("{e}") })
+    else panic("there's one trainee")
+  expect headings.size == 13 and row.size == 13 and row[4..8] == ["57", "18", "25", "22.90"]
+  [headings[4], row[1], row[2], row[12]]
+}
+
+test "text that would be read as a number gets an apostrophe" {
+  typed = Name(each("007", "1E5", "3-4", "-5", "+1"))
+  expect cells_with(typed) == List.filled(4, "'{typed}")
+}
+
+// The writer doubles some of the apostrophes that it's given.
+test "text that would be a formula once it's trimmed gets an apostrophe" {
+  typed = Name(each(" =1+1", "\u{0}=1+1", "\u{a0} @A1"))
+  for cell in cells_with(typed) {
+    expect cell.starts_with("'") and cell.replace("'", "") == typed
+  }
+}
+
+const pieces: List<Text> = [
+  "=",
+  "+",
+  "-",
+  "@",
+  ",",
+  ";",
+  "\"",
+  "'",
+  " ",
+  "\t",
+  "\r",
+  "\n",
+  "\u{0}",
+  "1",
+  "A",
+  "é",
+]
+
+test "any text stays in its cell, gains only apostrophes and starts no formula" (picks: [u8; 6]) {
+  typed = Name.of(picks.map(pick => pieces[Int(pick) % pieces.size]).join("")) else return
+  for cell in cells_with(typed) {
+    expect cell.replace("'", "") == typed.replace("'", "")
+    expect cell.replace("\u{0}", "").trim().bytes.first() is not some('=' | '+' | '-' | '@')
+  }
+}
+
+test "names are in order whatever their capitals and accents, and namesakes each have a row" {
+  names: List<Text> = ["Zoe", "Jo 10", "bo", "Émile", "Jo 2", "Ann", "bo"]
+  turn = Turn { is_handed_in: false, mix: none, cost: none, score: none, note: "" }
+  trainees = names.map(name => Trainee { id: "", name, email: none, turns: [turn] })
+  expect csv.rows(to_csv(small_feed(), 1, trainees), ',')[1..].map(cells => cells[1])
+    == ["Ann", "bo", "bo", "Émile", "Jo 2", "Jo 10", "Zoe"]
 }
