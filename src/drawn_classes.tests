@@ -4,6 +4,7 @@ import calls { Edit, Seen }
 import server/scenarios { TestClient, kill, start, wait }
 import ../share/feed { small_feed, Kilograms, Money, Price }
 import ./best_move { BestMove, Shortfall }
+import ./class_record { downloaded_rows }
 import ./main { play }
 import ./people { invited }
 import ./recipes { Recipe }
@@ -143,6 +144,42 @@ fn Model.standings(self) -> List<(Text, List<(Int, Int, Int)>)> {
   })
 }
 
+fn money_cell(cents: Int) -> Text { "{cents / 100}.{(cents % 100).zero_pad(2)}" }
+
+fn Blend.cells(self) -> Text { "{100 - @soy - @bran},{@soy},{@bran}" }
+
+// The rows of the file that a trainee downloads, or the senior if `reader` is none. `open_prices`
+// is none between rounds.
+fn Model.file_for(self, reader: Text?, open_prices: List<Int>?) -> List<Text> {
+  var rows = List<Text>()
+  for number in 1..=@benchmarks.size + (if open_prices is none { 0 } else { 1 }) {
+    for trainee in @current() {
+      is_own = reader == trainee.name
+      email = if is_own or reader is none { "{trainee.name}@example.com" } else { "" }
+      figures = if number <= @benchmarks.size {
+        @closed_cells(trainee, number)
+      } else if is_own and trainee.handed_in is some(blend) and open_prices is some(prices) {
+        "yes,{blend.cells()},{money_cell(blend.cents_at(prices))},,,,"
+      } else {
+        if trainee.handed_in is none { "no,,,,,,,," } else { "yes,,,,,,,," }
+      }
+
+      rows.push("{number},{trainee.name},{email},{figures},")
+    }
+  }
+
+  rows
+}
+
+fn Model.closed_cells(self, trainee: Trainee, number: Int) -> Text {
+  Turn { move, blend, cents, best_cents, .. } = trainee.turns[number - 1]
+  handed_in = if move is :first_recipe | :swapped(_) { "yes" } else { "no" }
+  running = trainee.running_cents(number)
+  rank = 1 + @current().count(other => other.running_cents(number) < running)
+  costs = "{money_cell(cents)},{money_cell(running)},{rank},{money_cell(cents - best_cents)}"
+  "{handed_in},{blend.map(it => it.cells()) else ",,"},{costs},yes"
+}
+
 // ## What's drawn
 
 // With so few prices, costs often tie.
@@ -248,6 +285,7 @@ fn Course.play_round(edit self, number: Int, round: DrawnRound) {
   @senior.send(Server.rounds.open(@id, number, Seen.of(small_feed()), plan))
   for action in round.during { @act(action, terms) }
   @compare_standings()
+  @compare_files(List.filled_by(3, i => cents[i]))
   expect @senior.send(Server.rounds.forecast(@id, prices, round.allowance)).map(it => {
     (it.trainee_count, it.reaching_count, it.least_saving.units, it.most_saving.units)
   }) == @model.forecast(cents, round.allowance)
@@ -259,6 +297,18 @@ fn Course.play_round(edit self, number: Int, round: DrawnRound) {
   @model.close_round(cents, round.allowance)
   @act(round.after, none)
   @compare_standings()
+  @compare_files(none)
+}
+
+fn Course.compare_files(self, open_prices: List<Int>?) {
+  expect downloaded_rows(@senior, @id) == @model.file_for(none, open_prices)
+  for i, trainee in @model.trainees {
+    if trainee.place is :in_class {
+      expect downloaded_rows(@clients[i].0, @id) == @model.file_for(trainee.name, open_prices)
+    } else {
+      expect @clients[i].0.send(Server.class_record.download(@id)) fails e and e.kind is :not_found
+    }
+  }
 }
 
 // Everyone in the class is shown the same figures.
@@ -312,7 +362,7 @@ fn Course.compare_debrief(edit self, number: Int) {
   }
 }
 
-test "a class's costs, ranks, best moves, forecasts and refusals agree with a plain model" (
+test "a class's costs, ranks, best moves, forecasts, files and refusals agree with a plain model" (
   drawn: DrawnRounds,
 ) {
   set_time_limit(2m)

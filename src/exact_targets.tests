@@ -4,6 +4,7 @@ import test_tabs { css }
 import server/scenarios { kill, start }
 import ../share/feed { small_feed, Feed, Ingredients, Name }
 import ../share/mix { cost_of, fault_in }
+import ./class_record { downloaded }
 import ./classes
 import ./least_cost { drawn_feed, list_prices }
 import ./main { play }
@@ -47,6 +48,9 @@ test "a best move whose search didn't finish is legal, stays as it is, and is ma
     kill()
     start([])
     expect sam.send(Server.results.debrief(id, 2))[0].best == best
+    rows = downloaded(sam, id)
+    expect rows.map(cells => cells[28]) == ["Search finished", "yes", "no"]
+    expect rows[2][27] == "{best.shortfall.missed}"
 
     tab = ann.open_tab("/classes/{id}")
     expect tab.has_text(css(".own-best"), "Cheapest found.")

@@ -4,6 +4,7 @@
 import test_tabs { css }
 import server/scenarios { TestClient, anonymous, checkpoint, kill, start, wait }
 import ./account { mailed_code, signed_in }
+import ./class_record { downloaded_rows }
 import ./classes
 import ./main { play }
 import ./recipes { close_latest, submit }
@@ -52,5 +53,9 @@ test "an older class goes on from its open round, and says which rounds have no 
     expect tab.texts(css("tbody td")).chunks(7).map(row => row[3..].join(" "))
       == ["$54.30 $2.20 $0.00 $2.20", "$57.60 $5.50 $0.60 $1.80", "$59.00 $6.90 $2.00 $1.80"]
     expect tab.has_text(css(".caveats"), "This leaves out 1 round that closed before")
+    expect downloaded_rows(admin, id).filter(row => row.contains("bo@")) == [
+      "1,bo,bo@example.com,no,60,25,15,26.00,26.00,2,,,",
+      "2,bo,bo@example.com,yes,65,23,12,31.60,57.60,2,0.60,yes,",
+    ]
   })
 }

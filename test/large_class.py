@@ -4,10 +4,13 @@
 A forecast and closing a round are timed at exact targets, where the searches use all their steps.
 The limits are on the server's own processor time, so that a busy machine doesn't fail the test.
 """
-import http.client, itertools, json, os, random, re, subprocess, time, uuid
+import csv, http.client, io, itertools, json, os, random, re, subprocess, time, uuid
 
 PORT = int(os.environ["PORT"])
 TRAINEES, INGREDIENTS, ROUNDS = 100, 20, 52
+
+# The longest note, of characters that each take work to write out.
+NOTE = '🌽,="\n' * 100
 
 
 class Client:
@@ -64,7 +67,7 @@ def start_class(admin, feed):
 
 def hand_in(trainee, id, terms, mix):
     bench = trainee.call("recipes/bench", id=id)
-    change = {"was": bench["recipe"], "now": {"mix": mix, "note": ""}}
+    change = {"was": bench["recipe"], "now": {"mix": mix, "note": NOTE}}
     trainee.call("recipes/hand_in", id=id, number=bench["number"], terms=terms, change=change)
 
 
@@ -148,6 +151,30 @@ def play(server, admin):
         batches = timed(server, 0.2, trainees[0], "results/debrief", id=id, number=number)
         assert len(batches) == TRAINEES and all(it["best"]["cost"] <= it["cost"] for it in batches)
         assert not all(it["best"]["shortfall"]["is_cheapest"] for it in batches)
+
+    began = time.monotonic()
+    sheet = timed(server, 1, admin, "class_record/download", id=id)
+    print(f"{len(sheet.encode()) / 1e6:.1f} MB arrived in {time.monotonic() - began:.2f} s")
+    check_sheet(sheet, standings, batches)
+
+
+def check_sheet(sheet, standings, last_batches):
+    """Reads the download with Python's own reader, and compares it with what the screens get."""
+    rows = list(csv.DictReader(io.StringIO(sheet, newline="")))
+    assert [(row["Round"], row["Trainee"]) for row in rows] == [
+        (str(number), f"t{i}") for number in range(1, ROUNDS + 1) for i in range(TRAINEES)
+    ]
+    scores = {it["name"]: it["scores"] for it in standings}
+    for row in rows:
+        score = scores[row["Trainee"]][int(row["Round"]) - 1]
+        assert row["Cost"] == f"{score['cost']:.2f}" and row["Rank"] == str(score["rank"])
+        assert row["Running cost"] == f"{score['running_cost']:.2f}"
+        assert row["Missed"] == f"{score['shortfall']['missed']:.2f}"
+        assert row["Search finished"] == ("yes" if score["shortfall"]["is_cheapest"] else "no")
+        assert row["Note"].replace("'", "") == NOTE
+    mixes = {it["name"]: it["mix"] for it in last_batches}
+    for row in rows[-TRAINEES:]:
+        assert [int(row[f"Meal {i}"]) for i in range(INGREDIENTS)] == mixes[row["Trainee"]]
 
 
 if __name__ == "__main__":
