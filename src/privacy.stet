@@ -172,7 +172,9 @@ pub proof fn no_query_tells(secret: Secret, a: State, b: State, user: User, quer
       }
     }
     :roster(id, accounts) => prove reply_alike(a, b, user, :roster(id, accounts))
-    :download(id, accounts) => prove reply_alike(a, b, user, :download(id, accounts))
+    :download(id, accounts) => prove reply_alike(a, b, user, :download(id, accounts)) by {
+      same_history(secret, a, b, user, id)
+    }
     :rounds(id) => prove reply_alike(a, b, user, :rounds(id))
     :preview(id, prices) => prove reply_alike(a, b, user, :preview(id, prices))
     :forecast(id, prices, kg) => prove reply_alike(a, b, user, :forecast(id, prices, kg)) by {
@@ -186,19 +188,13 @@ pub proof fn no_query_tells(secret: Secret, a: State, b: State, user: User, quer
   }
 }
 
-// `roster.get` claims this of whatever it sends.
-pub spec fn is_roster_reply(
-  user: User,
-  db: State,
-  accounts: Frozen<Members>,
-  id: Text,
-  sent: Reply,
-) -> Bool {
-  if reply_to(user, db, :roster(id, accounts)) returns reply { identical(reply, sent) }
+// The exports that read the store themselves claim this of whatever they send.
+pub spec fn is_reply_to(user: User, db: State, query: Query, sent: Reply) -> Bool {
+  if reply_to(user, db, query) returns reply { identical(reply, sent) }
 }
 
-// The roster is the one reply about a class that's made from the accounts, which have the
-// addresses.
+// The roster and the download are the only replies about a class that are made from the accounts,
+// which have the addresses.
 pub proof fn no_trainee_gets_the_roster(
   db: State,
   user: User,
@@ -207,6 +203,21 @@ pub proof fn no_trainee_gets_the_roster(
 ) {
   require db.enrollments.row((id, user.id)) is not none
   claim if reply_to(user, db, :roster(id, accounts)) returns reply { reply is :refused(_) }
+}
+
+// Whoever has joined a class gets the same file whatever is in the other accounts.
+pub proof fn no_trainee_downloads_an_address(
+  db: State,
+  user: User,
+  a: Frozen<Members>,
+  b: Frozen<Members>,
+  id: Text,
+) {
+  require db.enrollments.row((id, user.id)) is not none
+  require a.get(user.id)?.name == b.get(user.id)?.name
+  claim if reply_to(user, db, :download(id, a)) returns one {
+    is_reply_to(user, db, :download(id, b), one)
+  }
 }
 
 // Whoever has joined a class is refused its forecast, whatever their role.

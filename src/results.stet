@@ -58,11 +58,13 @@ fn standings_for(db: State, viewer: Viewer) -> Standings {
 
   trainees = List.filled_by(books.trainee_ids.size, position => {
     trainee_id = books.trainee_ids[position]
+    scores = List.filled_by(books.rounds.size, i => books.score(i + 1, position))
+    prove every i, score in scores { is_score_of(db, id, i + 1, trainee_id, score) }
     Standing {
       id: trainee_id,
       name: account.name_of(db, trainee_id),
       is_me: trainee_id == viewer.user_id,
-      scores: List.filled_by(books.rounds.size, i => books.score(i + 1, position)),
+      scores,
     }
   })
 
@@ -77,12 +79,21 @@ fn standings_for(db: State, viewer: Viewer) -> Standings {
 fn Standing.rank(self) -> Int { @scores.last()?.rank else 0 }
 
 spec fn are_scores_of(db: State, class_id: Str, trainee_id: Str, scores: [Score]) -> Bool {
-  scores.size == db.closed_count(class_id) and every i, score in scores {
-    score.cost.units == on_record.cost(db, class_id, i + 1, trainee_id)
-      and score.running_cost.units == on_record.running_cost(db, class_id, i + 1, trainee_id)
-      and score.rank == on_record.rank(db, class_id, i + 1, trainee_id)
-      and is_shortfall(db, class_id, i + 1, trainee_id, score.shortfall)
-  }
+  scores.size == db.closed_count(class_id)
+    and every i, score in scores { is_score_of(db, class_id, i + 1, trainee_id, score) }
+}
+
+pub spec fn is_score_of(
+  db: State,
+  class_id: Str,
+  number: Int,
+  trainee_id: Str,
+  score: Score,
+) -> Bool {
+  score.cost.units == on_record.cost(db, class_id, number, trainee_id)
+    and score.running_cost.units == on_record.running_cost(db, class_id, number, trainee_id)
+    and score.rank == on_record.rank(db, class_id, number, trainee_id)
+    and is_shortfall(db, class_id, number, trainee_id, score.shortfall)
 }
 
 // What a trainee did in a round. `given` is for the round in which they got the starting recipe.

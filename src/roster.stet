@@ -23,7 +23,7 @@ export query get(user: User, id: Text) -> Roster {
   claim if succeeds {
     any saved_state.Database<State>.state() returned db {
       any saved_state.Database<State>.members() returned accounts {
-        privacy.is_roster_reply(user, db, accounts, id, :roster(result))
+        privacy.is_reply_to(user, db, :roster(id, accounts), :roster(result))
       }
     }
   }
@@ -31,7 +31,7 @@ export query get(user: User, id: Text) -> Roster {
   claim if fails failure {
     any saved_state.Database<State>.state() returned db {
       any saved_state.Database<State>.members() returned accounts {
-        privacy.is_roster_reply(user, db, accounts, id, match failure {
+        privacy.is_reply_to(user, db, :roster(id, accounts), match failure {
           calls.CallError(refusal) => :refused(refusal)
           error.Error(fault) => :failed(fault)
         })

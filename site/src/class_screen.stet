@@ -19,7 +19,9 @@ view ClassScreen(id: Text) at "/classes/{id}" in Shell {
   live last_best = await Server.results.last_best_move(id)
 
   <ClassHeader overview={@overview} section={:round}/>
-  if @open_bench is none and @last_best is some(last) { <OwnBestMove feed={@overview.feed} last={last}/> }
+  if @open_bench is none and @last_best is some(last) {
+    <OwnBestMove feed={@overview.feed} last={last}/>
+  }
   if @overview.stage is :between_rounds | :finished { <Recap overview={@overview}/> }
   if @overview.runs_class {
     <Desk overview={@overview} rounds={@all_rounds}/>
