@@ -2,7 +2,7 @@
 
 A web app in which trainee feed nutritionists keep one recipe going through rounds of price changes.
 
-A senior starts a class, lists its ingredients and limits, and gives out its code. Each trainee composes a 100 kg batch, with gauges that follow every kilogram. In each new round the senior changes the prices, and trainees may swap only a set amount. Anyone with no recipe is given the costliest of the class's first ones, and swaps from that. When a round closes, the class sees everyone's recipe and reasoning, and a chart of their running costs against a benchmark: the cheapest batch that the app could find. Each trainee is also shown the best move that they had within the allowance, and a senior can ask for a forecast of those while planning a round. NOTES.md has the rules.
+A senior starts a class, lists its ingredients and limits, and gives out its code. Each trainee composes a 100 kg batch, with gauges that follow every kilogram. In each new round the senior changes the prices, and trainees may swap only a set amount. Anyone with no recipe is given the costliest of the class's first ones, and swaps from that. When a round closes, the class sees everyone's recipe and reasoning, and a chart of their running costs against a benchmark: the cheapest batch that the app could find. Each trainee is also shown the best move that they had within the allowance, and a senior can ask for a forecast of those while planning a round. Anyone in a class can download its record from the standings, as a CSV file. NOTES.md has the rules.
 
 ## Starting it
     ADMIN_EMAIL=you@example.com ADMIN_PASSWORD=… stet run    # then open http://127.0.0.1:8080
@@ -40,9 +40,11 @@ For every saved row, in `State.invariants`. A new release also checks the rows t
 
 About what people are sent:
 - **A good recipe is saved.** If a trainee opens their bench in the latest round, and hands in an acceptable recipe while the round is open and unchanged, it's saved with no refusal or panic, whatever their role, and no other recipe changes (src/acceptance.stet). That needs the round to have saved its starting recipe, as each does when it opens. The recipe check accepts exactly what share/acceptable.stet describes. So keeping a recipe always passes it, and all but the allowance of the last batch stays.
-- **Secrets are kept.** While a round is open, no reply or refusal about classes depends on what's in someone else's recipe, or on the benchmark unless the caller runs the class, which nobody who has joined it does. No mutation of theirs copies either one elsewhere (src/privacy.stet and privacy_of_changes.stet). Nobody who has joined is sent a forecast, or the roster, which has the addresses. That covers the 22 exports about classes, and a test fails if another is added. The roster's export reads the store itself, so it's proved to send just the reply or refusal that those proofs are about, for its caller and the rows that it read. It leaves out the exports about accounts, timing and panics. It doesn't hide who has handed in, or stop anyone from working out the cheapest batch from the prices. In any code, only `access.recipe` and the rules can open a saved recipe.
+- **Secrets are kept.** While a round is open, no reply or refusal about classes depends on what's in someone else's recipe, or on the benchmark unless the caller runs the class, which nobody who has joined it does. No mutation of theirs copies either one elsewhere (src/privacy.stet and privacy_of_changes.stet). Nobody who has joined is sent a forecast, or the roster, which has the addresses, and their download doesn't depend on any address but their own. That covers the 23 exports about classes, and a test fails if another is added. The roster and the download read the store themselves, so each is proved to send just the reply or refusal that those proofs are about, for its caller and the rows that it read. The proofs leave out the exports about accounts, timing and panics. They don't hide who has handed in, or stop anyone from working out the cheapest batch from the prices. In any code, only `access.recipe` and the rules can open a saved recipe.
 - **The standings are right.** They list each current trainee once, best first, with the cost, running cost and rank for each closed round that src/on_record.stet defines from the saved recipes and prices. A trainee who hands in nothing keeps their last recipe, at the new prices. One with none of their own has the starting recipe, or pays the benchmark's cost until there is one. The starting recipe is the costliest that anyone who wasn't removed had, in the first round to close with any, and a tie goes by the ingredients in order.
 - **The best moves that are sent are those.** In a past round, the standings and a trainee's first screen, each has the batch, cost and figures that src/on_record.stet and best_move.stet define from what was saved, and is marked if its search was.
+- **The download is made from the same figures.** For each current trainee and each closed round, it's made from the batch, note, cost, running cost, rank and amount missed that src/on_record.stet defines, as the standings are, and from whether they handed in and the search finished. For an open round, it's made from who has handed in, and from the reader's own recipe and its cost. Putting those in the right rows and columns is only tested.
+- **The download has no formula,** as Stet's CSV writer defines one: no cell starts with =, @, + or -, unless it's only a number or a phone number, whether a spreadsheet splits at commas, semicolons or tabs. Marking a formula that follows blanks or control characters is only tested.
 - **Joining takes the code.** `roster.join` only adds its caller to the class whose code they sent. Outside state.stet, the only way to add a trainee is `State.enroll`, whose callers have to prove that they hold the class's code. A new caller could look that up, so it needs a claim like `join`'s. Replacing a code changes nobody's place in the class. That it makes a new one, and how a mistyped code is forgiven, are only tested.
 
 The proofs stop at the exports. They trust Stet's store and sign-in, and the ranks in roles.stet. Apart from the one about saving a good recipe, they're about calls that don't panic.
@@ -51,10 +53,12 @@ The proofs stop at the exports. They trust Stet's store and sign-in, and the ran
 - Everything that the page shows. Tests read back the gauges, tables and chart, and compare them with sums done by hand. Others leave each long form with unsaved work in it, and read the tooltips' figures without a mouse.
 - A past round's list of batches, the benchmark's running cost, and that the standings are sent at all. These are compared with a plain model on drawn classes, with joins, removals, skipped rounds and restarts (src/drawn_classes.tests).
 - That a best move is the cheapest, unless it's marked. src/within_reach.tests compares the search with trying every move, on feeds of up to 20 ingredients, and src/exact_targets.tests follows one that doesn't finish onto each screen. The plain model also checks each trainee's best move and figures, and that they stay as they were first shown, through restarts too. The standings' totals are added up in the page, and read back in src/standings.tests.
+- The download's rows, columns and order, who gets which address, and that typed text reads back whole (src/class_record.tests). The plain model checks each reader's file, during and after each round, and test/large_class.py reads the largest with Python's own reader and compares it with what the screens are sent. No test opens it in a real spreadsheet.
+- That a phone of 390 by 800 shows the open round and its first ingredient without scrolling, in Chromium (src/best_move.tests). Long news can still push that down.
 - A forecast's figures, and that it doesn't depend on who has handed in (src/forecast.tests and the plain model).
-- What the proof about saving a good recipe can't reach. A round that an earlier release left open gets its starting recipe at the next start, and src/upgrade.tests hands in for one, on data that the last release saved (test/older_data). The store and its rules run around the export, and "no request breaks a rule, panics or gets a 500" in src/access.tests goes through those.
-- What the proof about the roster can't reach, which is the route and the store around the export. The tests in src/access.tests that compare bytes call it, as do the refusals in src/roster.tests.
-- Speed. test/large_class.py runs the built server with 100 trainees who all differ, 20 ingredients and exact targets. It fails if a forecast or closing a round takes two seconds of the server's time, or the standings or a past round a fifth of a second after 52 rounds. They take about 1, 0.7 and 0.01 seconds.
+- What the proof about saving a good recipe can't reach. A round that an earlier release left open gets its starting recipe at the next start, and src/upgrade.tests hands in for one, on data that the last release saved (test/older_data). The store and its rules run around the export, and "no request breaks a rule, panics or gets a 500" in src/access.tests goes through those. That search can't follow a link in a mail, so its set-up leaves one that works, for resetting a password.
+- What the proofs about the roster and the download can't reach, which is the route and the store around each export. The tests in src/access.tests that compare bytes call both, as do the refusals in src/roster.tests and class_record.tests.
+- Speed. test/large_class.py runs the built server with 100 trainees who all differ, 20 ingredients and exact targets. It fails if a forecast or closing a round takes two seconds of the server's time, or if after 52 rounds the standings or a past round take a fifth of a second, or the download one second, with every note as long as it can be. They take about 1, 0.7, 0.01 and 0.05 seconds.
 - That outsiders see nothing of a class. The access test tries the routes as another class's people, with a second test for opening a round. Other tests compare the bytes that are sent for two different recipes, benchmarks, and addresses of a classmate.
 - That a senior's valid requests are accepted, and a trainee's valid code. That a replaced code is refused in the same bytes as an unknown one. The new one is a hash of a fresh random id.
 - That the benchmark is the cheapest batch, which is compared with trying every batch on feeds of up to six ingredients, and with a known batch on the example feeds at exact targets. The search has a fixed budget, of about a quarter of a second, so with exact targets it may still settle for a dearer batch, or find none.
@@ -63,7 +67,7 @@ The proofs stop at the exports. They trust Stet's store and sign-in, and the ran
 ## The code
 - share/ has the feed and the recipe check, which the server and the page both run.
 - src/ is the server. Start at state.stet for the data and its rules, and access.stet for who may see what. on_record.stet, acceptance.stet, fairness.stet, the two _proof files and the two privacy files are only for proofs. Its .tests files also drive the page.
-- site/src/ is the page. It uses Stet's look, data tables, dialogs, drafts, tabs, toasts, tooltips and icons. The feed's editor is a plain form and not data_table's grid, since the grid saves cell by cell, and a feed is checked and saved whole. A class's sections are links and not tabs, so that each has an address. Stet has no part for charts, so that's drawn in SVG.
+- site/src/ is the page. It uses Stet's look, data tables, dialogs, drafts, tabs, toasts, tooltips and icons. The feed's editor is a plain form and not data_table's grid, since the grid saves cell by cell, and a feed is checked and saved whole. A class's sections are links and not tabs, so that each has an address. Stet has no part for charts, so that's drawn in SVG. The download is a query that the page saves as a file, and not a link to server/sheets, so that the proofs of privacy cover it and a refusal is shown on the page.
 
 ## Putting it online
 Stet's pages are experimental.
