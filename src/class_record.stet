@@ -103,6 +103,8 @@ spec fn Turn.is_right(self, db: State, viewer: Viewer, number: Int, trainee_id: 
   }
 
   round = db.rounds.row((class_id, number)) else return false
+
+  // No round closes after an open one, but this doesn't need to assume that.
   is_shown =
     round.is_closed or db.recipes.row((class_id, number, trainee_id))?.owner == viewer.user_id
   own = if is_shown { saved } else { none }
