@@ -17,37 +17,43 @@ A round's searches get 2,000,000 steps of the simplex method between them, which
 With limits that are a percent or two wide, a search takes a small part of its share. With exact targets for both nutrients and 20 ingredients, most don't finish, and in a large class many find nothing better than keeping the recipe. The cheapest found is then shown, and marked as such. What's found is saved as the round closes, and is never searched for again.
 
 ## What's proved
-For every mutation and job, in `State.rules`:
-- A saved recipe totals 100 kg, meets every limit, and is within the round's allowance of the batch that the trainee began the round with, whether that was their own or the starting recipe.
+The proofs are about what the server saves and sends. What the page does with that is only tested. They trust Stet's store and sign-in, and the ranks in src/roles.stet. Only "A good recipe is saved" promises an answer. The rest say what's true of an answer or a change, if there is one.
+
+Recipes (`State.rules`, src/acceptance.stet and fairness.stet):
+- A saved recipe totals 100 kg and meets every limit. It's within the round's allowance of the batch that the trainee began the round with, whether that was their own or the starting recipe.
 - Only a trainee of the class saves a recipe, only in their own name, and only while the round is open and before its deadline. No recipe is ever removed.
-- A round opens only after the one before has closed, and a closed round never changes. It records just those who stood removed when it closed, or when its deadline passed. Once its deadline has passed, a round can only close.
-- The feed doesn't change once round 1 has opened, nor a round's prices and allowance once a recipe is in.
-- Only a class's senior or an admin changes the class or its rounds, except that a round may close at its deadline.
-- People only enroll themselves, and never in a class that they run. Whoever has joined a class stays on its roster, and can't change the class, its rounds or who is removed, whatever their role.
-- A finished class takes no new rounds or trainees.
-- A round saves the class's starting recipe as it opens, and that never changes.
-- Best moves are saved only as their round closes, so there are none to tell while it's open, and they never change. They're saved for everyone who has joined, and for the starting recipe, which is what a latecomer has.
-
-From those, in src/fairness.stet:
-- A trainee's batch, cost and best move in a closed round never change, whoever joins, is removed or is restored.
+- A good recipe is saved. If a trainee hands in one that keeps those rules, and neither the round nor their recipe has changed since they opened their bench, it's saved and no other recipe changes. Keeping the last recipe is always allowed. For a round that an older release left open, this is only tested.
 - Once a class has a starting recipe, every trainee has a batch. It stays as it is unless they hand in, and then it moves by no more than the allowance. That leaves out recipes that were saved before there were starting recipes.
-- A best move is the recipe that was accepted from the trainee in that round, or one that would have been. It never costs more than they paid, or than keeping their recipe. That holds because the search's answer is checked on every call. That it's the cheapest is only tested.
 
-For every saved row, in `State.invariants`. A new release also checks the rows that it finds, and won't start on a bad one:
-- A class's rounds are numbered from 1 with no gaps, and all but the last have closed.
-- Each round has one price for each ingredient, and a benchmark that weighs 100 kg and meets every limit. That holds because the search's answer is checked on every call.
-- Each recipe belongs to its trainee and to a round, weighs 100 kg and meets every limit.
+Classes and rounds (`State.rules` and `State.invariants`):
+- Only a class's senior or an admin changes the class or its rounds, except that a round may close at its deadline.
+- Joining takes the class's code. People only enroll themselves, and never in a class that they run. Replacing the code changes nobody's place in the class. That it makes a new code, and which mistypings of a code are forgiven, are only tested.
+- Whoever has joined a class stays on its roster. Whatever their role, they can't change the class, its rounds or who is removed. That doesn't cover accounts, so one who is a senior can still disable a classmate's.
+- A finished class takes no new rounds or trainees.
+- Rounds are numbered from 1 with no gaps, and each opens only after the one before has closed. Once its deadline has passed, a round can only close.
+- A closed round never changes. It records who stood removed when it closed, or when its deadline passed.
+- The feed doesn't change once round 1 has opened, nor a round's prices and allowance once a recipe is in. The starting recipe never changes.
+- Each round has one price for each ingredient, and a benchmark that weighs 100 kg and meets every limit. That holds because the search's answer is checked on every call. That it's the cheapest is only tested.
 
-About what people are sent:
-- **A good recipe is saved.** If a trainee opens their bench in the latest round, and hands in an acceptable recipe while the round is open and unchanged, it's saved with no refusal or panic, whatever their role, and no other recipe changes (src/acceptance.stet). That needs the round to have saved its starting recipe, as each does when it opens. The recipe check accepts exactly what share/acceptable.stet describes. So keeping a recipe always passes it, and all but the allowance of the last batch stays.
-- **Secrets are kept.** While a round is open, no reply or refusal about classes depends on what's in someone else's recipe, or on the benchmark unless the caller runs the class, which nobody who has joined it does. No mutation of theirs copies either one elsewhere (src/privacy.stet and privacy_of_changes.stet). Nobody who has joined is sent a forecast, or the roster, which has the addresses, and their download doesn't depend on any address but their own. That covers the 23 exports about classes, and a test fails if another is added. The roster and the download read the store themselves, so each is proved to send just the reply or refusal that those proofs are about, for its caller and the rows that it read. The proofs leave out the exports about accounts, timing and panics. They don't hide who has handed in, or stop anyone from working out the cheapest batch from the prices. In any code, only `access.recipe` and the rules can open a saved recipe.
-- **The standings are right.** They list each current trainee once, best first, with the cost, running cost and rank for each closed round that src/on_record.stet defines from the saved recipes and prices. A trainee who hands in nothing keeps their last recipe, at the new prices. One with none of their own has the starting recipe, or pays the benchmark's cost until there is one. The starting recipe is the costliest that anyone who wasn't removed had, in the first round to close with any, and a tie goes by the ingredients in order.
-- **The best moves that are sent are those.** In a past round, the standings and a trainee's first screen, each has the batch, cost and figures that src/on_record.stet and best_move.stet define from what was saved, and is marked if its search was.
-- **The download is made from the same figures.** For each current trainee and each closed round, it's made from the batch, note, cost, running cost, rank and amount missed that src/on_record.stet defines, as the standings are, and from whether they handed in and the search finished. For an open round, it's made from who has handed in, and from the reader's own recipe and its cost. Putting those in the right rows and columns is only tested.
-- **The download has no formula,** as Stet's CSV writer defines one: no cell starts with =, @, + or -, unless it's only a number or a phone number, whether a spreadsheet splits at commas, semicolons or tabs. Marking a formula that follows blanks or control characters is only tested.
-- **Joining takes the code.** `roster.join` only adds its caller to the class whose code they sent. Outside state.stet, the only way to add a trainee is `State.enroll`, whose callers have to prove that they hold the class's code. A new caller could look that up, so it needs a claim like `join`'s. Replacing a code changes nobody's place in the class. That it makes a new one, and how a mistyped code is forgiven, are only tested.
+A new release won't start if it finds a gap in a class's rounds, or prices, a benchmark or a recipe that don't fit their feed.
 
-The proofs stop at the exports. They trust Stet's store and sign-in, and the ranks in roles.stet. Apart from the one about saving a good recipe, they're about calls that don't panic.
+Costs and best moves (defined in src/on_record.stet):
+- The standings list each current trainee once, best first, with the right cost, running cost and rank for each closed round. That each row has the right name is only tested.
+- A trainee who hands in nothing keeps their last recipe, at the new prices. One with none of their own has the starting recipe, or pays the benchmark's cost until there is one.
+- The starting recipe comes from the first round to close in which a current trainee had a recipe. It's the costliest of those, and a tie goes by the ingredients in order.
+- A trainee's batch, cost and best move in a closed round never change, whoever joins, is removed or is restored. Their rank can.
+- Best moves are saved only as their round closes, for everyone who has joined and for anyone who joins later.
+- A best move is the recipe that was accepted from the trainee in that round, or one that would have been. It never costs more than they paid, or than keeping their recipe. That holds because the search's answer is checked on every call. That it's the cheapest, unless it's marked, is only tested.
+- Each best move that's sent has the right batch, cost, "missed" and "out of reach", and is marked if its search was. That a past round lists every trainee once, with the right recipe, note and cost, is only tested.
+
+The download (src/class_record.stet):
+- For each closed round, it's made from each current trainee's name, batch, note, cost, running cost, rank and amount missed, by the same definitions as the standings, and from whether they handed in and the search finished. For an open round, it's made from who has handed in, and from the reader's own recipe and its cost. Writing those out in the right rows and columns is only tested.
+- No cell starts with =, @, + or -, unless it's only a number or a phone number. That holds whether a spreadsheet splits at commas, semicolons or tabs. Marking a cell that has blanks or control characters before its formula is only tested.
+
+Secrets (src/privacy.stet and privacy_of_changes.stet):
+- While a round is open, nothing that anyone is sent about a class depends on what's in someone else's recipe, even if it's a refusal. The same goes for the benchmark, except for whoever runs the class. Nor can a request copy either secret to where its sender could read it.
+- Nobody who has joined a class is sent its forecast or its roster, and their download has no address but their own.
+- Those cover the 23 queries and mutations about classes, and a test fails if another is added. They leave out the ones about accounts, so a senior or an admin still sees every address under People, even a classmate's. They also leave out how long a reply takes, and panics. They don't hide who has handed in, or stop anyone from working out the cheapest batch from the prices.
 
 ## What's only tested
 - Everything that the page shows. Tests read back the gauges, tables and chart, and compare them with sums done by hand. Others leave each long form with unsaved work in it, and read the tooltips' figures without a mouse.
