@@ -199,9 +199,13 @@ type Action =
 type Actions = List<Action> where it.size <= 8
 type Ending = by_senior | at_deadline | server_down_at_deadline
 
+// The round opens with these terms, and the senior tries to correct them after `until` actions.
+data Slip { dimes: [Dimes; 3], allowance: Allowance?, until: u8 }
+
 data DrawnRound {
   dimes: [Dimes; 3],
   allowance: Allowance,
+  slip: Slip?,
   during: Actions,
   ending: Ending,
   after: Action,
@@ -277,24 +281,47 @@ fn recipe_of(blend: Blend?) -> Recipe {
   Recipe { mix: kilograms.map(kg => Kilograms(kg)), note: "" }
 }
 
+fn terms_at(dimes: [Dimes], allowance: Allowance) -> Terms {
+  Terms { prices: dimes.map(it => Price(Money.units(it * 10))), allowance, news: "" }
+}
+
+// Returns the plan that stands. Even a removed trainee's recipe fixes the allowance.
+fn Course.correct(self, number: Int, plan: Plan, wanted: Terms) -> Plan {
+  corrected = Plan { ..plan, terms: wanted }
+  call = Server.rounds.correct(@id, number, Edit.of(plan, corrected))
+  is_fixed = @model.trainees.any(trainee => trainee.handed_in is not none)
+  if is_fixed and wanted.allowance != plan.terms.allowance {
+    expect @senior.send(call) fails e and e.kind is :invalid
+    return plan
+  }
+
+  expect @senior.send(call) == corrected
+  corrected
+}
+
 fn Course.play_round(edit self, number: Int, round: DrawnRound) {
-  cents = round.dimes.map(dimes => dimes * 10)
-  prices = cents.map(units => Price(Money.units(units)))
-  terms = Terms { prices, allowance: round.allowance, news: "" }
-  plan = Plan { terms, deadline: Clock.now() + 1m }
+  wanted = terms_at(round.dimes, round.allowance)
+  opening = round.slip.map(it => terms_at(it.dimes, it.allowance else round.allowance)) else wanted
+  var plan = Plan { terms: opening, deadline: Clock.now() + 1m }
   @senior.send(Server.rounds.open(@id, number, Seen.of(small_feed()), plan))
-  for action in round.during { @act(action, terms) }
+  until = Int(round.slip?.until else 0) % (round.during.size + 1)
+  for action in round.during[..until] { @act(action, plan.terms) }
+  if round.slip is not none { plan = @correct(number, plan, wanted) }
+  for action in round.during[until..] { @act(action, plan.terms) }
+
+  (prices, allowance) = (plan.terms.prices, plan.terms.allowance)
+  cents = prices.map(price => price.units)
   @compare_standings()
-  @compare_files(List.filled_by(3, i => cents[i]))
-  expect @senior.send(Server.rounds.forecast(@id, prices, round.allowance)).map(it => {
+  @compare_files(cents)
+  expect @senior.send(Server.rounds.forecast(@id, prices, allowance)).map(it => {
     (it.trainee_count, it.reaching_count, it.least_saving.units, it.most_saving.units)
-  }) == @model.forecast(cents, round.allowance)
+  }) == @model.forecast(cents, allowance)
 
   if round.ending is :server_down_at_deadline { kill() }
   if round.ending is :by_senior { @senior.send(Server.rounds.close(@id, number)) } else { wait(1m) }
   if round.ending is :server_down_at_deadline { start([]) }
   wait(2s)
-  @model.close_round(cents, round.allowance)
+  @model.close_round(cents, allowance)
   @act(round.after, none)
   @compare_standings()
   @compare_files(none)

@@ -14,11 +14,14 @@ const max_blends = 200_000
 pub fn cheapest_batch(feed: Feed, prices: [Price], known: Mix? = none) -> Mix? {
   require prices.size == feed.ingredients.size
   claim if result is some(batch) { acceptable.is_batch_of(feed, batch) }
+  claim if known is some(batch) and acceptable.is_batch_of(feed, batch) { result is not none }
 
   (cents, constraints) = (cents_of(prices), constraints_of(feed))
   start = if known is some(batch) and feed_fault(feed, batch) is none { known } else { none }
   var search = Search(feed, start)
   for _ in 0..max_blends {
+    invariant start is none or (search.best is some(best) and acceptable.is_batch_of(feed, best))
+
     amounts = search.next_branch(prices) else break
     search.follow(feed, prices, amounts, cheapest_blend(cents, amounts, constraints) else continue)
   }
