@@ -41,7 +41,8 @@ Rounds:
 - A deadline that has passed can't be moved.
 - A finished class takes no new rounds or trainees until it's resumed.
 - Ingredients and limits don't change once round 1 has opened.
-- A round's prices and allowance don't change once a recipe has been handed in for it.
+- A round's allowance doesn't change once a recipe has been handed in for it.
+- A correction never changes or drops a recipe, shows one early, or touches a closed round.
 
 ## Other rules that a user would notice
 - A feed has 2 to 20 ingredients, with different names. Its limits are a least and a most for protein and for fiber, and a most for each ingredient. Both ends of a limit are allowed, and nothing is rounded before it's compared.
@@ -49,6 +50,9 @@ Rounds:
 - Round 1 doesn't open unless the app finds a batch that meets the limits.
 - The senior sets the allowance for each round. What isn't used doesn't carry over.
 - A round closes when the senior closes it, or at its deadline if it has one. The deadline can be moved until it passes.
+- Whoever runs a class can correct a round's prices and news until it closes or its deadline passes. Recipes that are in stay in, and every figure for the round goes by the corrected prices. A correction that also changes a fixed allowance is refused whole. A removed trainee's recipe fixes the allowance too.
+- After any change to an open round's prices, even one that's undone, every trainee's bench says that they were corrected, until the round closes. A change to the news, the allowance or the deadline doesn't count, and nor does a correction that an earlier release saved.
+- A recipe is refused if it's sent from a screen that shows the old prices, allowance or news. It can be sent again once the screen has the new ones.
 - A trainee can replace their recipe until the round closes. Their note on it is shown to the class with the recipe.
 - Running cost is the cost of one batch in each closed round, added up. Trainees who tie share a rank.
 - The first time a round closes in which a current trainee has a recipe, the costliest such recipe, at that round's prices, becomes the class's starting recipe. Of several that cost the same, it's the one with most of the first ingredient, then of the second, and so on. A recipe that was kept from an earlier round counts.

@@ -11,6 +11,9 @@ A senior starts a class, lists its ingredients and limits, and gives out its cod
 
 Sign in as that admin, and either press New class or make someone a senior under People. The server also starts with no settings, but then nobody can start a class. Trainees create their own accounts, with a code that's mailed to them, and `stet run` prints that mail. Seniors can invite and disable trainees. Admins give roles, run every class that they haven't joined, and can demote or disable each other.
 
+## Mending a slip
+Edit round corrects an open round's prices and news, even after recipes are in, and the trainees' benches say when the prices were corrected. The allowance is fixed by the first recipe. **A slip can't be corrected once the round has closed** or its deadline has passed, so check the prices before then.
+
 ## The limit on the search for best moves
 A round's searches get 2,000,000 steps of the simplex method between them, which takes under a second with 20 ingredients, however large the class is. There's one search for each different recipe that the round began with. They share 400,000 steps equally, and those that don't finish then share the rest. So each of 100 gets about 16,000, or far more if the others finish. A forecast has the same limit, after finding the benchmark.
 

@@ -134,3 +134,39 @@ test "once a recipe is in, the news and the prices can change, but not the allow
       == ["ann 54.70", "bo 57.60", "cy 59.00"]
   })
 }
+
+test "an open bench follows a correction, and stops the next press so that it's looked at" {
+  (label, text, verb, cost) = each(
+    ("Price of Corn", "0.20", "corrected", "$22.90"),
+    ("Market news, if any", "Corn is dear.", "changed", "$1,151.50"),
+  )
+
+  play(() => {
+    Group { id, sam, bo, .. } = class_with_a_slip()
+    (bench, stale) = (bo.open_tab("/classes/{id}"), handing_in(bo, id, [57, 18, 25]))
+    for (name, kg) in [("Corn", "57"), ("Soy", "18"), ("Bran", "25")] {
+      bench.type("Kilograms of {name}", kg)
+    }
+
+    edit_round(sam.open_tab("/classes/{id}"), [(label, text)])
+    wait(15s)
+    expect bench.texts(css(".cost")) == [cost]
+    bench.click("Hand in recipe")
+    expect bench.has_text(css(".form-error"), "this has changed since you opened it")
+    expect bo.send(stale) fails e and e.message.starts_with("The senior has {verb} this round.")
+    expect bo.send(Server.recipes.bench(id))?.recipe.mix == some([60, 25, 15])
+    bench.click("Hand in recipe")
+    expect bo.send(Server.recipes.bench(id))?.recipe.mix == some([57, 18, 25])
+  })
+}
+
+test "a latecomer is told of a correction too, even one that was made early and then undone" {
+  play(() => {
+    (sam, id) = sams_class()
+    sam.send(Server.rounds.open(id, 1, Seen.of(small_feed()), plan_for(1)))
+    _ = sam.send(Server.rounds.correct(id, 1, Edit.of(plan_for(1), mistyped)))
+    _ = sam.send(Server.rounds.correct(id, 1, Edit.of(mistyped, plan_for(1))))
+    tab = enrolled(sam, id, "di").open_tab("/classes/{id}")
+    expect tab.is_visible("This round's prices were corrected.")
+  })
+}

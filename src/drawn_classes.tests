@@ -311,6 +311,7 @@ fn Course.play_round(edit self, number: Int, round: DrawnRound) {
 
   (prices, allowance) = (plan.terms.prices, plan.terms.allowance)
   cents = prices.map(price => price.units)
+  expect @senior.send(Server.rounds.list(@id)).last()?.is_repriced == (prices != opening.prices)
   @compare_standings()
   @compare_files(cents)
   expect @senior.send(Server.rounds.forecast(@id, prices, allowance)).map(it => {

@@ -66,11 +66,14 @@ test "a recipe that's sent at the deadline counts just if its trainee was told s
   })
 }
 
-test "of a recipe and a correction that are sent together, just one is saved" (delays: [Delay; 2]) {
+test "of a recipe and a new allowance that are sent together, just one is saved" (
+  delays: [Delay; 2],
+) {
   play(() => {
     (sam, ann, id) = class_in_round_1()
     sent = handing_in(ann, id, [60, 25, 15])
-    correction = Server.rounds.correct(id, 1, Edit.of(plan_for(1), plan_for(2)))
+    wider = plan_for(2, allowance: 9)
+    correction = Server.rounds.correct(id, 1, Edit.of(plan_for(1), wider))
     are_saved = tasks.map_index(2, i => {
       hold_back(delays[i])
       (if i == 0 { ann.post_call(sent) } else { sam.post_call(correction) }).status() == 200
@@ -78,7 +81,37 @@ test "of a recipe and a correction that are sent together, just one is saved" (d
 
     expect are_saved[0] != are_saved[1]
     expect ann.send(Server.recipes.bench(id))?.is_handed_in == are_saved[0]
-    expect ann.send(Server.rounds.list(id))[0].plan == plan_for(if are_saved[1] { 2 } else { 1 })
+    expect ann.send(Server.rounds.list(id))[0].plan
+      == if are_saved[1] { wider } else { plan_for(1) }
+  })
+}
+
+test "a recipe and new prices that are sent as the round closes each count just if they were saved" (
+  delays: [Delay; 3],
+) {
+  play(() => {
+    (sam, ann, id) = class_in_round_1()
+    submit(ann, id, [57, 18, 25])
+    sent = handing_in(ann, id, [60, 25, 15])
+    statuses = tasks.map_index(3, i => {
+      hold_back(delays[i])
+      match i {
+        0 => ann.post_call(sent).status()
+        1 => sam.post_call(Server.rounds.correct(id, 1, Edit.of(plan_for(1), plan_for(2)))).status()
+        else => sam.post_call(Server.rounds.close(id, 1)).status()
+      }
+    })
+
+    expect statuses[2] == 200 and (statuses[1] == 200 or statuses[1] == 400)
+    (cost, missed): (Money, Money) = match (statuses[0] == 200, statuses[1] == 200) {
+      (false, false) => (22.90, 0.00)
+      (true, false) => (26.00, 3.10)
+      (false, true) => (32.20, 3.00)
+      (true, true) => (33.00, 3.80)
+    }
+
+    batch = copy ann.send(Server.results.debrief(id, 1))[0]
+    expect batch.cost == cost and batch.best?.shortfall.missed == missed
   })
 }
 

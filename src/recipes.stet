@@ -53,9 +53,10 @@ export mutation hand_in(
 ) -> Recipe {
   viewer = access.trainee(db, tx, id)
   round = rounds.open_round(db, id, number, tx.now)
+  verb = if terms.value.prices == round.terms.prices { "changed" } else { "corrected" }
   terms.check_unchanged(
     round.terms,
-    message: "The senior has corrected this round. Look it over, and hand in again.",
+    message: "The senior has {verb} this round. Look it over, and hand in again.",
   )
 
   (feed, allowance) = (viewer.class.feed, round.terms.allowance)

@@ -134,19 +134,22 @@ test "a recipe for a round that has closed isn't taken, or moved to the next" {
   })
 }
 
-test "prices can be corrected until a recipe is in, and after that only the deadline" {
+test "the allowance can be changed until a recipe is in, and the rest until the deadline" {
   play(() => {
     (sam, ann, id) = class_in_round_1()
     at_old_prices = handing_in(ann, id, [60, 25, 15])
-    _ = sam.send(Server.rounds.correct(id, 1, Edit.of(plan_for(1), plan_for(2))))
+    plan = plan_for(2, allowance: 7)
+    _ = sam.send(Server.rounds.correct(id, 1, Edit.of(plan_for(1), plan)))
     expect ann.send(at_old_prices) fails e and e.message.starts_with("The senior has corrected")
 
     submit(ann, id, [60, 25, 15])
-    expect sam.send(Server.rounds.correct(id, 1, Edit.of(plan_for(2), plan_for(3)))) fails e
-      and e.message == "A recipe has been handed in, so only the deadline can change now."
-    _ = sam.send(
-      Server.rounds.correct(id, 1, Edit.of(plan_for(2), plan_for(2, deadline: Clock.now() + 1h)))
-    )
+    expect sam.send(Server.rounds.correct(id, 1, Edit.of(plan, plan_for(2)))) fails e
+      and e.message == "A recipe has been handed in, so the allowance can't change now."
+    timed = plan_for(3, allowance: 7, deadline: Clock.now() + 1h)
+    _ = sam.send(Server.rounds.correct(id, 1, Edit.of(plan, timed)))
+    wait(1h)
+    expect sam.send(Server.rounds.correct(id, 1, Edit.of(timed, plan))) fails e
+      and e.message == "Round 1 has closed, so that wasn't saved."
   })
 }
 

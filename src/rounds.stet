@@ -16,8 +16,15 @@ pub type Terms = state.Terms
 // What a senior decides about a round.
 pub data Plan { terms: Terms, deadline: Moment? }
 
-// `benchmark` is none for a trainee until the round has closed.
-pub data ShownRound { key number: Int, plan: Plan, is_closed: Bool, benchmark: Mix? }
+// `benchmark` is none for a trainee until the round has closed. `is_repriced` says that its prices
+// have been corrected.
+pub data ShownRound {
+  key number: Int,
+  plan: Plan,
+  is_closed: Bool,
+  is_repriced: Bool,
+  benchmark: Mix?,
+}
 
 fn plan_of(round: Round) -> Plan { Plan { terms: round.terms, deadline: round.deadline } }
 
@@ -26,7 +33,13 @@ export query list(user: User, db: State, id: Text) -> List<ShownRound> {
   List.filled_by(db.round_count(id), i => i + 1).map(number => {
     round = db.rounds.get((id, number)) else panic("a class's rounds have no gaps")
     benchmark = viewer.benchmark_of(round)
-    ShownRound { number, plan: plan_of(round), is_closed: round.is_closed, benchmark }
+    ShownRound {
+      number,
+      plan: plan_of(round),
+      is_closed: round.is_closed,
+      is_repriced: round.is_repriced,
+      benchmark,
+    }
   })
 }
 
@@ -83,6 +96,7 @@ export mutation open(
   db.rounds.insert((id, number), Round { terms: plan.terms, deadline: plan.deadline, benchmark })
 }
 
+// Whether a recipe is acceptable doesn't depend on the prices, so those that are in stay in.
 export mutation correct(
   _: Staff,
   edit db: State,
@@ -95,15 +109,16 @@ export mutation correct(
   var round = open_round(db, id, number, tx.now)
   plan = change.over(plan_of(round))
   check_deadline(plan.deadline, tx.now)
-  if plan.terms != round.terms {
-    if db.has_recipes_for(id, number) {
-      fail calls.invalid("A recipe has been handed in, so only the deadline can change now.")
-    }
-
-    round.benchmark = benchmark_for(db, id, class.feed, plan.terms.prices)
-    round.terms = plan.terms
+  if plan.terms.allowance != round.terms.allowance and db.has_recipes_for(id, number) {
+    fail calls.invalid("A recipe has been handed in, so the allowance can't change now.")
   }
 
+  if plan.terms.prices != round.terms.prices {
+    round.benchmark = benchmark_for(db, id, class.feed, plan.terms.prices)
+    round.is_repriced = true
+  }
+
+  round.terms = plan.terms
   round.deadline = plan.deadline
   db.rounds.put((id, number), round)
   plan

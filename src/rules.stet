@@ -113,9 +113,19 @@ fn is_unfinished(db: State, class_id: Str) -> Bool {
   db.classes.get(class_id)?.is_finished == false
 }
 
-pub fn terms_stay(before: State, after: State) -> Bool {
+pub fn allowances_stay(before: State, after: State) -> Bool {
   after.rounds.all_changes(before.rounds, ((class_id, number), was, now) => {
-    was is none or now?.terms == was?.terms or not before.has_recipes_for(class_id, number)
+    was is none
+      or now?.terms.allowance == was?.terms.allowance
+      or not before.has_recipes_for(class_id, number)
+  })
+}
+
+pub fn repricings_are_marked(before: State, after: State) -> Bool {
+  after.rounds.all_changes(before.rounds, (_, was, now) => {
+    round = now else return true
+    earlier = was else return not round.is_repriced
+    round.is_repriced == (earlier.is_repriced or round.terms.prices != earlier.terms.prices)
   })
 }
 

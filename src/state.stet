@@ -37,13 +37,15 @@ pub type Remark = Text where it.char_count() <= 500, "Keep this to 500 character
 pub data Terms { prices: List<Price>, allowance: Kilograms, news: Remark }
 
 // `benchmark` is the cheapest batch that was found at the round's prices, with no limit on swaps.
-// `removed_ids` has the trainees who stood removed when it closed.
+// `removed_ids` has the trainees who stood removed when it closed. `is_repriced` says that its
+// prices have been changed since it opened.
 pub data Round {
   terms: Terms,
   deadline: Moment?,
   benchmark: Mix,
   is_closed: Bool = false,
   removed_ids: List<Text> = [],
+  is_repriced: Bool = false,
 }
 
 pub data RoundIndexes { deadline: store.Due }
@@ -177,11 +179,17 @@ pub State is saved_state.Stored {
     )
     proved require kept_finished
 
-    kept_terms = tx.keeps_rule(
-      "a round's terms don't change once a recipe is in",
-      rules.terms_stay(before, after),
+    kept_allowances = tx.keeps_rule(
+      "a round's allowance doesn't change once a recipe is in",
+      rules.allowances_stay(before, after),
     )
-    proved require kept_terms
+    proved require kept_allowances
+
+    kept_repricings = tx.keeps_rule(
+      "a round is marked as repriced just if its prices have ever changed",
+      rules.repricings_are_marked(before, after),
+    )
+    proved require kept_repricings
 
     kept_feeds = tx.keeps_rule(
       "a feed doesn't change once round 1 has opened",

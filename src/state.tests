@@ -109,6 +109,13 @@ fn edit_round(edit db: State, number: Int, change: fn(edit Round)) {
   expect db.rounds.update(("pigs", number), round => change(edit round))
 }
 
+fn reprice(edit db: State, number: Int) {
+  edit_round(edit db, number, round => {
+    round.terms.prices[0] = 0.99
+    round.is_repriced = true
+  })
+}
+
 test "only whoever runs a class changes a round, unless it's closing on time" {
   closed = closed_round()
   expect is_allowed("sam", db => db.rounds.put(("pigs", 2), closed))
@@ -127,7 +134,7 @@ test "a round opens after the one before has closed, and is never removed" {
 
 test "a closed round never changes" {
   expect not is_allowed("sam", db => edit_round(edit db, 1, it => it.is_closed = false))
-  expect not is_allowed("sam", db => edit_round(edit db, 1, it => it.terms.prices[0] = 0.99))
+  expect not is_allowed("sam", db => reprice(edit db, 1))
 }
 
 test "once its deadline has passed, a round can only close" {
@@ -139,6 +146,7 @@ test "once its deadline has passed, a round can only close" {
     after_wait: 1h,
     db => edit_round(edit db, 2, it => it.terms.allowance = 1),
   )
+  expect not is_allowed("sam", after_wait: 1h, db => reprice(edit db, 2))
   expect is_allowed("sam", after_wait: 1h, db => db.rounds.put(("pigs", 2), closed_round()))
 }
 
@@ -188,7 +196,7 @@ test "a feed doesn't change once round 1 has opened" {
   expect not is_allowed("sam", db => db.classes.remove("pigs"))
 }
 
-test "a round's terms don't change once a recipe is in" {
+test "a round's allowance doesn't change once a recipe is in" {
   expect is_allowed("sam", db => edit_round(edit db, 2, it => it.terms.allowance = 1))
   var begun = sample_state()
   put_recipe(edit begun, 2, "ann", [55, 25, 20])
@@ -199,6 +207,18 @@ test "a round's terms don't change once a recipe is in" {
     db => edit_round(edit db, 2, it => it.terms.allowance = 1),
   )
   expect is_allowed_from(begun, "sam", 0s, db => edit_round(edit db, 2, it => it.deadline = none))
+  expect is_allowed_from(begun, "sam", 0s, db => reprice(edit db, 2))
+}
+
+test "a round is marked as repriced just if its prices have ever changed" {
+  expect not is_allowed("sam", db => edit_round(edit db, 2, it => it.terms.prices[0] = 0.99))
+  marked = Round { ..new_round(), is_repriced: true }
+  expect not is_allowed("sam", db => db.rounds.put(each(("cows", 1), ("pigs", 2)), marked))
+
+  var corrected = sample_state()
+  reprice(edit corrected, 2)
+  expect is_allowed_from(corrected, "sam", 0s, db => db.rounds.put(("pigs", 2), marked))
+  expect not is_allowed_from(corrected, "sam", 0s, db => db.rounds.put(("pigs", 2), new_round()))
 }
 
 test "a trainee of the class hands in their own recipe, and none is removed" {
@@ -235,8 +255,10 @@ test "a trainee with no recipe of their own swaps from the starting recipe, if t
 test "a round has one price for each ingredient" {
   var round = new_round()
   round.terms.prices = if each(true, false) { [0.20, 0.50] } else { [0.20, 0.50, 0.10, 0.30] }
-  expect not is_allowed("sam", db => db.rounds.put(each(("cows", 1), ("pigs", 2)), round))
-  expect is_allowed("sam", db => edit_round(edit db, 2, it => it.terms.prices[0] = 0.99))
+  expect not is_allowed("sam", db => db.rounds.put(("cows", 1), round))
+  round.is_repriced = true
+  expect not is_allowed("sam", db => db.rounds.put(("pigs", 2), round))
+  expect is_allowed("sam", db => reprice(edit db, 2))
 }
 
 test "a round's benchmark meets every limit" {

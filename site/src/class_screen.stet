@@ -32,6 +32,7 @@ view ClassScreen(id: Text) at "/classes/{id}" in Shell {
       class_id={id}
       feed={@overview.feed}
       terms={round.plan.terms}
+      is_repriced={round.is_repriced}
       before={prices_before(bench.number, @overview.feed, @all_rounds)}
       bench={bench}
     />

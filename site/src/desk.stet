@@ -137,7 +137,10 @@ view CorrectionForm(overview: Overview, round: ShownRound, before: List<Price>, 
       on.close()
     }
   >
-    <p class="muted">"Once a recipe has been handed in, only the deadline can change."</p>
+    <p class="muted">
+      "Recipes that are in stay in, at the new prices. The allowance can't change once one is in, "
+      "and nothing can once the round closes."
+    </p>
     <drafts.Autosave name="correction of round {round.number}"/>
     <PlanFields
       class_id={overview.id}

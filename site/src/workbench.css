@@ -1,5 +1,5 @@
 .workbench { max-width: none }
-.starting { max-width: none }
+.starting, .repriced { max-width: none }
 aside > button { width: 100% }
 
 @media (width > 60rem) {

@@ -12,7 +12,14 @@ import ./gauges { Gauges, GaugeSummary }
 import ./mix_table { MixTable }
 
 // `before` has the last round's prices.
-pub view Workbench(class_id: Text, feed: Feed, terms: Terms, before: List<Price>, bench: Bench) {
+pub view Workbench(
+  class_id: Text,
+  feed: Feed,
+  terms: Terms,
+  is_repriced: Bool,
+  before: List<Price>,
+  bench: Bench,
+) {
   var draft = Draft.of(bench.recipe)
   live decision = calls.deciding_on(terms)
 
@@ -40,6 +47,9 @@ pub view Workbench(class_id: Text, feed: Feed, terms: Terms, before: List<Price>
   >
     <div class="stack">
       <drafts.Autosave name="recipe for round {bench.number}"/>
+      if is_repriced {
+        <p class="repriced alert warning" role="status">"This round's prices were corrected."</p>
+      }
       if not bench.is_handed_in { <StartingNotice bench={bench}/> }
       <GaugeSummary feed={feed} terms={terms} mix={@mix} last={bench.last}/>
       <MixTable
