@@ -60,3 +60,61 @@ test "a phone shows every amount and price field beside a long name" {
     }
   })
 }
+
+// The two in the middle are where a layout has least room, just past one of its breakpoints.
+const widths: [Int] = [390, 705, 961, 1280]
+
+// The feed's table gains a column each round, so it may scroll, but its names stay in sight.
+fn expect_to_fit(tab: BrowserTab, screen: Str) {
+  for width in widths {
+    tab.resize(width, 800)
+    spilling = ["html", ".snug", ".batches", "td", ".ingredient-name", ".alert"].filter(
+      selector => {
+        tab.count(css(selector)) > 0 and tab.overflows_horizontally(css(selector))
+      }
+    )
+
+    expect (screen, width, spilling) == (screen, width, [])
+    for box in tab.bounding_boxes(css(".ingredient-name")) {
+      expect box.x >= 0
+        and box.x + box.width <= F64(width) * (if screen == "feed" { 0.6 } else { 1.0 })
+    }
+  }
+}
+
+test "no screen has to be scrolled sideways, whatever the names and the prices" {
+  set_time_limit(3m)
+  filling = each("W", "豆", "🌽", "Wheat ", "mid-", "a\u{a0}")
+  var feed = small_feed()
+  feed.name = Name(filling.repeat(40 / filling.char_count()))
+  for i in 0..3 {
+    feed.ingredients[i].name = Name("{i}" + filling.repeat(39 / filling.char_count()))
+  }
+
+  play(() => {
+    (sam, cy, id) = class_on(feed)
+    desk = sam.open_tab("/classes/{id}")
+    desk.type("Price of {feed.ingredients[2].name}", "1001")
+    desk.click("Open round 2")
+    expect_to_fit(desk, "refused price")
+    desk.type("Price of {feed.ingredients[2].name}", "1000")
+    desk.click("Show its recipe")
+    expect_to_fit(desk, "next round")
+    desk.click("Open round 2")
+    desk.click("Show the benchmark")
+    expect_to_fit(desk, "open round")
+    desk.click("Edit round")
+    expect_to_fit(desk, "correction")
+
+    bench = cy.open_tab("/classes/{id}")
+    bench.type("Kilograms of {feed.ingredients[0].name}", "49")
+    bench.type("Kilograms of {feed.ingredients[2].name}", "26")
+    bench.click("Hand in recipe")
+    expect_to_fit(bench, "bench")
+    close_latest(sam, id)
+    bench.visit("/classes/{id}/rounds/2")
+    expect_to_fit(bench, "past round")
+    bench.click("Feed")
+    expect_to_fit(bench, "feed")
+  })
+}
