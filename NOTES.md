@@ -77,4 +77,5 @@ Rounds:
 - Whoever runs a class can replace its code at any time, after confirming. Those who have joined stay, and those who were removed stay out. A finished class shows its roster too.
 - Whoever runs a class can't join it as a trainee. A trainee who is given a role has it as usual outside the classes that they've joined.
 - A class can be deleted until round 1 opens, and finished between rounds.
+- Ingredients' names wrap, so that each whole name, each amount with its buttons and each price field shows without scrolling sideways. Only the feed's table of past prices scrolls, under its names. Where the bench is narrow, an ingredient's protein, fiber and most go under its name.
 - Unsaved work on a recipe, a round or a feed stays on the device until it's saved or discarded, or its author signs out. If its form has gone, as when the round closes, it's listed at the foot of the screen.

@@ -13,6 +13,9 @@ fieldset[name=code] { display: contents }
 
 :root { --font-heading: "Iowan Old Style", "Palatino Linotype", Charter, Georgia, serif }
 
+/* These quote the names in a feed, which can be 40 letters with no space. */
+hgroup, small, .alert, .form-error { overflow-wrap: anywhere }
+
 .short-form { max-width: 28rem }
 
 .with-aside { display: grid; grid-template-columns: minmax(0, 1fr) 20rem; gap: 1.25rem; align-items: start }
@@ -26,8 +29,11 @@ tr:has(.is-me) { --row-background: var(--selected) }
 .is-me { font-weight: 600 }
 
 /* For a table that stays a table on a phone. */
+.snug .field-error { white-space: normal }
+
 @media (width <= 44rem) {
   input.amount { width: 3.75rem }
+  .snug th { font-size: 0.75rem }
   .snug :is(th, td) { padding-inline: 0.25rem }
   .snug :is(th, td):last-child { padding-inline-end: 0.625rem }
   .snug :is(th, td):first-child { padding-inline-start: 0.625rem }

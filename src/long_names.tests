@@ -61,8 +61,8 @@ test "a phone shows every amount and price field beside a long name" {
   })
 }
 
-// The two in the middle are where a layout has least room, just past one of its breakpoints.
-const widths: [Int] = [390, 705, 961, 1280]
+// Those in the middle are where a layout has least room, just past one of its breakpoints.
+const widths: [Int] = [390, 705, 790, 961, 1160, 1280]
 
 // The feed's table gains a column each round, so it may scroll, but its names stay in sight.
 fn expect_to_fit(tab: BrowserTab, screen: Str) {
@@ -84,7 +84,7 @@ fn expect_to_fit(tab: BrowserTab, screen: Str) {
 
 test "no screen has to be scrolled sideways, whatever the names and the prices" {
   set_time_limit(3m)
-  filling = each("W", "豆", "🌽", "Wheat ", "mid-", "a\u{a0}")
+  filling = each("W", "豆", "🌽", " Wheat", "-mid", "\u{a0}a")
   var feed = small_feed()
   feed.name = Name(filling.repeat(40 / filling.char_count()))
   for i in 0..3 {

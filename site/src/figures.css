@@ -1,4 +1,4 @@
-.ingredient-name { display: inline-flex; align-items: center; gap: 0.5rem }
+.ingredient-name { display: inline-flex; align-items: center; gap: 0.5rem; white-space: normal; overflow-wrap: anywhere }
 .swatch { flex: none; width: 0.75rem; height: 0.75rem; border-radius: 0.2rem; background: var(--shade) }
 .legend { display: flex; flex-wrap: wrap; gap: 0.25rem 1rem; max-width: none; font-size: 0.8125rem }
 
@@ -25,6 +25,10 @@
 
 .dearer { color: var(--destructive) }
 .cheaper { color: var(--success) }
+
+@media (width <= 44rem) {
+  .dearer, .cheaper { font-size: 0.75rem }
+}
 
 /* These are light enough for dark figures, in both the light and the dark theme. */
 .shade-0 { --shade: #f0c541 }

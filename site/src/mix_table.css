@@ -2,16 +2,21 @@
 .stepper { display: flex; flex-wrap: wrap; align-items: center; justify-content: end; gap: 0.25rem; min-width: 10.5rem }
 .stepper input { width: 3.25rem; appearance: textfield; text-align: center }
 .stepper input::-webkit-inner-spin-button { display: none }
-.stepper :global(.field-error) { order: 1; flex-basis: 100%; white-space: normal }
+.stepper :global(.field-error) { order: 1; flex-basis: 100% }
 .over { border-color: var(--destructive); color: var(--destructive) }
 .moved { margin-inline-end: 0.25rem }
 .movement { display: inline-block; min-width: 3.5rem; font-size: 0.75rem }
 .particulars { display: none }
 
-/* On a phone, three columns move under the ingredient's name. */
-@media (width <= 44rem) {
+/* Where six columns would leave no room for a name, three of them move under it. */
+.mix-table { container-type: inline-size }
+
+@container (width <= 46rem) {
   .mix-table :global(:is(th, td):nth-child(n + 2):nth-child(-n + 4)) { display: none }
   .particulars { display: block; white-space: normal }
+}
+
+@media (width <= 44rem) {
   .movement { display: block; min-width: 0 }
   .stepper { min-width: 7.5rem }
   .stepper input { width: 2.75rem; padding-inline: 0 }
