@@ -1,11 +1,12 @@
 // Opening round 1 fixes the feed, so it waits for any changes that the browser hasn't saved.
 import test_tabs { BrowserTab, css }
 import server/scenarios { wait }
+import ../share/feed { small_feed }
 import ./classes { started_class }
 import ./main { play }
-import ./recipes { submit }
+import ./recipes { close_latest, submit }
 import ./roster { enrolled }
-import ./rounds { sams_class }
+import ./rounds { open_next, sams_class }
 
 with scenarios, test_tabs
 
@@ -49,5 +50,98 @@ test "unsaved changes to another class's feed don't stop round 1" {
     tab.visit("/classes/{id}")
     tab.click("Open round 1")
     expect tab.is_visible("Round 1 is open")
+  })
+}
+
+type Change = limit | name | blank_field | added_row | removed_row
+
+fn Change.make(self, editor: BrowserTab) {
+  match self {
+    :limit => editor.type("Fiber, most %", "4.5")
+    :name => editor.type("Name of ingredient 2", "Soybean meal")
+    :blank_field => editor.type("Most kg of ingredient 3", "")
+    :added_row => editor.click("Add an ingredient")
+    :removed_row => editor.click("Remove ingredient 3")
+  }
+}
+
+// How the senior gets from the feed's editor to the desk.
+type Way = link | address | closed_tab | new_tab | earlier_tab | full_storage | failed_save
+
+test "whatever was changed and however it was left, round 1 waits, and the feed can be put back" {
+  set_time_limit(2m)
+  (change, way) = (each(Change.all), each(Way.all))
+  play(() => {
+    (sam, id) = sams_class()
+    earlier = if way is :earlier_tab { sam.open_tab("/classes/{id}") } else { none }
+    editor = sam.open_tab("/classes/{id}/feed")
+    editor.set_storage_full(way is :full_storage)
+    change.make(editor)
+    match way {
+      :link | :full_storage => editor.click("This round")
+      :address => editor.visit("/classes/{id}")
+      :closed_tab => editor.close()
+      :new_tab | :earlier_tab => wait(1s)
+      :failed_save => {
+        editor.set_network(:offline)
+        editor.click("Save feed")
+        wait(1m)
+        editor.set_network(:ok)
+        editor.click("This round")
+      }
+    }
+
+    is_elsewhere = way is :closed_tab | :new_tab | :earlier_tab
+    desk = if is_elsewhere { earlier else sam.open_tab("/classes/{id}") } else { editor }
+    try_to_open(desk)
+    expect sam.send(Server.rounds.list(id)).is_empty()
+
+    desk.click("Go to the feed")
+    desk.click("Discard changes")
+    desk.click("This round")
+    desk.click("Open round 1")
+    expect desk.is_visible("Round 1 is open")
+    expect sam.send(Server.classes.overview(id)).feed == small_feed()
+  })
+}
+
+test "a change that has been typed back to what's saved doesn't stop round 1" {
+  play(() => {
+    (sam, id) = sams_class()
+    tab = sam.open_tab("/classes/{id}/feed")
+    tab.type("Protein, least %", "17")
+    tab.type("Protein, least %", "16.0")
+    tab.click("This round")
+    tab.click("Open round 1")
+    expect tab.is_visible("Round 1 is open")
+  })
+}
+
+test "changes that were left unsaved as another device opened round 1 don't stop round 2" {
+  play(() => {
+    (sam, id) = sams_class()
+    tab = sam.open_tab("/classes/{id}/feed")
+    tab.type("Protein, least %", "17")
+    open_next(sam, id)
+    close_latest(sam, id)
+    tab.visit("/classes/{id}")
+    tab.click("Open round 2")
+    expect tab.is_visible("Round 2 is open")
+  })
+}
+
+// Closing a round is as final for its prices as opening round 1 is for the feed.
+test "the question before a round closes warns of a correction that hasn't been saved" {
+  is_canceled = each(false, true)
+  play(() => {
+    (sam, id) = sams_class()
+    open_next(sam, id)
+    tab = sam.open_tab("/classes/{id}")
+    tab.click("Edit round")
+    tab.type("Price of Corn", "0.25")
+    if is_canceled { tab.click("Cancel") }
+    tab.reload()
+    tab.click("Close round 1")
+    expect tab.has_text(css("dialog"), "unsaved changes") == not is_canceled
   })
 }
