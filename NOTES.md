@@ -48,6 +48,7 @@ Rounds:
 - A feed has 2 to 20 ingredients, with different names. Its limits are a least and a most for protein and for fiber, and a most for each ingredient. Both ends of a limit are allowed, and nothing is rounded before it's compared.
 - Percentages have one decimal place. Prices are in dollars and cents per kilogram, from 0 to 1,000.
 - Round 1 doesn't open unless the app finds a batch that meets the limits.
+- Round 1 doesn't open from a browser that holds unsaved changes to that class's feed, in any tab. The page says so, and links to the feed, where they can be saved or discarded. If it holds an unsaved correction of a round, the question before closing that round warns of it.
 - The senior sets the allowance for each round. What isn't used doesn't carry over.
 - A round closes when the senior closes it, or at its deadline if it has one. The deadline can be moved until it passes.
 - Whoever runs a class can correct a round's prices and news until it closes or its deadline passes. Recipes that are in stay in, and every figure for the round goes by the corrected prices. A correction that also changes a fixed allowance is refused whole. A removed trainee's recipe fixes the allowance too.

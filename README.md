@@ -14,6 +14,8 @@ Sign in as that admin, and either press New class or make someone a senior under
 ## Mending a slip
 Edit round corrects an open round's prices and news, even after recipes are in, and the trainees' benches say when the prices were corrected. The allowance is fixed by the first recipe. **A slip can't be corrected once the round has closed** or its deadline has passed, so check the prices before then.
 
+Opening round 1 fixes the feed, so it won't open while that browser holds your unsaved changes to the feed. **Changes that are unsaved on another device can't be known,** nor those in another browser, so save them there first.
+
 ## The limit on the search for best moves
 A round's searches get 2,000,000 steps of the simplex method between them, which takes under a second with 20 ingredients, however large the class is. There's one search for each different recipe that the round began with. They share 400,000 steps equally, and those that don't finish then share the rest. So each of 100 gets about 16,000, or far more if the others finish. A forecast has the same limit, after finding the benchmark.
 

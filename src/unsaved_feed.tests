@@ -30,7 +30,7 @@ test "round 1 waits until a change to the feed is saved or discarded" {
 
     tab.click("Go to the feed")
     expect tab.value("Protein, least %") == "17"
-    tab.click(if is_saved { "Save feed" } else { "Discard changes" })
+    tab.click(if is_saved { "Save feed" } else { "Discard" })
     if not is_saved { tab.click("This round") }
     tab.click("Open round 1")
     if is_saved {
@@ -66,7 +66,15 @@ fn Change.make(self, editor: BrowserTab) {
 }
 
 // How the senior gets from the feed's editor to the desk.
-type Way = link | address | closed_tab | new_tab | earlier_tab | full_storage | failed_save
+type Way =
+  | link
+  | address
+  | odd_address
+  | closed_tab
+  | new_tab
+  | earlier_tab
+  | full_storage
+  | failed_save
 
 test "whatever was changed and however it was left, round 1 waits, and the feed can be put back" {
   set_time_limit(2m)
@@ -74,11 +82,12 @@ test "whatever was changed and however it was left, round 1 waits, and the feed 
   play(() => {
     (sam, id) = sams_class()
     earlier = if way is :earlier_tab { sam.open_tab("/classes/{id}") } else { none }
-    editor = sam.open_tab("/classes/{id}/feed")
+    editor =
+      sam.open_tab("/classes/{id}/feed{if way is :odd_address { "/?from=mail" } else { "" }}")
     editor.set_storage_full(way is :full_storage)
     change.make(editor)
     match way {
-      :link | :full_storage => editor.click("This round")
+      :link | :odd_address | :full_storage => editor.click("This round")
       :address => editor.visit("/classes/{id}")
       :closed_tab => editor.close()
       :new_tab | :earlier_tab => wait(1s)
@@ -97,7 +106,7 @@ test "whatever was changed and however it was left, round 1 waits, and the feed 
     expect sam.send(Server.rounds.list(id)).is_empty()
 
     desk.click("Go to the feed")
-    desk.click("Discard changes")
+    desk.click("Discard")
     desk.click("This round")
     desk.click("Open round 1")
     expect desk.is_visible("Round 1 is open")

@@ -63,6 +63,11 @@ view NextRoundForm(overview: Overview, rounds: List<ShownRound>) {
 
   live decision = calls.deciding_on(overview.feed)
 
+  // Opening round 1 fixes the feed, so it waits for changes that any of this browser's tabs holds.
+  live unsaved_feed = drafts.all.first_where(
+    it => @number == 1 and it.path.starts_with("/classes/{overview.id}/feed")
+  )
+
   // allow(unchecked-edit): Opening a round adds one, and the server refuses a number that's taken.
   var draft = Draft.of(@suggested)
 
@@ -82,6 +87,14 @@ view NextRoundForm(overview: Overview, rounds: List<ShownRound>) {
         }
       </p>
     </hgroup>
+    if @unsaved_feed is some(unsaved) {
+      <p class="alert warning" role="status">
+        <span>
+          "The feed has unsaved changes, so round 1 can't open until you save or discard them. "
+          <a href={Href.on_this_site(unsaved.path)}>"Go to the feed"</a>
+        </span>
+      </p>
+    }
     <drafts.Autosave name={next_round_key(overview.feed, rounds)}/>
     <PlanFields
       class_id={overview.id}
@@ -90,7 +103,12 @@ view NextRoundForm(overview: Overview, rounds: List<ShownRound>) {
       before={@before}
       plan={edit @draft}
     />
-    <footer><button class="primary">"Open round {@number}"</button></footer>
+    if @unsaved_feed is not none {
+      <p class="muted">"Save or discard the feed's changes first."</p>
+    }
+    <footer>
+      <button class="primary" disabled={@unsaved_feed is not none}>"Open round {@number}"</button>
+    </footer>
   </form>
 }
 
@@ -117,10 +135,22 @@ view OpenRound(overview: Overview, round: ShownRound, before: List<Price>) {
   }
 }
 
+fn correction_name(number: Int) -> Text { "correction of round {number}" }
+
 fn close_after_asking(class_id: Text, number: Int) {
   detail = "Every recipe is then shown to the class. Anyone who hasn't handed in keeps their last "
     + "one. Anyone with none is given the costliest."
-  if await dialog.confirm("Close round {number}?", detail: detail, accept: "Close and reveal") {
+  warning = if drafts.exists(correction_name(number)) {
+    "You have unsaved changes to this round, which can't be saved once it has closed. "
+  } else {
+    ""
+  }
+
+  if await dialog.confirm(
+    "Close round {number}?",
+    detail: warning + detail,
+    accept: "Close and reveal",
+  ) {
     await Server.rounds.close(class_id, number)
   }
 }
@@ -141,7 +171,7 @@ view CorrectionForm(overview: Overview, round: ShownRound, before: List<Price>, 
       "Recipes that are in stay in, at the new prices. The allowance can't change once one is in, "
       "and nothing can once the round closes."
     </p>
-    <drafts.Autosave name="correction of round {round.number}"/>
+    <drafts.Autosave name={correction_name(round.number)}/>
     <PlanFields
       class_id={overview.id}
       feed={overview.feed}
