@@ -3,8 +3,11 @@ import server/scenarios { TestClient, anonymous, checkpoint }
 import ./account { mailed_code, signed_in }
 import ./main { play }
 import ./people
+import ./recipes { submit }
 import ./reset
 import ./roles { Role }
+import ./roster { enrolled }
+import ./rounds { open_next, sams_class }
 
 // Returns someone whom the admin has invited, and their account's id.
 pub fn invited(name: Str, role: Role = :trainee) -> (TestClient, Text) {
@@ -56,5 +59,30 @@ test "an admin can disable another, even the first, but not themselves" with sce
     ann.send(Server.people.set_disabled(id_of(ann, "admin"), true))
     expect first.send(Server.people.list()) fails e and e.kind is :signed_out
     expect ann.send(Server.people.set_disabled(ann_id, true)) fails e and e.kind is :forbidden
+  })
+}
+
+test "no senior can lock a trainee out, or let them back in" with scenarios, test_tabs {
+  play(() => {
+    ((sam, id), (tess, _), admin) = (sams_class(), invited("tess", :senior), signed_in("admin"))
+    _ = tess.send(Server.roster.join(sam.send(Server.roster.get(id)).code))
+    (bo, bo_id) = (enrolled(sam, id, "bo"), id_of(admin, "bo"))
+    open_next(sam, id)
+    for senior in [tess, sam] {
+      expect senior.send(Server.people.set_disabled(bo_id, true)) fails e and e.kind is :forbidden
+      expect not senior.open_tab("/people").screen().contains("Disable")
+    }
+
+    submit(bo, id, [57, 18, 25])
+    admin.open_tab("/people").click("Disable bo@example.com")
+    signing_in = Server.account.sign_in("bo@example.com", "a-password")
+    expect anonymous().send(signing_in) fails _
+    expect sam.send(Server.people.set_disabled(bo_id, false)) fails e and e.kind is :forbidden
+    expect anonymous().send(signing_in) fails _
+    list = sam.open_tab("/people")
+    expect list.is_visible("trainee, disabled") and not list.screen().contains("Enable")
+
+    admin.open_tab("/people").click("Enable bo@example.com")
+    expect signed_in("bo").send(Server.recipes.bench(id))?.is_handed_in == true
   })
 }
