@@ -166,7 +166,6 @@ fn level_prices_by_way_of(senior: TestClient, id: Str, detour: Plan) -> Reply {
 // List what a lower role may use after `except`, so that a route that's added later is refused too.
 const only_for_admins = """
   /_calls/people/* except /_calls/people/list /_calls/people/invite /_calls/people/withdraw
-  /_calls/people/set_disabled
   """
 
 const not_for_trainees = """

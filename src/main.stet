@@ -10,6 +10,7 @@ import server/compression
 import server/config
 import server/earlier_pages
 import server/http
+import server/members
 import server/private_rows
 import server/saved_state
 import ./acceptance
@@ -31,6 +32,10 @@ claim never uses private_rows.read_as except [
 
 // This skips the test of who is asking, so it's only for functions that return nothing.
 claim never uses access.onlooker except [reaches.record, starting_recipe.record, state.State.rules]
+
+// Only an admin disables or enables an account, since `set_disabled` claims to refuse anyone else.
+claim never uses members.disable except [people.set_disabled]
+claim never uses members.enable except [people.set_disabled]
 
 fn main() {
   system.private_file_modes()  // so that this machine's other users can't read what it saves

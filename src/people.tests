@@ -86,3 +86,52 @@ test "no senior can lock a trainee out, or let them back in" with scenarios, tes
     expect signed_in("bo").send(Server.recipes.bench(id))?.is_handed_in == true
   })
 }
+
+type Standing = member | invitee
+
+// Everything that a senior can send about an account.
+type Attempt = disable | enable | make_senior | invite_again | withdraw_and_invite
+
+fn Attempt.make(self, senior: TestClient, id: Str) {
+  inviting = Server.people.invite("bo", "bo@example.com", :trainee)
+  _ = match self {
+    :disable | :enable => senior.post_call(Server.people.set_disabled(id, self is :disable))
+    :make_senior => senior.post_call(Server.people.set_role(id, :senior))
+    :invite_again => senior.post_call(inviting)
+    :withdraw_and_invite => {
+      _ = senior.post_call(Server.people.withdraw(id))
+      senior.post_call(inviting)
+    }
+  }
+}
+
+test "nothing that a senior sends changes whether an address's account is disabled" with scenarios {
+  (standing, is_disabled, attempt) = (each(Standing.all), each(false, true), each(Attempt.all))
+  play(() => {
+    (admin, (sam, _)) = (signed_in("admin"), invited("sam", :senior))
+    match standing {
+      :member => _ = invited("bo")
+      :invitee => sam.send(Server.people.invite("bo", "bo@example.com", :trainee))
+    }
+
+    if is_disabled {
+      admin.send(Server.people.set_disabled(id_of(admin, "bo"), true))
+    }
+
+    attempt.make(sam, id_of(admin, "bo"))
+    bo = admin.send(Server.people.list()).first_where(it => it.email == "bo@example.com")
+    expect bo?.is_disabled == is_disabled
+  })
+}
+
+test "a senior invites a trainee, and withdraws the invitation" with scenarios, test_tabs {
+  play(() => {
+    tab = invited("sam", :senior).0.open_tab("/people")
+    tab.type("Their name", "bo")
+    tab.type("Their email", "bo@example.com")
+    tab.click("Invite")
+    expect tab.is_visible("trainee, invited")
+    tab.click("Delete bo@example.com")
+    expect not tab.screen().contains("bo@example.com")
+  })
+}
