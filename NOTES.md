@@ -7,6 +7,7 @@
 ## Rules that must always hold
 Who may see and do what:
 - A visitor sees only the sign-in form. Anyone may create an account, and starts as a trainee.
+- Only an admin disables or enables an account.
 - A trainee sees only the classes that they've joined, and joining takes the class's code.
 - Only a senior starts a class. Only that senior, or an admin, sets its feed, opens and closes its rounds, removes its trainees and replaces its code.
 - Nobody both runs a class and is its trainee. Whoever has joined a class never runs it, whatever role they're given later, and even if they're removed.
@@ -78,5 +79,6 @@ Rounds:
 - Whoever runs a class can replace its code at any time, after confirming. Those who have joined stay, and those who were removed stay out. A finished class shows its roster too.
 - Whoever runs a class can't join it as a trainee. A trainee who is given a role has it as usual outside the classes that they've joined.
 - A class can be deleted until round 1 opens, and finished between rounds.
+- Seniors see the list of people, with who is disabled, and invite trainees and withdraw those invitations. Only an admin withdraws one that has been disabled, since that frees its address. An account that a senior disabled under an earlier release stays so until an admin enables it.
 - Ingredients' names wrap, so that each whole name, each amount with its buttons and each price field shows without scrolling sideways. Only the feed's table of past prices scrolls, under its names. Where the bench is narrow, an ingredient's protein, fiber and most go under its name.
 - Unsaved work on a recipe, a round or a feed stays on the device until it's saved or discarded, or its author signs out. If its form has gone, as when the round closes, it's listed at the foot of the screen.

@@ -9,7 +9,7 @@ A senior starts a class, lists its ingredients and limits, and gives out its cod
     stet prove                                               # proves the claims
     stet test                                                # runs the tests, with Node 22.15 or later
 
-Sign in as that admin, and either press New class or make someone a senior under People. The server also starts with no settings, but then nobody can start a class. Trainees create their own accounts, with a code that's mailed to them, and `stet run` prints that mail. Seniors can invite and disable trainees. Admins give roles, run every class that they haven't joined, and can demote or disable each other.
+Sign in as that admin, and either press New class or make someone a senior under People. The server also starts with no settings, but then nobody can start a class. Trainees create their own accounts, with a code that's mailed to them, and `stet run` prints that mail. Seniors can invite trainees. Admins give roles, disable and enable accounts, run every class that they haven't joined, and can demote or disable each other.
 
 ## Mending a slip
 Edit round corrects an open round's prices and news, even after recipes are in, and the trainees' benches say when the prices were corrected. The allowance is fixed by the first recipe. **A slip can't be corrected once the round has closed** or its deadline has passed, so check the prices before then.
@@ -33,7 +33,7 @@ Recipes (`State.rules`, src/acceptance.stet and fairness.stet):
 Classes and rounds (`State.rules` and `State.invariants`):
 - Only a class's senior or an admin changes the class or its rounds, except that a round may close at its deadline.
 - Joining takes the class's code. People only enroll themselves, and never in a class that they run. Replacing the code changes nobody's place in the class. That it makes a new code, and which mistypings of a code are forgiven, are only tested.
-- Whoever has joined a class stays on its roster. Whatever their role, they can't change the class, its rounds or who is removed. That doesn't cover accounts, so one who is a senior can still disable a classmate's.
+- Whoever has joined a class stays on its roster. Whatever their role, they can't change the class, its rounds or who is removed. One who is an admin can still disable a classmate's account.
 - A finished class takes no new rounds or trainees.
 - Rounds are numbered from 1 with no gaps, and each opens only after the one before has closed. Once its deadline has passed, a round can only close.
 - A closed round never changes. It records who stood removed when it closed, or when its deadline passed.

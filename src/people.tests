@@ -135,3 +135,14 @@ test "a senior invites a trainee, and withdraws the invitation" with scenarios, 
     expect not tab.screen().contains("bo@example.com")
   })
 }
+
+test "an invitation that has been disabled is the admin's to withdraw" with scenarios, test_tabs {
+  play(() => {
+    (admin, (sam, _)) = (signed_in("admin"), invited("sam", :senior))
+    sam.send(Server.people.invite("bo", "bo@example.com", :trainee))
+    admin.send(Server.people.set_disabled(id_of(admin, "bo"), true))
+    expect not sam.open_tab("/people").is_visible("Delete bo@example.com")
+    admin.open_tab("/people").click("Delete bo@example.com")
+    expect sam.send(Server.people.list()).size == 2
+  })
+}
