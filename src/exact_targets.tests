@@ -1,9 +1,10 @@
 // On the largest feed with exact targets, the searches run out of steps.
 import calls { Edit, Seen }
-import test_tabs { css }
-import server/scenarios { kill, start }
+import test_tabs { BrowserTab, css }
+import server/scenarios { TestClient, kill, start }
 import ../share/feed { small_feed, Feed, Ingredients, Name }
 import ../share/mix { cost_of, fault_in }
+import ./account { UserName }
 import ./class_record { downloaded }
 import ./classes
 import ./least_cost { drawn_feed, list_prices }
@@ -62,5 +63,48 @@ test "a best move whose search didn't finish is legal, stays as it is, and is ma
     expect tab.has_text(css(".caveats"), "A * means that a search didn't finish")
     tab.click(css("[role=tab]", text: "Missed"))
     expect tab.texts(css(".names li")) == ["ann (you)*"]
+  })
+}
+
+fn rename(trainee: TestClient, name: UserName) {
+  _ = trainee.send(Server.account.set_name(Edit.of(trainee.send(Server.account.my_name()), name)))
+}
+
+// Returns Priya, Christopher and their class's id. Neither's search finished in round 2.
+fn class_with_marks() -> (TestClient, TestClient, Text) {
+  ((sam, id), feed) = (sams_class(), exact_feed())
+  _ = sam.send(Server.classes.set_feed(id, Edit.of(small_feed(), feed)))
+  (priya, christopher) = (enrolled(sam, id, "priya"), enrolled(sam, id, "christopher"))
+  rename(priya, "Priya Raman")
+  rename(christopher, "Christopher Okafor")
+  terms = Terms { prices: list_prices(feed).map(_ => 0.20), allowance: 12, news: "" }
+  sam.send(Server.rounds.open(id, 1, Seen.of(feed), Plan { terms, deadline: none }))
+  submit(priya, id, sam.send(Server.rounds.list(id))[0].benchmark else panic("Sam runs the class"))
+  close_latest(sam, id)
+  plan = Plan { terms: Terms { ..terms, prices: list_prices(feed) }, deadline: none }
+  sam.send(Server.rounds.open(id, 2, Seen.of(feed), plan))
+  close_latest(sam, id)
+  (priya, christopher, id)
+}
+
+fn missed_chart(reader: TestClient, address: Str) -> BrowserTab {
+  tab = reader.open_tab(address)
+  tab.click(css("[role=tab]", text: "Missed"))
+  tab
+}
+
+test "the chart doesn't cut the mark off a name that it shortens" {
+  set_time_limit(5m)
+  play(() => {
+    (priya, christopher, id) = class_with_marks()
+    for name in ["Christopher Okafor", "Christopher".repeat(9) + "O"] {
+      rename(christopher, UserName(name))
+      tab = missed_chart(priya, "/classes/{id}/standings")
+      for (width, height) in [(1280, 900), (390, 800)] {
+        tab.resize(width, height)
+        expect tab.texts(css(".names li")).sorted() == ["{name}*", "Priya Raman (you)*"]
+        expect not tab.overflows_horizontally(css(".names li"))
+      }
+    }
   })
 }
