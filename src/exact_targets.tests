@@ -108,3 +108,34 @@ test "the chart doesn't cut the mark off a name that it shortens" {
     }
   })
 }
+
+// Each match holds all of its text, and is within the window.
+fn shows_whole(tab: BrowserTab, target: Str, width: Int) -> Bool {
+  not tab.overflows_horizontally(target) and tab.bounding_boxes(target).all(box => {
+    box.width > 0 and box.x >= 0 and box.x + box.width <= F64(width)
+  })
+}
+
+test "every mark on the charts and in the standings is in sight, whatever a trainee is called" {
+  set_time_limit(5m)
+  play(() => {
+    (priya, _, id) = class_with_marks()
+    for filling in ["i", "W", "Jo ", "豆", "🌽", "ש", "\u{202e}W"] {
+      rename(priya, UserName(filling.repeat(100 / filling.char_count())))
+      for screen in ["", "/standings"] {
+        tab = missed_chart(priya, "/classes/{id}{screen}")
+        for width in [390, 705, 1280] {
+          tab.resize(width, 800)
+          expect shows_whole(tab, css(".names li"), width)
+          marks = css(".names li *", text: "*")
+          expect tab.count(marks) == 2 and shows_whole(tab, marks, width)
+          if screen != "" {
+            expect shows_whole(tab, css("td:nth-last-child(-n + 2)"), width)
+          }
+        }
+
+        tab.close()
+      }
+    }
+  })
+}
