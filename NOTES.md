@@ -66,7 +66,7 @@ Rounds:
 - The benchmark ignores the swap allowance.
 - A trainee's best move in a closed round is the cheapest batch, at its prices, that would have been accepted from them, starting from the recipe that they began it with, their own or given. For anyone who began with none, it's the benchmark. If their own batch costs no more, that's their best move. Absentees, latecomers and restored trainees have one too.
 - "Missed" is a trainee's cost less their best move's, and "out of reach" is their best move's cost less the benchmark's. That's below zero if the best move beats a benchmark whose own search didn't finish.
-- If the search for a best move can't finish, the cheapest that it found is shown, and is marked as such, as is any total or forecast that rests on it. It's never dearer than keeping the recipe. A benchmark that stands as a best move is marked unless it's shown to be the cheapest.
+- If the search for a best move can't finish, the cheapest that it found is shown, and is marked as such, as is any total or forecast that rests on it. It's never dearer than keeping the recipe. The mark shows however much a chart shortens a name. A benchmark that stands as a best move is marked unless it's shown to be the cheapest.
 - A past round shows the class each trainee's move, their best move, its cost and both figures. A trainee's first screen has their own for the last closed round, which moves below the bench while the next is open. The standings have the totals, and the chart the running total missed. Ranks go by running cost.
 - A round that closed before there were best moves has none, and the totals say that they leave it out.
 - While planning or correcting a round, whoever runs the class can ask for a forecast at the prices and allowance that they've typed. Of the current trainees who begin that round with a recipe, it gives how many could reach the benchmark's cost, and the least and most that a best move would save over keeping that recipe. Nothing that's handed in for an open round affects it. It's hidden when the prices or the allowance are changed, until it's asked for again.

@@ -124,7 +124,7 @@ test "every mark on the charts and in the standings is in sight, whatever a trai
       rename(priya, UserName(filling.repeat(100 / filling.char_count())))
       for screen in ["", "/standings"] {
         tab = missed_chart(priya, "/classes/{id}{screen}")
-        for width in [390, 705, 1280] {
+        for width in [390, 705, 801, 1280] {
           tab.resize(width, 800)
           expect shows_whole(tab, css(".names li"), width)
           marks = css(".names li *", text: "*")

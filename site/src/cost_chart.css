@@ -17,15 +17,17 @@ g.benchmark line { stroke-dasharray: 5 5 }
   position: absolute;
   inset-inline: 0.625rem 0;
   margin: 0;
-  overflow: hidden;
   line-height: 18px;
-  text-overflow: ellipsis;
   white-space: nowrap;
   translate: 0 -50%;
   cursor: default;
 }
 
-.names li::before { content: "● "; color: var(--tone) }
+.names li::before { content: "●"; display: inline-block; width: 0.9em; color: var(--tone) }
+
+/* Only the name is shortened, and it leaves room for the dot before it and the mark after it. */
+.name { display: inline-block; max-width: calc(100% - 1.5em); overflow: hidden; text-overflow: ellipsis; vertical-align: top }
+
 .names .mine { font-weight: 700 }
 
 .mine { --tone: var(--foreground) }

@@ -4,8 +4,8 @@ import ../../share/feed { Money }
 import ../../share/wording { dollars }
 import ./chart_scale { axis_for, spread, Axis }
 
-// `values` has one for each round.
-pub data Series { key id: Text, name: Text, tone: Tone, values: List<Money> }
+// `mark` follows the name, however much that's shortened. `values` has one for each round.
+pub data Series { key id: Text, name: Text, mark: Text = "", tone: Tone, values: List<Money> }
 pub type Tone = mine | benchmark | classmate(hue: Int)
 
 const label_pixels = 18
@@ -43,7 +43,7 @@ pub view CostChart(label: Str, series: List<Series>, round_count: Int) {
           on.pointerenter={@pointed_at = line.id}
           on.pointerleave={@pointed_at = none}
         >
-          {line.name}
+          <span class="name">{line.name}</span><span>{line.mark}</span>
         </li>
       }
     </ul>
@@ -54,7 +54,7 @@ fn last_cents(line: Series) -> Int { line.values.last()?.units else 0 }
 
 fn figures_of(line: Series) -> Text {
   figures = List.filled_by(line.values.size, i => "R{i + 1} {dollars(line.values[i])}")
-  "{line.name}: {figures.join(", ")}"
+  "{line.name}{line.mark}: {figures.join(", ")}"
 }
 
 fn percent_across(round: Int, round_count: Int) -> F64 { F64(round) * 100.0 / F64(round_count) }
@@ -96,7 +96,7 @@ view Line(line: Series, axis: Axis, is_pointed_at: Bool) {
         cx="{across}%"
         cy="{down}%"
         r="3.5"
-        data-tip="{line.name}, {dollars(value)} after round {i + 1}"
+        data-tip="{line.name}{line.mark}, {dollars(value)} after round {i + 1}"
       />
     }
   </g>

@@ -51,8 +51,8 @@ fn series_for(standings: Standings, measure: Measure) -> List<Series> {
   for hue, trainee in standings.trainees.sorted_by(it => it.id[..]) {
     series.push(Series {
       id: trainee.id,
-      name: name_for(trainee.name, trainee.is_me)
-        + (if measure is :missed { mark_for(trainee) } else { "" }),
+      name: name_for(trainee.name, trainee.is_me),
+      mark: if measure is :missed { mark_for(trainee) } else { "" },
       tone: if trainee.is_me { :mine } else { :classmate(hue) },
       values: measured(trainee, standings.benchmark, measure),
     })
