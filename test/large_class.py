@@ -1,7 +1,8 @@
 #!/usr/bin/env python3
 """Times the built server on 100 trainees who all differ, 20 ingredients and 52 rounds.
 
-A forecast and closing a round are timed at exact targets, where the searches use all their steps.
+A forecast, a correction and closing a round are timed at exact targets, where the searches use all
+their steps.
 The limits are on the server's own processor time, so that a busy machine doesn't fail the test.
 """
 import csv, http.client, io, itertools, json, os, random, re, subprocess, time, uuid
@@ -135,10 +136,16 @@ def play(server, admin):
 
         terms = figures | {"news": ""}
         plan = {"terms": terms, "deadline": None}
-        admin.call("rounds/open", id=id, number=number, feed=feed, plan=plan)
+
+        # The last round opens with a slip, which is corrected once everyone has handed in.
+        opening = terms | {"prices": [1000] + prices[1:]} if number == ROUNDS else terms
+        admin.call("rounds/open", id=id, number=number, feed=feed, plan=plan | {"terms": opening})
         for i, trainee in enumerate(trainees):
             mixes[i] = swapped(rng, swaps, mixes[i], mixes[:i])
-            hand_in(trainee, id, terms, mixes[i])
+            hand_in(trainee, id, opening, mixes[i])
+        if opening != terms:
+            change = {"was": plan | {"terms": opening}, "now": plan}
+            timed(server, 2, admin, "rounds/correct", id=id, number=number, change=change)
         if is_timed:
             timed(server, 2, admin, "rounds/close", id=id, number=number)
         else:
@@ -151,6 +158,10 @@ def play(server, admin):
         batches = timed(server, 0.2, trainees[0], "results/debrief", id=id, number=number)
         assert len(batches) == TRAINEES and all(it["best"]["cost"] <= it["cost"] for it in batches)
         assert not all(it["best"]["shortfall"]["is_cheapest"] for it in batches)
+
+    assert sorted(it["mix"] for it in batches) == sorted(mixes)
+    for it in batches:
+        assert round(it["cost"] - sum(kg * price for kg, price in zip(it["mix"], prices)), 2) == 0
 
     began = time.monotonic()
     sheet = timed(server, 1, admin, "class_record/download", id=id)
