@@ -1,8 +1,7 @@
 # Notes
 
 ## Open questions about the spec
-- The ticket gives everyone in a class the same download, but two rules that must always hold keep some of it back. So a trainee's file has no address but their own, and an open round's rows have no recipe but the reader's own. Is that what's wanted?
-- The download tells trainees who has handed in for an open round, as the ticket asks and no rule forbids. On the screens, only whoever runs the class sees that. Should the file hide it from trainees too?
+- Seniors withdraw trainees' invitations, and only an admin enables an account. Withdrawing an invitation that an admin has disabled would free its address to be invited again, so a senior is refused that one. Is that what's wanted?
 
 ## Rules that must always hold
 Who may see and do what:
@@ -81,4 +80,4 @@ Rounds:
 - A class can be deleted until round 1 opens, and finished between rounds.
 - Seniors see the list of people, with who is disabled, and invite trainees and withdraw those invitations. Only an admin withdraws one that has been disabled, since that frees its address. An account that a senior disabled under an earlier release stays so until an admin enables it.
 - Ingredients' names wrap, so that each whole name, each amount with its buttons and each price field shows without scrolling sideways. Only the feed's table of past prices scrolls, under its names. Where the bench is narrow, an ingredient's protein, fiber and most go under its name.
-- Unsaved work on a recipe, a round or a feed stays on the device until it's saved or discarded, or its author signs out. If its form has gone, as when the round closes, it's listed at the foot of the screen.
+- Unsaved work on a recipe, a round or a feed stays on the device until it's saved or discarded, or its author signs out. Since trainees share computers, it may also be erased when its author's session ends. If its form has gone, as when the round closes, it's listed at the foot of the screen.

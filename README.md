@@ -22,7 +22,7 @@ A round's searches get 2,000,000 steps of the simplex method between them, which
 With limits that are a percent or two wide, a search takes a small part of its share. With exact targets for both nutrients and 20 ingredients, most don't finish, and in a large class many find nothing better than keeping the recipe. The cheapest found is then shown, and marked as such. What's found is saved as the round closes, and is never searched for again.
 
 ## What's proved
-The proofs are about what the server saves and sends. What the page does with that is only tested. They trust Stet's store and sign-in, and the ranks in src/roles.stet. Only "A good recipe is saved" promises an answer. The rest say what's true of an answer or a change, if there is one.
+The proofs are about what the server saves and sends. What the page does with that is only tested. They trust Stet's store and sign-in, and the ranks in src/roles.stet. Only "A good recipe is saved" and "A correction is saved" promise an answer. The rest say what's true of an answer or a change, if there is one.
 
 Recipes (`State.rules`, src/acceptance.stet and fairness.stet):
 - A saved recipe totals 100 kg and meets every limit. It's within the round's allowance of the batch that the trainee began the round with, whether that was their own or the starting recipe.
@@ -30,17 +30,22 @@ Recipes (`State.rules`, src/acceptance.stet and fairness.stet):
 - A good recipe is saved. If a trainee hands in one that keeps those rules, and neither the round nor their recipe has changed since they opened their bench, it's saved and no other recipe changes. Keeping the last recipe is always allowed. For a round that an older release left open, this is only tested.
 - Once a class has a starting recipe, every trainee has a batch. It stays as it is unless they hand in, and then it moves by no more than the allowance. That leaves out recipes that were saved before there were starting recipes.
 
-Classes and rounds (`State.rules` and `State.invariants`):
+Classes and rounds (`State.rules`, `State.invariants` and src/acceptance.stet):
 - Only a class's senior or an admin changes the class or its rounds, except that a round may close at its deadline.
 - Joining takes the class's code. People only enroll themselves, and never in a class that they run. Replacing the code changes nobody's place in the class. That it makes a new code, and which mistypings of a code are forgiven, are only tested.
 - Whoever has joined a class stays on its roster. Whatever their role, they can't change the class, its rounds or who is removed. One who is an admin can still disable a classmate's account.
 - A finished class takes no new rounds or trainees.
 - Rounds are numbered from 1 with no gaps, and each opens only after the one before has closed. Once its deadline has passed, a round can only close.
 - A closed round never changes. It records who stood removed when it closed, or when its deadline passed.
-- The feed doesn't change once round 1 has opened, nor a round's prices and allowance once a recipe is in. The starting recipe never changes.
+- The feed doesn't change once round 1 has opened, nor a round's allowance once a recipe is in. The starting recipe never changes.
+- A correction is saved. If whoever runs a class sends new prices and news for its open round, before the deadline and from a form that's up to date, they're saved whatever has been handed in, and no recipe or other round changes. That the benchmark is then found again at the new prices is only tested.
+- A round is marked as corrected just if its prices have changed since it opened. That leaves out corrections that an earlier release saved. Showing the mark on each bench is only tested.
 - Each round has one price for each ingredient, and a benchmark that weighs 100 kg and meets every limit. That holds because the search's answer is checked on every call. That it's the cheapest is only tested.
 
 A new release won't start if it finds a gap in a class's rounds, or prices, a benchmark or a recipe that don't fit their feed.
+
+Accounts (src/main.stet and people.stet):
+- Only an admin disables or enables an account. That an admin's request works, and that a senior can't get round it by withdrawing a disabled invitation, are only tested.
 
 Costs and best moves (defined in src/on_record.stet):
 - The standings list each current trainee once, best first, with the right cost, running cost and rank for each closed round. That each row has the right name is only tested.
@@ -62,14 +67,17 @@ Secrets (src/privacy.stet and privacy_of_changes.stet):
 
 ## What's only tested
 - Everything that the page shows. Tests read back the gauges, tables and chart, and compare them with sums done by hand. Others leave each long form with unsaved work in it, and read the tooltips' figures without a mouse.
-- A past round's list of batches, the benchmark's running cost, and that the standings are sent at all. These are compared with a plain model on drawn classes, with joins, removals, skipped rounds and restarts (src/drawn_classes.tests).
+- A past round's list of batches, the benchmark's running cost, and that the standings are sent at all. These are compared with a plain model on drawn classes, with joins, removals, corrections, skipped rounds and restarts (src/drawn_classes.tests).
 - That a best move is the cheapest, unless it's marked. src/within_reach.tests compares the search with trying every move, on feeds of up to 20 ingredients, and src/exact_targets.tests follows one that doesn't finish onto each screen. The plain model also checks each trainee's best move and figures, and that they stay as they were first shown, through restarts too. The standings' totals are added up in the page, and read back in src/standings.tests.
 - The download's rows, columns and order, who gets which address, and that typed text reads back whole (src/class_record.tests). The plain model checks each reader's file, during and after each round, and test/large_class.py reads the largest with Python's own reader and compares it with what the screens are sent. No test opens it in a real spreadsheet.
 - That a phone of 390 by 800 shows the open round and its first ingredient without scrolling, in Chromium (src/best_move.tests). Long news can still push that down.
+- That the longest names don't push an amount, a price field or a mark out of sight, in Chromium, at widths from 390 to 1,280 pixels (src/long_names.tests and exact_targets.tests). The feed's editor has each name in a one-line field, which may show only part of it.
+- That round 1 waits for unsaved changes to the feed (src/unsaved_feed.tests). The page does that, and the server knows nothing of them.
+- That a recipe which is sent at the old prices is refused (src/corrections.tests).
 - A forecast's figures, and that it doesn't depend on who has handed in (src/forecast.tests and the plain model).
 - What the proof about saving a good recipe can't reach. A round that an earlier release left open gets its starting recipe at the next start, and src/upgrade.tests hands in for one, on data that the last release saved (test/older_data). The store and its rules run around the export, and "no request breaks a rule, panics or gets a 500" in src/access.tests goes through those. That search can't follow a link in a mail, so its set-up leaves one that works, for resetting a password.
 - What the proofs about the roster and the download can't reach, which is the route and the store around each export. The tests in src/access.tests that compare bytes call both, as do the refusals in src/roster.tests and class_record.tests.
-- Speed. test/large_class.py runs the built server with 100 trainees who all differ, 20 ingredients and exact targets. It fails if a forecast or closing a round takes two seconds of the server's time, or if after 52 rounds the standings or a past round take a fifth of a second, or the download one second, with every note as long as it can be. They take about 1, 0.7, 0.01 and 0.05 seconds.
+- Speed. test/large_class.py runs the built server with 100 trainees who all differ, 20 ingredients and exact targets. It fails if a forecast, a correction or closing a round takes two seconds of the server's time, or if after 52 rounds the standings or a past round take a fifth of a second, or the download one second, with every note as long as it can be. They take about 1, 0.1, 0.7, 0.01 and 0.05 seconds.
 - That outsiders see nothing of a class. The access test tries the routes as another class's people, with a second test for opening a round. Other tests compare the bytes that are sent for two different recipes, benchmarks, and addresses of a classmate.
 - That a senior's valid requests are accepted, and a trainee's valid code. That a replaced code is refused in the same bytes as an unknown one. The new one is a hash of a fresh random id.
 - That the benchmark is the cheapest batch, which is compared with trying every batch on feeds of up to six ingredients, and with a known batch on the example feeds at exact targets. The search has a fixed budget, of about a quarter of a second, so with exact targets it may still settle for a dearer batch, or find none.
@@ -83,7 +91,7 @@ Secrets (src/privacy.stet and privacy_of_changes.stet):
 ## Putting it online
 Stet's pages are experimental.
 
-For a hosting service, run `stet release --verify --target x86_64-linux-gnu` and then `stet deploy docker`, which adds a Dockerfile and out/backup. Ship everything in out/, and give it these settings. `stet doc DEPLOY BACKUPS` has the rest.
+For a hosting service, run `stet release --verify --target x86_64-linux-gnu` and then `stet deploy docker`, which adds a Dockerfile and out/backup. Ship everything in out/, and give it these settings. An earlier release won't start on data that this one has saved, so take a backup before upgrading. `stet doc DEPLOY BACKUPS` has the rest.
 - HOST=0.0.0.0 serves other machines, and PORT is 8080 by default. HOSTS lists the names that people call it by, separated by commas, such as notes.example.com or a router's nas.lan or nas.fritz.box. The server refuses any other, apart from an address or a local name such as localhost.
 - STET_BEHIND_PROXY=https says that a proxy in front of it handles TLS. With no proxy, as on a local network, set it to `none`. Passwords and cookies then travel unencrypted.
 - DATA is the folder that it saves in, which has to be on a disk that lasts. After the first start, set DATA_THERE=1, so that it won't start empty if that disk is missing. Back it up with `out/backup --from FOLDER --to NEW_FOLDER`, and never with cp.
