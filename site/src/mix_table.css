@@ -8,10 +8,9 @@
 .movement { display: inline-block; min-width: 3.5rem; font-size: 0.75rem }
 .particulars { display: none }
 
-/* Where six columns would leave no room for a name, three of them move under it. */
-.mix-table { container-type: inline-size }
-
-@container (width <= 46rem) {
+/* On a phone or a tablet, or beside the gauges in a small window, three columns move under the
+   ingredient's name. */
+@media (width <= 49rem), (60rem < width <= 72rem) {
   .mix-table :global(:is(th, td):nth-child(n + 2):nth-child(-n + 4)) { display: none }
   .particulars { display: block; white-space: normal }
 }
